@@ -1,0 +1,59 @@
+// These tests run the real main on a simulated network, disk and clock.
+import server/scenarios { checkpoint, send_sigterm, set_disk_fault, write_bytes }
+
+with scenarios
+
+fn with_server(scenario: fn()) {
+  scenarios.run(main, settings: ["--listen", "127.0.0.1:8090"], scenario)
+}
+
+// Sends a request on the named connection, which stays open. Returns the reply, which is empty if
+// there wasn't one.
+fn send(connection: Str, request: Str) -> Text {
+  write_bytes(connection, "{request}\n", 10s).bytes().utf8_lossy().trim_end()
+}
+
+const acme = "CLIENT acme America/New_York 00:00 1 USD"
+
+test "a client's calendar is checked, and a mistake leaves the connection open" {
+  with_server(() => {
+    expect send("admin", "CLIENT acme Mars/Olympus 00:00 1 USD")
+      == "ERR syntax expected a time zone such as Asia/Tokyo"
+    expect send("admin", "CLIENT acme UTC 24:00 1 USD")
+      == "ERR syntax expected a time of day such as 06:00"
+    expect send("admin", "CLIENT acme UTC 00:00 32 USD") == "ERR syntax expected a day of the month"
+    expect send("admin", "client acme")
+      == "ERR syntax expected CLIENT name zone day-starts period-starts currency"
+    expect send("admin", "{acme}\r") == "OK"
+  })
+}
+
+test "QUIT, a line that isn't a command and a line that's too long close the connection" {
+  with_server(() => {
+    (line, answer) = each(
+      ("QUIT", "OK bye\n"),
+      ("HELLO", "ERR unknown there's no such command\n"),
+      ("x".repeat(600)[..], "ERR too-long the request is over the size limit\n"),
+    )
+    reply = write_bytes("admin", "{line}\n{acme}\n", 10s)
+    expect reply.bytes() == answer
+    expect reply.is_closed()
+  })
+}
+
+test "a change that can't be saved isn't confirmed" {
+  with_server(() => {
+    set_disk_fault(:full)
+    expect send("admin", acme).starts_with("ERR not-saved")
+  })
+}
+
+test "a shutdown doesn't wait for an idle client" {
+  with_server(() => {
+    expect send("admin", acme) == "OK"
+    since = checkpoint()
+    send_sigterm()
+    expect since.exit_codes() == [0]
+    expect checkpoint().at - since.at < 1000
+  })
+}

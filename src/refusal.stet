@@ -1,0 +1,12 @@
+// Why a request was refused. A refused request changes nothing.
+
+pub type Code =
+  | unknown  // There's no such command.
+  | syntax   // A word or a line is malformed, or out of range.
+
+// The client gets "ERR", the code and the explanation.
+pub data Refusal { code: Code, explanation: Text }
+
+pub fn Refusal.new(code: Code, explanation: Str) -> Refusal { Refusal { code, explanation } }
+
+pub fn Refusal.reply(self) -> Text { "ERR {@code.name.replace("_", "-")} {@explanation}" }

@@ -3,8 +3,22 @@ import server/scenarios { checkpoint, send_sigterm, set_disk_fault, write_bytes 
 
 with scenarios
 
+const users: List<Text> = ["admin", "hoa", "tuan"]
+
+// Starts the server, and signs each user in on a connection that has their name.
 fn with_server(scenario: fn()) {
-  scenarios.run(main, settings: ["--listen", "127.0.0.1:8090"], scenario)
+  tokens = users.map(user => "{user}:{token_of(user)}").join(",")
+  scenarios.run(main, settings: ["--listen", "127.0.0.1:8090", "TOKENS={tokens}"], () => {
+    for user in users { sign_in(user, user) }
+
+    scenario()
+  })
+}
+
+fn token_of(user: Str) -> Text { "the-test-token-of-{user}" }
+
+fn sign_in(connection: Str, user: Str) {
+  expect send(connection, "LOGIN {token_of(user)}") == "OK {user}"
 }
 
 // Sends a request on the named connection, which stays open. Returns the reply, which is empty if
@@ -14,6 +28,24 @@ fn send(connection: Str, request: Str) -> Text {
 }
 
 const acme = "CLIENT acme America/New_York 00:00 1 USD"
+
+test "nothing is run for a caller who hasn't signed in" {
+  with_server(() => {
+    (line, answer) = each(
+      (acme, "ERR login begin with LOGIN token\n"),
+      ("LOGIN guess", "ERR login that token isn't valid\n"),
+    )
+    reply = write_bytes("stranger", "{line}\n{acme}\n", 10s)
+    expect reply.bytes() == answer
+    expect reply.is_closed()
+  })
+}
+
+test "a lead can't set the terms" {
+  with_server(() => {
+    expect send("hoa", acme) == "ERR forbidden only the admin sets the terms"
+  })
+}
 
 test "a client's calendar is checked, and a mistake leaves the connection open" {
   with_server(() => {

@@ -20,6 +20,12 @@ fn verb_of(line: [u8]) -> Verb? {
   Verb.from_name(try (try line.words().first()).lower_ascii().utf8())
 }
 
+// Returns none if the line isn't a LOGIN.
+pub fn token_in_login(line: [u8]) -> Str? {
+  [verb, token] = (try line.utf8()).words().list() else return none
+  if verb.equals_no_case_ascii("LOGIN") { token } else { none }
+}
+
 pub fn parse(line: [u8]) -> Request {
   verb = verb_of(line) else fail Refusal(:unknown, "there's no such command")
   text = line.utf8() else fail words.expected("UTF-8")

@@ -1,8 +1,10 @@
 // Why a request was refused. A refused request changes nothing.
 
 pub type Code =
-  | unknown  // There's no such command.
-  | syntax   // A word or a line is malformed, or out of range.
+  | unknown    // There's no such command.
+  | syntax     // A word or a line is malformed, or out of range.
+  | login      // The connection didn't begin with a valid LOGIN.
+  | forbidden  // This user may not do that.
 
 // The client gets "ERR", the code and the explanation.
 pub data Refusal { code: Code, explanation: Text }

@@ -2,6 +2,8 @@
 // what's on disk.
 import error
 import net
+import server/auth_throttle
+import server/config
 import server/listener
 import server/rules
 import ./protocol
@@ -20,11 +22,18 @@ pub const options: listener.Options = listener.Options {
 
 data Reply { text: Text, is_last: Bool = false }
 
-pub fn handle_connection(edit connection: listener.Connection) {
+pub fn handle_connection(edit connection: listener.Connection, tokens: config.Tokens) {
+  connection.mark_idle()
+  first_line = connection.read_line(max_line_size)
+  user = sign_in(connection.socket, first_line, tokens) catch refusal {
+    return connection.send("{refusal.reply()}\n")
+  }
+
+  connection.send("OK {user}\n")
   loop {
     connection.mark_idle()  // A shutdown doesn't wait for a connection that is between requests.
     line = connection.read_line(max_line_size)
-    reply = respond(line) catch e {
+    reply = respond(user, line) catch e {
       match e {
         // A client that sends no command may be speaking another protocol.
         Refusal(refusal) => Reply { text: refusal.reply(), is_last: refusal.code is :unknown }
@@ -37,10 +46,21 @@ pub fn handle_connection(edit connection: listener.Connection) {
   }
 }
 
-fn respond(line: [u8]) -> Reply {
+// Returns the name of the token's owner. Tokens are fixed while the server runs, so one check for
+// each connection is enough.
+fn sign_in(socket: net.Conn, line: [u8], tokens: config.Tokens) -> Text {
+  token = protocol.token_in_login(line) else fail Refusal(:login, "begin with LOGIN token")
+  match auth_throttle.verify_token_text(socket, token, tokens) {
+    :valid(user) => user
+    :invalid => fail Refusal(:login, "that token isn't valid")
+    :try_later => fail Refusal(:login, "try again later")
+  }
+}
+
+fn respond(user: Str, line: [u8]) -> Reply {
   text = match protocol.parse(line) {
     :set(setting) =>
-      database.change(rules.no_caller(), (state, _) => terms.set(edit state, setting))
+      database.change(rules.no_caller(), (state, _) => terms.set(edit state, user, setting))
     :quit => return Reply { text: "OK bye", is_last: true }
   }
 

@@ -1,9 +1,11 @@
 // The commands that set the terms which work is billed under.
+import ./access
 import ./protocol { Setting }
 import ./state { State }
 
 // Returns the reply.
-pub fn set(edit state: State, setting: Setting) -> Text {
+pub fn set(edit state: State, user: Str, setting: Setting) -> Text {
+  access.check_admin(user)
   match setting {
     :client(name, client) => state.clients.put(name, client)
   }

@@ -1,0 +1,100 @@
+// Stretches of time, and sets of minutes. Work is priced as a set of minutes, which doesn't
+// remember how it was entered.
+
+// Minutes since the start of 1970 on the firm's clock. The range ends in the year 2103.
+pub type Minute = Int where 0 <= it <= 70_000_000
+
+// A span has its first minute and not its last, so 09:00-12:00 and 12:00-13:00 don't overlap.
+pub data Span { start: Minute, end: Minute } where start < end
+
+pub fn Span.size(self) -> Int { @end - @start }
+
+pub fn Span.has(self, minute: Int) -> Bool { @start <= minute < @end }
+
+pub fn Span.contains(self, other: Span) -> Bool { @start <= other.start and other.end <= @end }
+
+// Returns none if there's no minute between them.
+pub fn between(start: Minute, end: Minute) -> Span? {
+  if start < end { Span { start, end } } else { none }
+}
+
+pub fn Span.overlap(self, other: Span) -> Span? {
+  between(max(@start, other.start), min(@end, other.end))
+}
+
+pub spec fn covers(spans: [Span], minute: Int) -> Bool {
+  any span in spans { span.start <= minute < span.end }
+}
+
+// In order, and with at least a minute between any two. Each set can be written so in just one way.
+pub spec fn is_canonical(spans: [Span]) -> Bool {
+  every i in 0..spans.size {
+    every j in i + 1..spans.size { spans[i].end < spans[j].start }
+  }
+}
+
+pub type MinuteSet { pub readonly spans: List<Span> }
+  claim is_canonical(@spans)
+
+// The spans may be in any order, and may touch or overlap.
+pub fn MinuteSet.of(spans: [Span]) -> MinuteSet {
+  claim every minute: Int { covers(result.spans, minute) == covers(spans, minute) }
+
+  sorted = spans.sorted_by(span => span.start)
+  var merged = List<Span>()
+  for at, span in sorted {
+    invariant is_canonical(merged)
+    invariant every minute: Int { covers(merged, minute) == covers(sorted[..at], minute) }
+    invariant every done in merged {
+      every i in at..sorted.size { done.start <= sorted[i].start }
+    }
+
+    if merged.last() is some(last) and span.start <= last.end {
+      merged[merged.size - 1] = Span { start: last.start, end: max(last.end, span.end) }
+    } else {
+      merged.push(span)
+    }
+  }
+
+  MinuteSet { spans: merged }
+}
+
+// How many of the set's minutes are earlier than `limit`.
+pub fn MinuteSet.count_before(self, limit: Minute) -> Int {
+  @spans.sum(span => min(span.end, limit) - min(span.start, limit))
+}
+
+pub fn MinuteSet.count_between(self, start: Minute, end: Minute) -> Int {
+  @count_before(end) - @count_before(start)
+}
+
+// **Splitting.** However the same minutes are cut into pieces, they make the very same set.
+pub proof fn same_minutes_make_the_same_set(one_way: [Span], another: [Span]) {
+  require every minute: Int { covers(one_way, minute) == covers(another, minute) }
+  claim MinuteSet.of(one_way).spans == MinuteSet.of(another).spans by {
+    canonical_form_is_unique(MinuteSet.of(one_way).spans, MinuteSet.of(another).spans)
+  }
+}
+
+proof fn canonical_form_is_unique(a: [Span], b: [Span]) {
+  require is_canonical(a), is_canonical(b)
+  require every minute: Int { covers(a, minute) == covers(b, minute) }
+  claim a == b
+  decreases a.size
+
+  if a.size > 0 { prove covers(a, a[0].start) and not covers(a, a[0].end) }
+  if b.size > 0 { prove covers(b, b[0].start) and not covers(b, b[0].end) }
+  if a.size > 0 and b.size > 0 {
+    prove a[0].start == b[0].start
+    prove a[0].end == b[0].end
+    prove every minute: Int {
+      covers(a[1..], minute) == (covers(a, minute) and minute >= a[0].end)
+    }
+
+    prove every minute: Int {
+      covers(b[1..], minute) == (covers(b, minute) and minute >= b[0].end)
+    }
+
+    canonical_form_is_unique(a[1..], b[1..])
+  }
+}

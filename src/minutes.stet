@@ -4,6 +4,9 @@
 // Minutes since the start of 1970 on the firm's clock. The range ends in the year 2103.
 pub type Minute = Int where 0 <= it <= 70_000_000
 
+// A number of minutes that a rule or a contract allows, up to a million hours.
+pub type Allowance = Int where 0 <= it <= 60_000_000
+
 // A span has its first minute and not its last, so 09:00-12:00 and 12:00-13:00 don't overlap.
 pub data Span { start: Minute, end: Minute } where start < end
 
@@ -20,6 +23,32 @@ pub fn between(start: Minute, end: Minute) -> Span? {
 
 pub fn Span.overlap(self, other: Span) -> Span? {
   between(max(@start, other.start), min(@end, other.end))
+}
+
+// Cuts the span at each of those points that's inside it.
+pub fn Span.cut_at(self, points: [Minute]) -> List<Span> {
+  var pieces = List<Span>(), start = @start
+  for point in points.sorted() {
+    if start < point < @end {
+      pieces.push(Span { start, end: point })
+      start = point
+    }
+  }
+
+  pieces.push(Span { start, end: @end })
+  pieces
+}
+
+// The latest time from the span's start to its end at which `holds` is true. It has to be true at
+// the start, and to stay false once it's false.
+pub fn Span.last_time(self, holds: fn(Minute) -> Bool) -> Minute {
+  var low = @start, high = @end
+  while low < high {
+    middle = (low + high + 1) / 2
+    if holds(middle) { low = middle } else { high = middle - 1 }
+  }
+
+  low
 }
 
 pub spec fn covers(spans: [Span], minute: Int) -> Bool {
@@ -66,6 +95,15 @@ pub fn MinuteSet.count_before(self, limit: Minute) -> Int {
 
 pub fn MinuteSet.count_between(self, start: Minute, end: Minute) -> Int {
   @count_before(end) - @count_before(start)
+}
+
+// The first minute of work in `window` that's over the allowance, or else the window's end.
+pub fn MinuteSet.end_of_allowance(self, window: Span, allowance: Allowance) -> Minute {
+  claim window.start <= result <= window.end
+  claim @count_between(window.start, result) <= allowance
+  claim result == window.end or @count_between(window.start, result + 1) > allowance
+
+  window.last_time(time => @count_between(window.start, time) <= allowance)
 }
 
 // **Splitting.** However the same minutes are cut into pieces, they make the very same set.

@@ -1,4 +1,4 @@
-fn date(text: Str) -> time.Date { time.Date.read(text) else panic("that's a date") }
+import ./samples { date }
 
 test "the firm's clock is seven hours ahead of UTC" {
   moment = time.parse("2027-01-03T17:30:00Z") else panic("that's a time")

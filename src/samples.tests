@@ -1,0 +1,34 @@
+// Values that several modules' tests use.
+import time
+import ./minutes { Minute, Span }
+import ./overtime { Percents, Rules }
+import ./week { minute_at }
+
+pub fn date(text: Str) -> time.Date { time.Date.read(text) else panic("{text} isn't a date") }
+
+pub fn clock(text: Str) -> time.TimeOfDay {
+  time.TimeOfDay.parse("{text}:00") else panic("{text} isn't a time of day")
+}
+
+pub fn minute(text: Str) -> Minute { minute_at(date(text[..10]), clock(text[11..])) }
+
+// Part of a day in January 2027, whose first Monday is the 4th.
+pub fn january(day: Int, from_hour: Int, to_hour: Int) -> Span {
+  midnight = minute("2027-01-{day.zero_pad(2)}T00:00")
+  Span { start: midnight + from_hour * 60, end: midnight + to_hour * 60 }
+}
+
+pub fn vietnam() -> Rules {
+  Rules {
+    normal_day: 8 * 60,
+    normal_week: 48 * 60,
+    rest_days: [7],
+    night_starts: clock("22:00"),
+    night_ends: clock("06:00"),
+    longest_break: 90,
+    regular: Percents { by_day: 100, at_night: 130 },
+    overtime: Percents { by_day: 150, at_night: 200 },
+    rest_day: Percents { by_day: 200, at_night: 270 },
+    holiday: Percents { by_day: 300, at_night: 390 },
+  }
+}

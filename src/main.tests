@@ -1,5 +1,6 @@
 // These tests run the real main on a simulated network, disk and clock.
 import server/scenarios { checkpoint, send_sigterm, set_disk_fault, write_bytes }
+import ./samples { vietnam_text }
 
 with scenarios
 
@@ -69,6 +70,30 @@ test "QUIT, a line that isn't a command and a line that's too long close the con
     )
     reply = write_bytes("admin", "{line}\n{acme}\n", 10s)
     expect reply.bytes() == answer
+    expect reply.is_closed()
+  })
+}
+
+test "a body may arrive in pieces" {
+  with_server(() => {
+    expect send("admin", "RULES 2027-01-04") == ""
+    expect send("admin", vietnam_text) == ""
+    expect send("admin", ".\r") == "OK"
+  })
+}
+
+test "the body of a refused request isn't run as commands" {
+  with_server(() => {
+    expect send("admin", "RULES 2027-01-05\nQUIT\n.") == "ERR syntax expected a Monday"
+    expect send("admin", "RULES\nQUIT\n.") == "ERR syntax expected RULES monday"
+    expect send("admin", acme) == "OK"
+  })
+}
+
+test "a body that's too long closes the connection" {
+  with_server(() => {
+    reply = write_bytes("admin", "RULES 2027-01-04\n{"\n".repeat(10_001)}.\n", 10s)
+    expect reply.bytes() == "ERR too-long the request is over the size limit\n"
     expect reply.is_closed()
   })
 }

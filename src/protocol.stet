@@ -1,18 +1,22 @@
 // Parses a request. README.md lists the commands.
+import ./bodies { Body }
 import ./calendar { Calendar }
 import ./names { Name }
+import ./overtime { Rules }
 import ./refusal { Refusal }
 import ./state { Client }
+import ./week { Week }
 import ./words
 
 // A change to the terms that work is billed under.
-pub type Setting = client(name: Name, client: Client)
+pub type Setting = client(name: Name, client: Client) | rules(from: Week, rules: Rules)
 
 pub type Request = set(Setting) | quit
 
-table Verb | arguments: Str {
-  client   | " name zone day-starts period-starts currency"
-  quit     | ""
+table Verb | has_body: Bool | arguments: Str {
+  client   | false          | " name zone day-starts period-starts currency"
+  rules    | true           | " monday"
+  quit     | false          | ""
 }
 
 // Commands may be written in either case.
@@ -26,7 +30,11 @@ pub fn token_in_login(line: [u8]) -> Str? {
   if verb.equals_no_case_ascii("LOGIN") { token } else { none }
 }
 
-pub fn parse(line: [u8]) -> Request {
+// This looks at the verb alone, so that a body is never run as commands because its first line had
+// a mistake.
+pub fn has_body(line: [u8]) -> Bool { verb_of(line)?.has_body == true }
+
+pub fn parse(line: [u8], body: Body) -> Request {
   verb = verb_of(line) else fail Refusal(:unknown, "there's no such command")
   text = line.utf8() else fail words.expected("UTF-8")
   match (verb, text.words().list()[1..]) {
@@ -39,6 +47,7 @@ pub fn parse(line: [u8]) -> Request {
 
       :set(:client(words.name(name), Client { calendar, currency: words.currency(currency) }))
     }
+    (:rules, [monday]) => :set(:rules(words.monday(monday), bodies.overtime_rules(body)))
     (:quit, []) => :quit
     else => fail words.expected("{verb.name.upper_ascii()}{verb.arguments}")
   }

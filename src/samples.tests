@@ -32,3 +32,15 @@ pub fn vietnam() -> Rules {
     holiday: Percents { by_day: 300, at_night: 390 },
   }
 }
+
+pub const vietnam_text: Str = """
+  normal-day 8:00
+  normal-week 48:00
+  longest-break 1:30
+  rest-days sun
+  night 22:00 06:00
+  regular 100 130
+  overtime 150 200
+  rest-day 200 270
+  holiday 300 390
+  """

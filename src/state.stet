@@ -3,11 +3,18 @@ import server/saved_state
 import server/store
 import ./calendar { Calendar }
 import ./names { Name }
+import ./overtime { Rules }
+import ./week { Week }
 
 pub type Currency = Text where it.size == 3 and it.bytes.all(c => c is 'A'..='Z')
 pub data Client { calendar: Calendar, currency: Currency }
 
-pub type State { pub clients: store.Table<Name, Client> = store.Table() }
+pub type State {
+  pub clients: store.Table<Name, Client> = store.Table(),
+
+  // Each set of rules holds from its week until the next set's.
+  pub overtime_rules: store.Table<Week, Rules> = store.Table(),
+}
 
 pub State is store.Tables
 

@@ -6,16 +6,18 @@ import server/auth_throttle
 import server/config
 import server/listener
 import server/rules
+import ./bodies { Body }
 import ./protocol
 import ./refusal { Refusal }
 import ./state { database }
 import ./terms
 
 const max_line_size = 512
+const max_body_lines = 10_000
 
 pub const options: listener.Options = listener.Options {
   idle_timeout: 30m,
-  request_read_timeout: 2m,
+  request_read_timeout: 10m,
   shutdown_timeout: 10s,
   files_per_connection: 0,
 }
@@ -33,7 +35,8 @@ pub fn handle_connection(edit connection: listener.Connection, tokens: config.To
   loop {
     connection.mark_idle()  // A shutdown doesn't wait for a connection that is between requests.
     line = connection.read_line(max_line_size)
-    reply = respond(user, line) catch e {
+    body = if protocol.has_body(line) { read_body(edit connection) } else { Body() }
+    reply = respond(user, line, body) catch e {
       match e {
         // A client that sends no command may be speaking another protocol.
         Refusal(refusal) => Reply { text: refusal.reply(), is_last: refusal.code is :unknown }
@@ -43,6 +46,17 @@ pub fn handle_connection(edit connection: listener.Connection, tokens: config.To
 
     connection.send("{reply.text}\n")
     if reply.is_last { return }
+  }
+}
+
+// A body ends with a line that has just a dot.
+fn read_body(edit connection: listener.Connection) -> Body {
+  var body = Body()
+  loop {
+    line = connection.read_line(max_line_size)
+    if line.trim() == "." { return body }
+    if body.size == max_body_lines { fail listener.EndReason.too_long }
+    body.push(line)
   }
 }
 
@@ -57,8 +71,8 @@ fn sign_in(socket: net.Conn, line: [u8], tokens: config.Tokens) -> Text {
   }
 }
 
-fn respond(user: Str, line: [u8]) -> Reply {
-  text = match protocol.parse(line) {
+fn respond(user: Str, line: [u8], body: Body) -> Reply {
+  text = match protocol.parse(line, body) {
     :set(setting) =>
       database.change(rules.no_caller(), (state, _) => terms.set(edit state, user, setting))
     :quit => return Reply { text: "OK bye", is_last: true }

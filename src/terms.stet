@@ -8,6 +8,7 @@ pub fn set(edit state: State, user: Str, setting: Setting) -> Text {
   access.check_admin(user)
   match setting {
     :client(name, client) => state.clients.put(name, client)
+    :rules(from, rules) => state.overtime_rules.put(from, rules)
   }
 
   "OK"

@@ -1,9 +1,12 @@
 // Parses single words of a request. A word is never echoed, since it could hold anything.
 import time
 import ./calendar { DayOfMonth, ZoneName }
+import ./minutes { Allowance }
 import ./names { Name }
+import ./overtime { Percent, Weekday }
 import ./refusal { Refusal }
 import ./state { Currency }
+import ./week { is_supported, Week }
 
 pub fn expected(what: Str) -> Refusal { Refusal(:syntax, "expected {what}") }
 
@@ -28,4 +31,33 @@ pub fn day_of_month(word: Str) -> DayOfMonth {
 pub fn time_of_day(word: Str) -> time.TimeOfDay {
   if word.size == 5 and time.TimeOfDay.parse("{word}:00") is some(parsed) { return parsed }
   fail expected("a time of day such as 06:00")
+}
+
+pub fn date(word: Str) -> time.Date {
+  if time.Date.read(word) is some(parsed) and is_supported(parsed) { return parsed }
+  fail expected("a date from 2000-01-01 to 2099-12-31")
+}
+
+pub fn monday(word: Str) -> Week { Week.of(date(word)) else fail expected("a Monday") }
+
+pub fn weekday(word: Str) -> Weekday {
+  index = ["mon", "tue", "wed", "thu", "fri", "sat", "sun"].find(word)
+    else fail expected("a weekday such as sun")
+  index + 1
+}
+
+pub fn percent(word: Str) -> Percent {
+  Percent.of(number(word)) else fail expected("a percentage up to 1000")
+}
+
+pub fn hours(word: Str) -> Allowance {
+  parse_hours(word) else fail expected("hours and minutes such as 8:00")
+}
+
+fn parse_hours(word: Str) -> Allowance? {
+  (whole, rest) = word.cut(':')
+  part = try rest
+  extra = try part.parse_digits(10)
+  if part.size != 2 or extra > 59 { return none }
+  Allowance.of(try (try (try whole.parse_digits(10)).checked_mul(60)).checked_add(extra))
 }

@@ -1,0 +1,71 @@
+// Parses the multi-line bodies of requests.
+import time
+import ./minutes { Allowance }
+import ./overtime { Percents, Rules, Weekday }
+import ./refusal { Refusal }
+import ./words
+
+pub type Body = List<List<u8>>
+
+// Calls `read` with each line that isn't blank. A refusal says which line it's about.
+fn each_line(body: Body, read: fn(Str) fails Refusal) {
+  for index, line in body {
+    {
+      text = line.utf8() else fail words.expected("UTF-8")
+      if not text.is_blank() { read(text) }
+    } catch refusal {
+      fail Refusal(refusal.code, "line {index + 1}: {refusal.explanation}")
+    }
+  }
+}
+
+fn set_once<T: Copy>(edit slot: T?, take value: T) {
+  if slot is not none { fail Refusal(:syntax, "that was already given") }
+  slot = some(value)
+}
+
+fn missing(key: Str) -> Refusal { words.expected("a line for {key}") }
+
+// Every line is required, since a default would quietly change what clients pay.
+pub fn overtime_rules(body: Body) -> Rules {
+  var normal_day: Allowance? = none
+  var normal_week: Allowance? = none
+  var longest_break: Allowance? = none
+  var rest_days: List<Weekday>? = none, night: (time.TimeOfDay, time.TimeOfDay)? = none
+  var regular: Percents? = none, overtime: Percents? = none
+  var rest_day: Percents? = none, holiday: Percents? = none
+  each_line(body, line => {
+    parts = line.words().list()
+    match parts[..] {
+      ["normal-day", hours] => set_once(edit normal_day, words.hours(hours))
+      ["normal-week", hours] => set_once(edit normal_week, words.hours(hours))
+      ["longest-break", hours] => set_once(edit longest_break, words.hours(hours))
+      ["rest-days", ..] => set_once(edit rest_days, parts[1..].map(day => words.weekday(day)))
+      ["night", start, end] =>
+        set_once(edit night, (words.time_of_day(start), words.time_of_day(end)))
+      ["regular", by_day, at_night] => set_once(edit regular, percents(by_day, at_night))
+      ["overtime", by_day, at_night] => set_once(edit overtime, percents(by_day, at_night))
+      ["rest-day", by_day, at_night] => set_once(edit rest_day, percents(by_day, at_night))
+      ["holiday", by_day, at_night] => set_once(edit holiday, percents(by_day, at_night))
+      else => fail words.expected("an overtime rule, such as normal-day 8:00")
+    }
+  })
+
+  (night_starts, night_ends) = night else fail missing("night")
+  Rules {
+    normal_day: normal_day else fail missing("normal-day"),
+    normal_week: normal_week else fail missing("normal-week"),
+    longest_break: longest_break else fail missing("longest-break"),
+    rest_days: rest_days else fail missing("rest-days"),
+    night_starts,
+    night_ends,
+    regular: regular else fail missing("regular"),
+    overtime: overtime else fail missing("overtime"),
+    rest_day: rest_day else fail missing("rest-day"),
+    holiday: holiday else fail missing("holiday"),
+  }
+}
+
+fn percents(by_day: Str, at_night: Str) -> Percents {
+  Percents { by_day: words.percent(by_day), at_night: words.percent(at_night) }
+}

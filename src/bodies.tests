@@ -1,0 +1,28 @@
+import ./samples { vietnam, vietnam_text }
+
+fn body(text: Str) -> Body { text.lines().map(line => copy line.bytes) }
+
+fn rules_refusal(text: Str) -> Text {
+  _ = overtime_rules(body(text)) catch refusal { return refusal.explanation }
+  "accepted"
+}
+
+test "overtime rules are read in any order" {
+  expect overtime_rules(body(vietnam_text)) == vietnam()
+  expect overtime_rules(body(vietnam_text).reversed()) == vietnam()
+}
+
+test "no overtime rule may be left out or repeated" {
+  lines = vietnam_text.lines()
+  line = lines[each(0..9)]
+  expect rules_refusal(lines.filter(other => other != line).join("\n"))
+    == "expected a line for {line.cut(' ').0}"
+  expect rules_refusal("{vietnam_text}\n\n{line}") == "line 11: that was already given"
+}
+
+test "a rule's values are checked" {
+  hours = each("8", "8:60", "8:5", "-1:00", "1000001:00", "9223372036854775807:00")
+  expect rules_refusal("normal-day {hours}") == "line 1: expected hours and minutes such as 8:00"
+  expect rules_refusal("holiday 1001 0") == "line 1: expected a percentage up to 1000"
+  expect rules_refusal("rest-days sunday") == "line 1: expected a weekday such as sun"
+}

@@ -89,7 +89,13 @@ pub fn MinuteSet.of(spans: [Span]) -> MinuteSet {
 }
 
 // How many of the set's minutes are earlier than `limit`.
+pub spec fn MinuteSet.minutes_before(self, limit: Int) -> Int {
+  @spans.sum(span => min(span.end, limit) - min(span.start, limit))
+}
+
 pub fn MinuteSet.count_before(self, limit: Minute) -> Int {
+  claim result == @minutes_before(limit)
+
   @spans.sum(span => min(span.end, limit) - min(span.start, limit))
 }
 

@@ -1,7 +1,9 @@
 // Parses the multi-line bodies of requests.
 import time
+import ./contract { Contract, Rate }
 import ./minutes { Allowance }
-import ./overtime { Percents, Rules, Weekday }
+import ./names { Name }
+import ./overtime { Percent, Percents, Rules, Weekday }
 import ./refusal { Refusal }
 import ./words
 
@@ -20,9 +22,11 @@ fn each_line(body: Body, read: fn(Str) fails Refusal) {
 }
 
 fn set_once<T: Copy>(edit slot: T?, take value: T) {
-  if slot is not none { fail Refusal(:syntax, "that was already given") }
+  if slot is not none { fail repeated() }
   slot = some(value)
 }
+
+fn repeated() -> Refusal { Refusal(:syntax, "that was already given") }
 
 fn missing(key: Str) -> Refusal { words.expected("a line for {key}") }
 
@@ -68,4 +72,24 @@ pub fn overtime_rules(body: Body) -> Rules {
 
 fn percents(by_day: Str, at_night: Str) -> Percents {
   Percents { by_day: words.percent(by_day), at_night: words.percent(at_night) }
+}
+
+pub fn contract_terms(body: Body) -> Contract {
+  var rates = Map<Name, Rate>(), holiday_extra: Percent? = none
+  var day_cap: Allowance? = none, period_cap: Allowance? = none
+  each_line(body, line => {
+    match line.words().list()[..] {
+      ["rate", person, rate] => {
+        name = words.name(person)
+        if rates.has(name) { fail repeated() }
+        rates[name] = words.rate(rate)
+      }
+      ["day-cap", hours] => set_once(edit day_cap, words.hours(hours))
+      ["period-cap", hours] => set_once(edit period_cap, words.hours(hours))
+      ["holiday-extra", percent] => set_once(edit holiday_extra, words.percent(percent))
+      else => fail words.expected("a contract term, such as rate lan 2500")
+    }
+  })
+
+  Contract { rates, day_cap, period_cap, holiday_extra: holiday_extra else 0 }
 }

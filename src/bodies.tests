@@ -26,3 +26,11 @@ test "a rule's values are checked" {
   expect rules_refusal("holiday 1001 0") == "line 1: expected a percentage up to 1000"
   expect rules_refusal("rest-days sunday") == "line 1: expected a weekday such as sun"
 }
+
+test "a contract has one rate for each person, and its caps are optional" {
+  expect contract_terms(body("rate lan 2500\nperiod-cap 160:30\nrate minh 0"))
+    == Contract { rates: Map.of_pairs([("lan", 2500), ("minh", 0)]), period_cap: 160 * 60 + 30 }
+  expect contract_terms(body("rate lan 1\nrate lan 2")) fails Refusal { code: :syntax, .. }
+  expect contract_terms(body("rate Lan 1")) fails Refusal { code: :syntax, .. }
+  expect contract_terms(body("rate lan 1000000001")) fails Refusal { code: :syntax, .. }
+}

@@ -74,6 +74,18 @@ test "QUIT, a line that isn't a command and a line that's too long close the con
   })
 }
 
+test "a project needs a client, and a contract needs a project" {
+  with_server(() => {
+    contract = "CONTRACT web 2027-01\nrate lan 6000\n."
+    expect send("admin", "HOLIDAY acme 2027-01-18 yes") == "ERR missing there's no client acme"
+    expect send("admin", "PROJECT web acme hoa") == "ERR missing there's no client acme"
+    expect send("admin", contract) == "ERR missing there's no project web"
+    for request in [acme, "HOLIDAY acme 2027-01-18 yes", "PROJECT web acme hoa", contract] {
+      expect send("admin", request) == "OK"
+    }
+  })
+}
+
 test "a body may arrive in pieces" {
   with_server(() => {
     expect send("admin", "RULES 2027-01-04") == ""

@@ -1,21 +1,32 @@
 // Parses a request. README.md lists the commands.
+import time
 import ./bodies { Body }
-import ./calendar { Calendar }
+import ./calendar { Calendar, Period }
+import ./contract { Contract }
 import ./names { Name }
 import ./overtime { Rules }
 import ./refusal { Refusal }
-import ./state { Client }
+import ./state { Client, Project }
 import ./week { Week }
 import ./words
 
 // A change to the terms that work is billed under.
-pub type Setting = client(name: Name, client: Client) | rules(from: Week, rules: Rules)
+pub type Setting =
+  | rules(from: Week, rules: Rules)
+  | firm_holiday(date: time.Date, is_holiday: Bool)
+  | client(name: Name, client: Client)
+  | client_holiday(client: Name, date: time.Date, is_holiday: Bool)
+  | project(name: Name, project: Project)
+  | contract(project: Name, from: Period, contract: Contract)
 
 pub type Request = set(Setting) | quit
 
 table Verb | has_body: Bool | arguments: Str {
   client   | false          | " name zone day-starts period-starts currency"
   rules    | true           | " monday"
+  holiday  | false          | " [client] date yes|no"
+  project  | false          | " name client lead"
+  contract | true           | " project period"
   quit     | false          | ""
 }
 
@@ -48,6 +59,15 @@ pub fn parse(line: [u8], body: Body) -> Request {
       :set(:client(words.name(name), Client { calendar, currency: words.currency(currency) }))
     }
     (:rules, [monday]) => :set(:rules(words.monday(monday), bodies.overtime_rules(body)))
+    (:holiday, [date, answer]) => :set(:firm_holiday(words.date(date), words.yes_or_no(answer)))
+    (:holiday, [client, date, answer]) =>
+      :set(:client_holiday(words.name(client), words.date(date), words.yes_or_no(answer)))
+    (:project, [name, client, lead]) => :set(:project(words.name(name), Project {
+      client: words.name(client),
+      lead: words.name(lead),
+    }))
+    (:contract, [project, period]) =>
+      :set(:contract(words.name(project), words.period(period), bodies.contract_terms(body)))
     (:quit, []) => :quit
     else => fail words.expected("{verb.name.upper_ascii()}{verb.arguments}")
   }

@@ -5,6 +5,7 @@ pub type Code =
   | syntax     // A word or a line is malformed, or out of range.
   | login      // The connection didn't begin with a valid LOGIN.
   | forbidden  // This user may not do that.
+  | missing    // There's no such client, project, entry or adjustment.
 
 // The client gets "ERR", the code and the explanation.
 pub data Refusal { code: Code, explanation: Text }

@@ -1,19 +1,28 @@
 // The saved data, and the rules that every change to it has to follow.
+import time
 import server/saved_state
 import server/store
-import ./calendar { Calendar }
+import ./calendar { Calendar, Period }
+import ./contract { Contract }
 import ./names { Name }
 import ./overtime { Rules }
+import ./refusal { Refusal }
 import ./week { Week }
 
 pub type Currency = Text where it.size == 3 and it.bytes.all(c => c is 'A'..='Z')
 pub data Client { calendar: Calendar, currency: Currency }
+pub data Project { client: Name, lead: Name }
+pub data Holiday {}
 
 pub type State {
   pub clients: store.Table<Name, Client> = store.Table(),
+  pub projects: store.Table<Name, Project> = store.Table(),
+  pub firm_holidays: store.Table<time.Date, Holiday> = store.Table(),
+  pub client_holidays: store.Table<(Name, time.Date), Holiday> = store.Table(),
 
-  // Each set of rules holds from its week until the next set's.
+  // Each set of rules, and each of a project's contracts, holds until the next one begins.
   pub overtime_rules: store.Table<Week, Rules> = store.Table(),
+  pub contracts: store.Table<(Name, Period), Contract> = store.Table(),
 }
 
 pub State is store.Tables
@@ -22,4 +31,12 @@ pub const database = saved_state.Database<State>.new()
 
 pub State is saved_state.Stored {
   fn rules(_before: State, _after: State, edit _tx: saved_state.Tx) {}
+}
+
+pub fn State.client(self, name: Name) -> Client {
+  @clients.get(name) else fail Refusal(:missing, "there's no client {name}")
+}
+
+pub fn State.project(self, name: Name) -> Project {
+  @projects.get(name) else fail Refusal(:missing, "there's no project {name}")
 }

@@ -1,6 +1,7 @@
 // Parses single words of a request. A word is never echoed, since it could hold anything.
 import time
-import ./calendar { DayOfMonth, ZoneName }
+import ./calendar { DayOfMonth, Period, ZoneName }
+import ./contract { Rate }
 import ./minutes { Allowance }
 import ./names { Name }
 import ./overtime { Percent, Weekday }
@@ -15,6 +16,11 @@ pub fn name(word: Str) -> Name {
 }
 
 pub fn number(word: Str) -> Int { word.parse_digits(10) else fail expected("a whole number") }
+
+pub fn yes_or_no(word: Str) -> Bool {
+  if word is not "yes" | "no" { fail expected("yes or no") }
+  word == "yes"
+}
 
 pub fn currency(word: Str) -> Currency {
   Currency.of(word) else fail expected("a currency such as USD")
@@ -39,6 +45,14 @@ pub fn date(word: Str) -> time.Date {
 }
 
 pub fn monday(word: Str) -> Week { Week.of(date(word)) else fail expected("a Monday") }
+
+pub fn period(word: Str) -> Period {
+  time.YearMonth.parse(word) else fail expected("a billing period such as 2027-01")
+}
+
+pub fn rate(word: Str) -> Rate {
+  Rate.of(number(word)) else fail expected("a rate up to 1000000000")
+}
 
 pub fn weekday(word: Str) -> Weekday {
   index = ["mon", "tue", "wed", "thu", "fri", "sat", "sun"].find(word)

@@ -1,0 +1,79 @@
+// The lines of a statement or an adjustment.
+import time
+import ./calendar { Period }
+import ./contract { Rate }
+import ./names { Name }
+import ./overtime { Kind }
+
+// An overtime percentage, plus any extra for a client's holiday.
+pub type TotalPercent = Int where 0 <= it <= 2_000
+
+// All that the minutes on one line have in common.
+pub data Label {
+  person: Name,
+  worked_on: time.Date,  // by the firm's calendar
+  billed_on: time.Date,  // by the client's
+  period: Period,
+  kind: Kind,
+  is_night: Bool,
+  is_client_holiday: Bool,
+  is_over_cap: Bool,
+  rate: Rate,
+  percent: TotalPercent,
+}
+
+// The amount is in the currency's smallest unit. In an adjustment, either may be negative.
+pub data Charge { minutes: Int = 0, amount: Int = 0 }
+
+// A line is rounded once, when all its minutes have been counted, and a half is rounded up.
+pub fn Label.charge_for(self, minutes: Size) -> Charge {
+  spec exact = minutes * @rate * @percent  // in 6,000ths of a unit
+
+  claim result.minutes == minutes
+  claim if @is_over_cap {
+    result.amount == 0
+  } else {
+    -3_000 < result.amount * 6_000 - exact <= 3_000
+  }
+
+  if @is_over_cap { return Charge { minutes } }
+  Charge { minutes, amount: (minutes * @rate * @percent + 3_000) / 6_000 }
+}
+
+pub data Lines { charges: Map<Label, Charge> = Map() }
+
+pub fn Lines.charge(self, label: Label) -> Charge { @charges.get(label) else Charge {} }
+
+pub fn Lines.amount(self) -> Int {
+  claim result == total(self)
+
+  @charges.values().sum(charge => charge.amount)
+}
+
+pub spec fn total(lines: Lines) -> Int { lines.charges.values().sum(charge => charge.amount) }
+
+// The lines that turn what was billed into what should have been.
+pub fn difference(billed: Lines, corrected: Lines) -> Lines {
+  // **Adjustments.** What was billed plus the difference is the corrected total, line by line.
+  claim total(billed) + total(result) == total(corrected)
+  claim every label: Label {
+    billed.charge(label).amount + result.charge(label).amount == corrected.charge(label).amount
+      and billed.charge(label).minutes + result.charge(label).minutes
+        == corrected.charge(label).minutes
+  }
+
+  // A line that hasn't changed isn't repeated.
+  claim every _, charge in result.charges { charge != Charge {} }
+
+  var charges = copy corrected.charges
+  for label, before in billed.charges {
+    after = charges.get(label) else Charge {}
+    charges[label] = Charge {
+      minutes: after.minutes - before.minutes,
+      amount: after.amount - before.amount,
+    }
+  }
+
+  charges.retain((_, charge) => charge != Charge {})
+  Lines { charges }
+}

@@ -1,0 +1,35 @@
+import ./samples { date }
+
+fn label(person: Name, rate: Rate = 6_000) -> Label {
+  day = date("2027-01-04")
+  Label {
+    person,
+    worked_on: day,
+    billed_on: day,
+    period: day.year_month(),
+    kind: :regular,
+    is_night: false,
+    is_client_holiday: false,
+    is_over_cap: false,
+    rate,
+    percent: 100,
+  }
+}
+
+fn lines(minutes: [(Label, Size)]) -> Lines {
+  Lines { charges: Map.of(minutes, ((each, count)) => (each, each.charge_for(count))) }
+}
+
+test "a line is rounded to the nearest unit, with a half going up" {
+  expect [29, 30, 89, 90].map(count => label("lan", 1).charge_for(count).amount) == [0, 1, 1, 2]
+}
+
+test "a difference has only what was added, changed or removed" {
+  billed = lines([(label("an"), 60), (label("lan"), 60), (label("minh"), 60)])
+  corrected = lines([(label("an"), 60), (label("lan"), 45), (label("thu"), 5)])
+  expect difference(billed, corrected).charges == Map.of_pairs([
+    (label("lan"), Charge { minutes: -15, amount: -1_500 }),
+    (label("minh"), Charge { minutes: -60, amount: -6_000 }),
+    (label("thu"), Charge { minutes: 5, amount: 500 }),
+  ])
+}

@@ -14,7 +14,7 @@ pub data Contract {
 }
 
 // One person's work on one of the client's days. It's billable from the day's start until `end`.
-pub data Stint { person: Name, work: read MinuteSet, end: Minute }
+pub data Stint { person: Name, work: MinuteSet, end: Minute }
 
 pub fn Stint.size(self, day: Span) -> Int { @work.count_between(day.start, @end) }
 
@@ -56,7 +56,7 @@ pub fn share_allowance(stints: [Stint], day: Span, allowance: Allowance) -> List
 fn size_by(stints: [Stint], day: Span, time: Minute) -> Int {
   claim result == stints.sum(stint => billable(stint, day, time))
 
-  stints.sum(stint => stint.ended_by(time).size(day))
+  stints.sum(stint => stint.work.count_between(day.start, min(stint.end, time)))
 }
 
 proof fn nothing_is_done_by_the_start(stints: [Stint], day: Span) {

@@ -6,6 +6,7 @@ pub type Code =
   | login      // The connection didn't begin with a valid LOGIN.
   | forbidden  // This user may not do that.
   | missing    // There's no such client, project, entry or adjustment.
+  | no_terms   // Work can't be priced, for lack of overtime rules, a contract or a rate.
 
 // The client gets "ERR", the code and the explanation.
 pub data Refusal { code: Code, explanation: Text }

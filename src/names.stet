@@ -7,3 +7,6 @@ pub type Name = Text where is_name(it)
 fn is_name(text: Str) -> Bool {
   1 <= text.size <= 64 and text.bytes.all(c => c is 'a'..='z' | '0'..='9' | '-' | '_' | '.')
 }
+
+// A remark on an entry, or the reason for an adjustment. It's safe to put on a line of a reply.
+pub type Note = Text where not it.chars.any(c => c.is_unsafe_to_print())

@@ -7,6 +7,7 @@ pub type Code =
   | forbidden  // This user may not do that.
   | missing    // There's no such client, project, entry or adjustment.
   | no_terms   // Work can't be priced, for lack of overtime rules, a contract or a rate.
+  | outside    // A time isn't inside the week or the entry.
 
 // The client gets "ERR", the code and the explanation.
 pub data Refusal { code: Code, explanation: Text }

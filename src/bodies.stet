@@ -1,8 +1,8 @@
 // Parses the multi-line bodies of requests.
 import time
 import ./contract { Contract, Rate }
-import ./minutes { Allowance }
-import ./names { Name }
+import ./minutes { Allowance, Span }
+import ./names { Name, Note }
 import ./overtime { Percent, Percents, Rules, Weekday }
 import ./refusal { Refusal }
 import ./words
@@ -92,4 +92,22 @@ pub fn contract_terms(body: Body) -> Contract {
   })
 
   Contract { rates, day_cap, period_cap, holiday_extra: holiday_extra else 0 }
+}
+
+pub data Submission { person: Name, span: Span, note: Note }
+
+pub fn submissions(body: Body) -> List<Submission> {
+  var found = List<Submission>()
+  each_line(body, line => {
+    [person, start, end, ..] =
+      line.words().list() else fail words.expected("person start end [note]")
+    found.push(Submission {
+      person: words.name(person),
+      span: words.span(start, end),
+      note: words.note(words.after(line, 3)),
+    })
+  })
+
+  if found.is_empty() { fail words.expected("at least one entry") }
+  found
 }

@@ -1,4 +1,4 @@
-import ./samples { vietnam, vietnam_text }
+import ./samples { january, vietnam, vietnam_text }
 
 fn body(text: Str) -> Body { text.lines().map(line => copy line.bytes) }
 
@@ -33,4 +33,24 @@ test "a contract has one rate for each person, and its caps are optional" {
   expect contract_terms(body("rate lan 1\nrate lan 2")) fails Refusal { code: :syntax, .. }
   expect contract_terms(body("rate Lan 1")) fails Refusal { code: :syntax, .. }
   expect contract_terms(body("rate lan 1000000001")) fails Refusal { code: :syntax, .. }
+}
+
+test "an entry's note is the rest of its line" {
+  found = submissions(body(" lan  2027-01-04T09:00\t2027-01-04T10:00  Sửa lỗi  đăng nhập "))
+  expect found
+    == [Submission { person: "lan", span: january(4, 9, 10), note: "Sửa lỗi  đăng nhập" }]
+}
+
+test "a malformed entry is refused" {
+  line = each(
+    "",
+    "lan 2027-01-04T09:00",
+    "lan 2027-01-04T09:00 2027-01-04T09:00",
+    "lan 2027-01-04T10:00 2027-01-04T09:00",
+    "lan 2027-02-30T09:00 2027-03-04T10:00",
+    "lan 2027-01-04T09:00 9999-01-04T10:00",
+    "lan 2027-01-04T09:00 2027-01-04T10:00:30",
+    "lan 2027-01-04T09:00 2027-01-04T10:00 a\rOK",
+  )
+  expect submissions(body(line)) fails Refusal { code: :syntax, .. }
 }

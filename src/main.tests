@@ -1,6 +1,7 @@
 // These tests run the real main on a simulated network, disk and clock.
-import server/scenarios { checkpoint, send_sigterm, set_disk_fault, write_bytes }
-import ./samples { vietnam_text }
+import server/scenarios { checkpoint, power_loss, send_sigterm, set_disk_fault, start, write_bytes }
+import ./samples { january, vietnam_text }
+import ./week { show_span }
 
 with scenarios
 
@@ -124,5 +125,93 @@ test "a shutdown doesn't wait for an idle client" {
     send_sigterm()
     expect since.exit_codes() == [0]
     expect checkpoint().at - since.at < 1000
+  })
+}
+
+// ## Drafts
+
+// Hoa leads web and Tuan leads app, and each has the week of 4 January open. Every rate makes a
+// regular minute cost 100.
+fn with_projects(scenario: fn()) {
+  with_server(() => {
+    for request in [
+      "RULES 2026-12-28\n{vietnam_text}\n.",
+      acme,
+      "CLIENT sakura Asia/Tokyo 00:00 21 JPY",
+      "PROJECT web acme hoa",
+      "PROJECT app sakura tuan",
+      "CONTRACT web 2026-12\nrate lan 6000\nrate minh 6000\n.",
+      "CONTRACT app 2026-12\nrate lan 6000\nrate minh 6000\n.",
+    ] {
+      expect send("admin", request) == "OK"
+    }
+
+    expect send("hoa", "OPEN web 2027-01-04") == "OK open"
+    expect send("tuan", "OPEN app 2027-01-04") == "OK open"
+    scenario()
+  })
+}
+
+// Some of Lan's hours on a day in January.
+fn lan(day: Int, from_hour: Int, to_hour: Int) -> Text {
+  "lan {show_span(january(day, from_hour, to_hour))}"
+}
+
+fn submit(connection: Str, entries: [Text]) -> Text {
+  send(connection, "SUBMIT\n{entries.join("\n")}\n.")
+}
+
+test "a lead submits entries and edits them, and the draft outlives a power failure" {
+  with_projects(() => {
+    expect submit("hoa", ["{lan(4, 8, 18)} login page", lan(5, 8, 9)]) == "OK entries 1 to 2"
+    expect send("hoa", "CUT 1 2027-01-04T12:00 2027-01-04T14:00") == "OK entry 3"
+    expect send("hoa", "SPLIT 1 2027-01-04T09:00") == "OK entry 4"
+    expect send("hoa", "DROP 2") == "OK"
+    expect send("hoa", "BREAK {lan(4, 12, 14)}") == "OK"
+
+    power_loss()
+    start([])
+    sign_in("later", "hoa")
+    expect send("later", "OPEN web 2027-01-04") == "OK open"
+    expect send("later", "ENTRIES") == """
+      * entry 1 lan 2027-01-04T08:00 2027-01-04T09:00 login page
+      * entry 4 lan 2027-01-04T09:00 2027-01-04T12:00 login page
+      * entry 3 lan 2027-01-04T14:00 2027-01-04T18:00 login page
+      * break lan 2027-01-04T12:00 2027-01-04T14:00
+      OK 4
+      """
+    expect send("later", "DISCARD") == "OK"
+    expect send("later", "ENTRIES") == "OK 0"
+  })
+}
+
+test "a submission is taken whole or not at all" {
+  with_projects(() => {
+    expect submit("hoa", [lan(4, 8, 9), "lan"])
+      == "ERR syntax line 2: expected person start end [note]"
+    expect submit("hoa", [lan(4, 8, 9), lan(10, 23, 25)])
+      == "ERR outside 2027-01-10T23:00 2027-01-11T01:00 isn't inside the week of 2027-01-04"
+    _ = write_bytes("hoa", "SUBMIT\n{lan(4, 8, 9)}\n", 1s)
+    scenarios.close("hoa")
+
+    expect send("admin", "OPEN web 2027-01-04") == "OK open"
+    expect send("admin", "ENTRIES") == "OK 0"
+  })
+}
+
+test "a refused OPEN leaves no week open" {
+  with_projects(() => {
+    expect send("hoa", each("OPEN app 2027-01-04", "OPEN web 2027-01-12", "OPEN"))
+      .starts_with("ERR")
+    expect submit("hoa", [lan(4, 8, 9)]) == "ERR no-week OPEN a week first"
+  })
+}
+
+test "a lead who loses a project can't use a week that they had open" {
+  with_projects(() => {
+    expect send("admin", "PROJECT web acme tuan") == "OK"
+    for request in ["ENTRIES", "DISCARD", "OPEN web 2027-01-04"] {
+      expect send("hoa", request) == "ERR forbidden you don't lead web"
+    }
   })
 }

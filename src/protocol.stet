@@ -1,12 +1,13 @@
 // Parses a request. README.md lists the commands.
 import time
-import ./bodies { Body }
+import ./bodies { Body, Submission }
 import ./calendar { Calendar, Period }
 import ./contract { Contract }
+import ./minutes { Minute, Span }
 import ./names { Name }
 import ./overtime { Rules }
 import ./refusal { Refusal }
-import ./state { Client, Project }
+import ./state { Client, Project, WeekKey }
 import ./week { Week }
 import ./words
 
@@ -19,19 +20,39 @@ pub type Setting =
   | project(name: Name, project: Project)
   | contract(project: Name, from: Period, contract: Contract)
 
-pub type Request = set(Setting) | quit
+// A change to the entries of the open week.
+pub type Edit =
+  | submit(List<Submission>)
+  | drop(id: Int)
+  | split(id: Int, at: Minute)
+  | cut(id: Int, unwanted: Span)
+  | confirm_break(person: Name, span: Span)
 
-table Verb | has_body: Bool | arguments: Str {
-  client   | false          | " name zone day-starts period-starts currency"
-  rules    | true           | " monday"
-  holiday  | false          | " [client] date yes|no"
-  project  | false          | " name client lead"
-  contract | true           | " project period"
-  quit     | false          | ""
+// Commands change the open week, and queries read it.
+pub type Command = change(Edit) | discard
+pub type Query = entries
+
+pub type Request = set(Setting) | open(WeekKey) | command(Command) | query(Query) | quit
+
+pub table Verb | has_body: Bool | arguments: Str {
+  client       | false          | " name zone day-starts period-starts currency"
+  rules        | true           | " monday"
+  holiday      | false          | " [client] date yes|no"
+  project      | false          | " name client lead"
+  contract     | true           | " project period"
+  open         | false          | " project monday"
+  submit       | true           | ""
+  drop         | false          | " entry"
+  split        | false          | " entry time"
+  cut          | false          | " entry start end"
+  break        | false          | " person start end"
+  discard      | false          | ""
+  entries      | false          | ""
+  quit         | false          | ""
 }
 
 // Commands may be written in either case.
-fn verb_of(line: [u8]) -> Verb? {
+pub fn verb_of(line: [u8]) -> Verb? {
   Verb.from_name(try (try line.words().first()).lower_ascii().utf8())
 }
 
@@ -68,6 +89,15 @@ pub fn parse(line: [u8], body: Body) -> Request {
     }))
     (:contract, [project, period]) =>
       :set(:contract(words.name(project), words.period(period), bodies.contract_terms(body)))
+    (:open, [project, monday]) => :open((words.name(project), words.monday(monday)))
+    (:submit, []) => :command(:change(:submit(bodies.submissions(body))))
+    (:drop, [id]) => :command(:change(:drop(words.number(id))))
+    (:split, [id, at]) => :command(:change(:split(words.number(id), words.minute(at))))
+    (:cut, [id, start, end]) => :command(:change(:cut(words.number(id), words.span(start, end))))
+    (:break, [person, start, end]) =>
+      :command(:change(:confirm_break(words.name(person), words.span(start, end))))
+    (:discard, []) => :command(:discard)
+    (:entries, []) => :query(:entries)
     (:quit, []) => :quit
     else => fail words.expected("{verb.name.upper_ascii()}{verb.arguments}")
   }

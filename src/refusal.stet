@@ -8,6 +8,8 @@ pub type Code =
   | missing    // There's no such client, project, entry or adjustment.
   | no_terms   // Work can't be priced, for lack of overtime rules, a contract or a rate.
   | outside    // A time isn't inside the week or the entry.
+  | no_week    // The connection has no week open.
+  | full       // The request is over one of the quotas.
 
 // The client gets "ERR", the code and the explanation.
 pub data Refusal { code: Code, explanation: Text }

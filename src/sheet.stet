@@ -13,6 +13,10 @@ pub data Timecard { entries: List<Entry> = [], breaks: List<Span> = [] }
 
 pub fn Timecard.spans(self) -> List<Span> { @entries.map(entry => entry.span) }
 
+pub fn Timecard.in_order(self) -> List<Entry> {
+  @entries.sorted_by(entry => (entry.span.start, entry.id))
+}
+
 // All that pricing is told about a timecard.
 pub fn Timecard.work(self) -> MinuteSet { MinuteSet.of(@spans()) }
 

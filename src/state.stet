@@ -7,12 +7,16 @@ import ./contract { Contract }
 import ./names { Name }
 import ./overtime { Rules }
 import ./refusal { Refusal }
+import ./sheet { Sheet }
 import ./week { Week }
 
 pub type Currency = Text where it.size == 3 and it.bytes.all(c => c is 'A'..='Z')
 pub data Client { calendar: Calendar, currency: Currency }
 pub data Project { client: Name, lead: Name }
 pub data Holiday {}
+
+// A project, and one of its weeks.
+pub type WeekKey = (Name, Week)
 
 pub type State {
   pub clients: store.Table<Name, Client> = store.Table(),
@@ -23,6 +27,9 @@ pub type State {
   // Each set of rules, and each of a project's contracts, holds until the next one begins.
   pub overtime_rules: store.Table<Week, Rules> = store.Table(),
   pub contracts: store.Table<(Name, Period), Contract> = store.Table(),
+
+  // What leads are working on. Nothing is billed from here.
+  pub drafts: store.Table<WeekKey, Sheet> = store.Table(),
 }
 
 pub State is store.Tables
@@ -40,3 +47,5 @@ pub fn State.client(self, name: Name) -> Client {
 pub fn State.project(self, name: Name) -> Project {
   @projects.get(name) else fail Refusal(:missing, "there's no project {name}")
 }
+
+pub fn State.draft(self, key: WeekKey) -> Sheet { @drafts.get(key) else Sheet {} }

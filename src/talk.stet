@@ -5,12 +5,10 @@ import net
 import server/auth_throttle
 import server/config
 import server/listener
-import server/rules
 import ./bodies { Body }
 import ./protocol
 import ./refusal { Refusal }
-import ./state { database }
-import ./terms
+import ./session { Reply, Session }
 
 const max_line_size = 512
 const max_body_lines = 10_000
@@ -22,8 +20,6 @@ pub const options: listener.Options = listener.Options {
   files_per_connection: 0,
 }
 
-data Reply { text: Text, is_last: Bool = false }
-
 pub fn handle_connection(edit connection: listener.Connection, tokens: config.Tokens) {
   connection.mark_idle()
   first_line = connection.read_line(max_line_size)
@@ -32,11 +28,12 @@ pub fn handle_connection(edit connection: listener.Connection, tokens: config.To
   }
 
   connection.send("OK {user}\n")
+  var session = Session { user }
   loop {
     connection.mark_idle()  // A shutdown doesn't wait for a connection that is between requests.
     line = connection.read_line(max_line_size)
     body = if protocol.has_body(line) { read_body(edit connection) } else { Body() }
-    reply = respond(user, line, body) catch e {
+    reply = session.respond(line, body) catch e {
       match e {
         // A client that sends no command may be speaking another protocol.
         Refusal(refusal) => Reply { text: refusal.reply(), is_last: refusal.code is :unknown }
@@ -69,16 +66,6 @@ fn sign_in(socket: net.Conn, line: [u8], tokens: config.Tokens) -> Text {
     :invalid => fail Refusal(:login, "that token isn't valid")
     :try_later => fail Refusal(:login, "try again later")
   }
-}
-
-fn respond(user: Str, line: [u8], body: Body) -> Reply {
-  text = match protocol.parse(line, body) {
-    :set(setting) =>
-      database.change(rules.no_caller(), (state, _) => terms.set(edit state, user, setting))
-    :quit => return Reply { text: "OK bye", is_last: true }
-  }
-
-  Reply { text }
 }
 
 fn report_failed_save(failure: error.Error) -> Str {

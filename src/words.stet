@@ -2,17 +2,21 @@
 import time
 import ./calendar { DayOfMonth, Period, ZoneName }
 import ./contract { Rate }
-import ./minutes { Allowance }
-import ./names { Name }
+import ./minutes { Allowance, between, Minute, Span }
+import ./names { Name, Note }
 import ./overtime { Percent, Weekday }
 import ./refusal { Refusal }
 import ./state { Currency }
-import ./week { is_supported, Week }
+import ./week { is_supported, minute_at, Week }
 
 pub fn expected(what: Str) -> Refusal { Refusal(:syntax, "expected {what}") }
 
 pub fn name(word: Str) -> Name {
   Name.of(word) else fail expected("a name of up to 64 of a-z 0-9 - _ .")
+}
+
+pub fn note(text: Str) -> Note {
+  Note.of(text) else fail expected("text without control characters")
 }
 
 pub fn number(word: Str) -> Int { word.parse_digits(10) else fail expected("a whole number") }
@@ -45,6 +49,31 @@ pub fn date(word: Str) -> time.Date {
 }
 
 pub fn monday(word: Str) -> Week { Week.of(date(word)) else fail expected("a Monday") }
+
+// The year 2100 is allowed, since the last week ends in it.
+pub fn minute(word: Str) -> Minute {
+  if word.cut('T') is (day, some(clock))
+      and time.Date.read(day) is some(parsed)
+      and 2000 <= parsed.year <= 2100 {
+    return minute_at(parsed, time_of_day(clock))
+  }
+
+  fail expected("a time such as 2027-01-04T09:00")
+}
+
+pub fn span(start: Str, end: Str) -> Span {
+  between(minute(start), minute(end)) else fail expected("an end that's after the start")
+}
+
+// What follows a line's first few words.
+pub fn after(line: Str, count: Size) -> Str {
+  var rest = line.trim()
+  for _ in 0..count {
+    rest = rest.trim_prefix(rest.words().first() else "").trim_start()
+  }
+
+  rest
+}
 
 pub fn period(word: Str) -> Period {
   time.YearMonth.parse(word) else fail expected("a billing period such as 2027-01")

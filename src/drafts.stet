@@ -1,0 +1,61 @@
+// The commands that edit a week's draft. Each edits a copy of the State, which is discarded if the
+// command is refused, so none has to undo its earlier edits.
+import ./minutes { Span }
+import ./protocol { Edit }
+import ./refusal { Refusal }
+import ./sheet { max_items, Sheet }
+import ./state { State, WeekKey }
+import ./week { Week, week_span }
+
+// The most weeks of one project that may be in progress at once.
+const max_drafts = 100
+
+// Returns the reply.
+pub fn edit_draft(edit state: State, key: WeekKey, change: Edit) -> Text {
+  var sheet = state.draft(key)
+  reply = apply(edit sheet, key.1, change)
+  if sheet.size() > max_items {
+    fail Refusal(:full, "a week holds at most {max_items} entries and breaks")
+  }
+
+  save(edit state, key, sheet)
+  reply
+}
+
+pub fn discard(edit state: State, key: WeekKey) { state.drafts.remove(key) }
+
+fn save(edit state: State, key: WeekKey, take sheet: Sheet) {
+  state.drafts.put(key, sheet)
+  if state.drafts.count_under(key.0) > max_drafts {
+    fail Refusal(:full, "a project has at most {max_drafts} weeks in progress")
+  }
+}
+
+fn apply(edit sheet: Sheet, week: Week, change: Edit) -> Text {
+  match change {
+    :submit(submissions) => {
+      first_id = sheet.last_id + 1
+      for each in submissions {
+        check_inside(week, each.span)
+        _ = sheet.add(each.person, each.span, each.note)
+      }
+
+      return "OK entries {first_id} to {sheet.last_id}"
+    }
+    :drop(id) => sheet.drop(id)
+    :split(id, at) => return "OK entry {sheet.split(id, at)}"
+    :cut(id, unwanted) => if sheet.cut(id, unwanted) is some(second) { return "OK entry {second}" }
+    :confirm_break(person, span) => {
+      check_inside(week, span)
+      sheet.add_break(person, span)
+    }
+  }
+
+  "OK"
+}
+
+fn check_inside(monday: Week, span: Span) {
+  if not week_span(monday).contains(span) {
+    fail Refusal(:outside, "{week.show_span(span)} isn't inside the week of {monday}")
+  }
+}

@@ -1,0 +1,53 @@
+// What a signed-in connection remembers, and how it carries out a request.
+import server/rules
+import ./access
+import ./bodies { Body }
+import ./drafts
+import ./protocol
+import ./queries
+import ./refusal { Refusal }
+import ./state { database, State, WeekKey }
+import ./terms
+
+pub data Session { user: Text, open_week: WeekKey? = none }
+
+pub data Reply { text: Text, is_last: Bool = false }
+
+pub fn Session.respond(edit self, line: [u8], body: Body) -> Reply {
+  // If an OPEN is refused, the requests that were sent after it mustn't reach another week.
+  if protocol.verb_of(line) is some(:open) { @open_week = none }
+
+  text = match protocol.parse(line, body) {
+    :set(setting) =>
+      database.change(rules.no_caller(), (state, _) => terms.set(edit state, @user, setting))
+    :open(key) => {
+      access.check_lead(database.state(), @user, key.0)
+      @open_week = key
+      "OK open"
+    }
+    :command(command) => database.change(rules.no_caller(), (state, _) => {
+      key = @permitted_week(state)
+      match command {
+        :change(change) => drafts.edit_draft(edit state, key, change)
+        :discard => {
+          drafts.discard(edit state, key)
+          "OK"
+        }
+      }
+    })
+    :query(query) => {
+      state = database.state()
+      queries.about_week(state, @permitted_week(state), query)
+    }
+    :quit => return Reply { text: "OK bye", is_last: true }
+  }
+
+  Reply { text }
+}
+
+// The project may have been given to another lead since its week was opened.
+fn Session.permitted_week(self, state: State) -> WeekKey {
+  key = @open_week else fail Refusal(:no_week, "OPEN a week first")
+  access.check_lead(state, @user, key.0)
+  key
+}

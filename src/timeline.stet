@@ -1,0 +1,67 @@
+// One person's closed work in one week, across all projects. Statements are priced from here and
+// nowhere else, and a Timeline can't hold a minute twice.
+import server/store
+import ./minutes { covers, MinuteSet, Span }
+import ./names { Name }
+
+pub data Booking { project: Name, span: Span }
+
+pub type Timeline { pub readonly bookings: List<Booking> = [] }
+  claim every i in 1..@bookings.size { @bookings[i - 1].span.end <= @bookings[i].span.start }
+
+pub Timeline is store.Row
+
+pub fn Timeline.new() -> Timeline { Timeline {} }
+
+pub spec fn Timeline.gives(self, minute: Int, project: Name) -> Bool {
+  any booking in @bookings {
+    booking.project == project and booking.span.start <= minute < booking.span.end
+  }
+}
+
+// **Billing once.** No minute is in two bookings, whether of one project or of two.
+pub proof fn no_minute_is_booked_twice(timeline: Timeline, minute: Int, i: Size, j: Size) {
+  require i < j < timeline.bookings.size
+  claim not (timeline.bookings[i].span.has(minute) and timeline.bookings[j].span.has(minute)) by {
+    later_bookings_start_later(timeline, i, j)
+  }
+}
+
+proof fn later_bookings_start_later(timeline: Timeline, i: Int, j: Int) {
+  require 0 <= i < j < timeline.bookings.size
+  claim timeline.bookings[i].span.end <= timeline.bookings[j].span.start
+  decreases j
+
+  if i < j - 1 { later_bookings_start_later(timeline, i, j - 1) }
+}
+
+pub fn Timeline.work_on(self, project: Name) -> MinuteSet {
+  claim every minute: Int { covers(result.spans, minute) == @gives(minute, project) }
+
+  MinuteSet.of(@bookings.filter(booking => booking.project == project).map(booking => booking.span))
+}
+
+pub fn Timeline.all_work(self) -> MinuteSet { MinuteSet.of(@bookings.map(booking => booking.span)) }
+
+// Replaces a project's bookings. Returns none if another project has any of those minutes.
+pub fn Timeline.rebooked(self, project: Name, work: MinuteSet) -> Timeline? {
+  // The project gets just that work, and the others keep theirs.
+  claim if result is some(after) {
+    every minute: Int { after.gives(minute, project) == covers(work.spans, minute) }
+  }
+
+  claim if result is some(after) {
+    every minute: Int, other: Name {
+      other == project or after.gives(minute, other) == @gives(minute, other)
+    }
+  }
+
+  var bookings = @bookings.filter(booking => booking.project != project)
+  bookings.append(work.spans.map(span => Booking { project, span }))
+  bookings.sort_by(booking => booking.span.start)
+  for i in 1..bookings.size {
+    if bookings[i - 1].span.end > bookings[i].span.start { return none }
+  }
+
+  Timeline { bookings }
+}

@@ -1,5 +1,6 @@
 // The commands that edit a week's draft. Each edits a copy of the State, which is discarded if the
 // command is refused, so none has to undo its earlier edits.
+import ./issues { Issue }
 import ./minutes { Span }
 import ./protocol { Edit }
 import ./refusal { Refusal }
@@ -23,6 +24,15 @@ pub fn edit_draft(edit state: State, key: WeekKey, change: Edit) -> Text {
 }
 
 pub fn discard(edit state: State, key: WeekKey) { state.drafts.remove(key) }
+
+pub fn issues_in(state: State, key: WeekKey, sheet: Sheet) -> List<Issue> {
+  (project, monday) = key
+  longest_break = state.rules_for(monday).longest_break
+  sheet.people().flat_map(person => {
+    elsewhere = state.timeline(monday, person).apart_from(project)
+    issues.find(person, sheet.cards[person], elsewhere, longest_break)
+  })
+}
 
 fn save(edit state: State, key: WeekKey, take sheet: Sheet) {
   state.drafts.put(key, sheet)

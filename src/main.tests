@@ -185,6 +185,20 @@ test "a lead submits entries and edits them, and the draft outlives a power fail
   })
 }
 
+test "a lead resolves an overlap and a gap" {
+  with_projects(() => {
+    expect submit("hoa", [lan(4, 8, 11), lan(4, 10, 12), lan(4, 15, 17)]) == "OK entries 1 to 3"
+    expect send("hoa", "ISSUES") == """
+      * overlap lan 2027-01-04T10:00 2027-01-04T11:00 entry 2 entry 1
+      * gap lan 2027-01-04T12:00 2027-01-04T15:00
+      OK 2
+      """
+    expect send("hoa", "CUT 2 2027-01-04T10:00 2027-01-04T11:00") == "OK"
+    expect send("hoa", "BREAK {lan(4, 12, 15)}") == "OK"
+    expect send("hoa", "ISSUES") == "OK 0"
+  })
+}
+
 test "a submission is taken whole or not at all" {
   with_projects(() => {
     expect submit("hoa", [lan(4, 8, 9), "lan"])

@@ -88,6 +88,16 @@ pub fn MinuteSet.of(spans: [Span]) -> MinuteSet {
   MinuteSet { spans: merged }
 }
 
+// The stretches between one of the set's spans and the next.
+pub fn MinuteSet.holes(self) -> List<Span> {
+  var holes = List<Span>()
+  for i in 1..@spans.size {
+    holes.push(Span { start: @spans[i - 1].end, end: @spans[i].start })
+  }
+
+  holes
+}
+
 // How many of the set's minutes are earlier than `limit`.
 pub spec fn MinuteSet.minutes_before(self, limit: Int) -> Int {
   @spans.sum(span => min(span.end, limit) - min(span.start, limit))

@@ -30,7 +30,7 @@ pub type Edit =
 
 // Commands change the open week, and queries read it.
 pub type Command = change(Edit) | discard
-pub type Query = entries
+pub type Query = entries | issues
 
 pub type Request = set(Setting) | open(WeekKey) | command(Command) | query(Query) | quit
 
@@ -48,6 +48,7 @@ pub table Verb | has_body: Bool | arguments: Str {
   break        | false          | " person start end"
   discard      | false          | ""
   entries      | false          | ""
+  issues       | false          | ""
   quit         | false          | ""
 }
 
@@ -98,6 +99,7 @@ pub fn parse(line: [u8], body: Body) -> Request {
       :command(:change(:confirm_break(words.name(person), words.span(start, end))))
     (:discard, []) => :command(:discard)
     (:entries, []) => :query(:entries)
+    (:issues, []) => :query(:issues)
     (:quit, []) => :quit
     else => fail words.expected("{verb.name.upper_ascii()}{verb.arguments}")
   }

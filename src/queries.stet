@@ -1,4 +1,5 @@
 // The commands that only read. A reply's lines each begin with "* ", until the last.
+import ./drafts
 import ./protocol { Query }
 import ./sheet { Sheet }
 import ./state { State, WeekKey }
@@ -7,6 +8,10 @@ import ./week { show_span }
 pub fn about_week(state: State, key: WeekKey, query: Query) -> Text {
   match query {
     :entries => entries(state.draft(key))
+    :issues => {
+      found = drafts.issues_in(state, key, state.draft(key))
+      listing(found.map(issue => issue.line()), "{found.size}")
+    }
   }
 }
 

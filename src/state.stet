@@ -8,6 +8,7 @@ import ./names { Name }
 import ./overtime { Rules }
 import ./refusal { Refusal }
 import ./sheet { Sheet }
+import ./timeline { Timeline }
 import ./week { Week }
 
 pub type Currency = Text where it.size == 3 and it.bytes.all(c => c is 'A'..='Z')
@@ -30,6 +31,9 @@ pub type State {
 
   // What leads are working on. Nothing is billed from here.
   pub drafts: store.Table<WeekKey, Sheet> = store.Table(),
+
+  // Each person's closed work, by week.
+  pub timelines: store.Table<(Week, Name), Timeline> = store.Table(),
 }
 
 pub State is store.Tables
@@ -49,3 +53,13 @@ pub fn State.project(self, name: Name) -> Project {
 }
 
 pub fn State.draft(self, key: WeekKey) -> Sheet { @drafts.get(key) else Sheet {} }
+
+pub fn State.rules_for(self, week: Week) -> Rules {
+  var earlier = @overtime_rules.all().through(week).reversed()
+  latest = earlier.next() else fail Refusal(:no_terms, "there are no overtime rules for {week}")
+  latest.value()
+}
+
+pub fn State.timeline(self, week: Week, person: Name) -> Timeline {
+  @timelines.get((week, person)) else Timeline()
+}

@@ -43,6 +43,10 @@ pub fn Timeline.work_on(self, project: Name) -> MinuteSet {
 
 pub fn Timeline.all_work(self) -> MinuteSet { MinuteSet.of(@bookings.map(booking => booking.span)) }
 
+pub fn Timeline.apart_from(self, project: Name) -> List<Booking> {
+  @bookings.filter(booking => booking.project != project)
+}
+
 // Replaces a project's bookings. Returns none if another project has any of those minutes.
 pub fn Timeline.rebooked(self, project: Name, work: MinuteSet) -> Timeline? {
   // The project gets just that work, and the others keep theirs.
@@ -56,7 +60,7 @@ pub fn Timeline.rebooked(self, project: Name, work: MinuteSet) -> Timeline? {
     }
   }
 
-  var bookings = @bookings.filter(booking => booking.project != project)
+  var bookings = @apart_from(project)
   bookings.append(work.spans.map(span => Booking { project, span }))
   bookings.sort_by(booking => booking.span.start)
   for i in 1..bookings.size {

@@ -1,11 +1,12 @@
 // The commands that edit a week's draft. Each edits a copy of the State, which is discarded if the
 // command is refused, so none has to undo its earlier edits.
+import ./books { WeekKey }
 import ./issues { Issue }
 import ./minutes { Span }
 import ./protocol { Edit }
 import ./refusal { Refusal }
 import ./sheet { max_items, Sheet }
-import ./state { State, WeekKey }
+import ./state { State }
 import ./week { Week, week_span }
 
 // The most weeks of one project that may be in progress at once.

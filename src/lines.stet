@@ -50,6 +50,8 @@ pub fn Lines.amount(self) -> Int {
   @charges.values().sum(charge => charge.amount)
 }
 
+pub fn Lines.minutes(self) -> Int { @charges.values().sum(charge => charge.minutes) }
+
 pub spec fn total(lines: Lines) -> Int { lines.charges.values().sum(charge => charge.amount) }
 
 // The lines that turn what was billed into what should have been.
@@ -76,4 +78,34 @@ pub fn difference(billed: Lines, corrected: Lines) -> Lines {
 
   charges.retain((_, charge) => charge != Charge {})
   Lines { charges }
+}
+
+// As they appear in a reply, by person and then by day.
+pub fn Lines.shown(self) -> List<Text> {
+  labels = @charges.keys().sorted_by(label => {
+    (
+      label.person[..],
+      label.worked_on,
+      label.billed_on,
+      Int(label.kind),
+      label.tags(),
+      label.rate,
+      label.percent,
+    )
+  })
+
+  labels.map(label => {
+    charge = @charges[label]
+    "line {label.person} {label.worked_on} {label.tags()} client-day={label.billed_on}"
+      + " period={label.period} minutes={charge.minutes} rate={label.rate}"
+      + " percent={label.percent} amount={charge.amount}"
+  })
+}
+
+fn Label.tags(self) -> Text {
+  var tags = @kind.name.replace("_", "-")
+  if @is_night { tags.add(",night") }
+  if @is_client_holiday { tags.add(",client-holiday") }
+  if @is_over_cap { tags.add(",over-cap") }
+  tags
 }

@@ -1,4 +1,5 @@
 // These tests run the real main on a simulated network, disk and clock.
+import tasks
 import server/scenarios { checkpoint, power_loss, send_sigterm, set_disk_fault, start, write_bytes }
 import ./samples { january, vietnam_text }
 import ./week { show_span }
@@ -227,5 +228,63 @@ test "a lead who loses a project can't use a week that they had open" {
     for request in ["ENTRIES", "DISCARD", "OPEN web 2027-01-04"] {
       expect send("hoa", request) == "ERR forbidden you don't lead web"
     }
+  })
+}
+
+// ## Closing
+
+fn last_line(reply: Str) -> Text { reply.lines().last() else "" }
+
+test "closing freezes the statement that the preview showed" {
+  with_projects(() => {
+    expect send("hoa", "STATEMENT") == "ERR not-closed the week isn't closed"
+    expect submit("hoa", [lan(4, 8, 12), lan(4, 13, 19)]) == "OK entries 1 to 2"
+    preview = send("hoa", "PREVIEW")
+    expect preview == """
+      * line lan 2027-01-04 regular client-day=2027-01-03 period=2027-01 minutes=240 rate=6000 percent=100 amount=24000
+      * line lan 2027-01-04 regular client-day=2027-01-04 period=2027-01 minutes=240 rate=6000 percent=100 amount=24000
+      * line lan 2027-01-04 overtime client-day=2027-01-04 period=2027-01 minutes=120 rate=6000 percent=150 amount=18000
+      OK 66000 USD
+      """
+    expect send("hoa", "CLOSE") == "OK closed 66000 USD"
+
+    statement = send("hoa", "STATEMENT")
+    expect statement.starts_with("* statement web 2027-01-04 client=acme by=hoa at=")
+    expect statement.cut('\n').1 == some(preview[..])
+    for request in ["CLOSE", "DROP 1", "SUBMIT\n{lan(5, 8, 9)}\n."] {
+      expect send("hoa", request).starts_with("ERR closed")
+    }
+
+    expect send("hoa", "OPEN web 2027-01-04") == "OK closed"
+    expect last_line(send("hoa", "ENTRIES")) == "OK 2"
+    expect send("hoa", "STATEMENT") == statement
+  })
+}
+
+test "a week with an issue, or with no rate, isn't closed and books nothing" {
+  with_projects(() => {
+    (entry, refusal) = each(
+      (lan(4, 8, 9), "ERR unresolved ISSUES lists 1 to resolve"),
+      (lan(4, 15, 16), "ERR unresolved ISSUES lists 1 to resolve"),
+      (
+        lan(4, 8, 9).replace("lan", "thu"),
+        "ERR no-terms the contract for 2027-01 has no rate for thu",
+      ),
+    )
+    _ = submit("hoa", [lan(4, 8, 9), entry])
+    expect send("hoa", "CLOSE") == refusal
+    _ = submit("tuan", [lan(4, 8, 9)])
+    expect send("tuan", "CLOSE") == "OK closed 6000 JPY"
+  })
+}
+
+test "when two leads close the same hour at once, only one bills it" {
+  with_projects(() => {
+    leads = ["hoa", "tuan"]
+    for lead in leads { expect submit(lead, [lan(4, 8, 9)]) == "OK entries 1 to 1" }
+
+    replies = simulate(only: [], () => tasks.map(leads, lead => send(lead, "CLOSE")))
+    expect replies.count(reply => reply.starts_with("OK closed 6000")) == 1
+    expect replies.has("ERR unresolved ISSUES lists 1 to resolve")
   })
 }

@@ -88,6 +88,8 @@ pub fn MinuteSet.of(spans: [Span]) -> MinuteSet {
   MinuteSet { spans: merged }
 }
 
+pub fn MinuteSet.size(self) -> Int { @spans.sum(span => span.size()) }
+
 // The stretches between one of the set's spans and the next.
 pub fn MinuteSet.holes(self) -> List<Span> {
   var holes = List<Span>()

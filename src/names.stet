@@ -10,3 +10,5 @@ fn is_name(text: Str) -> Bool {
 
 // A remark on an entry, or the reason for an adjustment. It's safe to put on a line of a reply.
 pub type Note = Text where not it.chars.any(c => c.is_unsafe_to_print())
+
+pub type Currency = Text where it.size == 3 and it.bytes.all(c => c is 'A'..='Z')

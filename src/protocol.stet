@@ -1,13 +1,14 @@
 // Parses a request. README.md lists the commands.
 import time
 import ./bodies { Body, Submission }
+import ./books { WeekKey }
 import ./calendar { Calendar, Period }
 import ./contract { Contract }
 import ./minutes { Minute, Span }
 import ./names { Name }
 import ./overtime { Rules }
 import ./refusal { Refusal }
-import ./state { Client, Project, WeekKey }
+import ./state { Client, Project }
 import ./week { Week }
 import ./words
 
@@ -29,8 +30,8 @@ pub type Edit =
   | confirm_break(person: Name, span: Span)
 
 // Commands change the open week, and queries read it.
-pub type Command = change(Edit) | discard
-pub type Query = entries | issues
+pub type Command = change(Edit) | discard | close
+pub type Query = entries | issues | preview | statement
 
 pub type Request = set(Setting) | open(WeekKey) | command(Command) | query(Query) | quit
 
@@ -49,6 +50,9 @@ pub table Verb | has_body: Bool | arguments: Str {
   discard      | false          | ""
   entries      | false          | ""
   issues       | false          | ""
+  preview      | false          | ""
+  close        | false          | ""
+  statement    | false          | ""
   quit         | false          | ""
 }
 
@@ -100,6 +104,9 @@ pub fn parse(line: [u8], body: Body) -> Request {
     (:discard, []) => :command(:discard)
     (:entries, []) => :query(:entries)
     (:issues, []) => :query(:issues)
+    (:preview, []) => :query(:preview)
+    (:close, []) => :command(:close)
+    (:statement, []) => :query(:statement)
     (:quit, []) => :quit
     else => fail words.expected("{verb.name.upper_ascii()}{verb.arguments}")
   }

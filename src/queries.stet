@@ -1,16 +1,28 @@
 // The commands that only read. A reply's lines each begin with "* ", until the last.
+import ./books { Posting, WeekKey }
+import ./closing
 import ./drafts
 import ./protocol { Query }
+import ./refusal { Refusal }
 import ./sheet { Sheet }
-import ./state { State, WeekKey }
-import ./week { show_span }
+import ./state { State }
+import ./week { minute_of, show_minute, show_span }
 
 pub fn about_week(state: State, key: WeekKey, query: Query) -> Text {
   match query {
-    :entries => entries(state.draft(key))
+    :entries => entries(state.latest_sheet(key))
     :issues => {
       found = drafts.issues_in(state, key, state.draft(key))
       listing(found.map(issue => issue.line()), "{found.size}")
+    }
+    :preview => {
+      lines = closing.preview(state, key)
+      listing(lines.shown(), "{lines.amount()} {state.client_of(key.0).currency}")
+    }
+    :statement => {
+      posting = state.books.postings.get((key.0, key.1, 0))
+        else fail Refusal(:not_closed, "the week isn't closed")
+      document("statement", posting)
     }
   }
 }
@@ -34,4 +46,15 @@ fn entries(sheet: Sheet) -> Text {
   }
 
   listing(items, "{items.size}")
+}
+
+// This reads nothing but the posting, so it never changes.
+fn document(title: Str, posting: Posting) -> Text {
+  (project, monday) = posting.week
+  cause = posting.cause
+  heading = "{title} {project} {monday} client={posting.client} by={cause.user}"
+    + " at={show_minute(minute_of(cause.at))} {cause.reason}"
+  var items: List<Text> = [heading.trim_end()]
+  items.append(posting.lines.shown())
+  listing(items, "{posting.lines.amount()} {posting.currency}")
 }

@@ -2,11 +2,13 @@
 import server/rules
 import ./access
 import ./bodies { Body }
+import ./books { WeekKey }
+import ./closing
 import ./drafts
 import ./protocol
 import ./queries
 import ./refusal { Refusal }
-import ./state { database, State, WeekKey }
+import ./state { database, State }
 import ./terms
 
 pub data Session { user: Text, open_week: WeekKey? = none }
@@ -21,14 +23,16 @@ pub fn Session.respond(edit self, line: [u8], body: Body) -> Reply {
     :set(setting) =>
       database.change(rules.no_caller(), (state, _) => terms.set(edit state, @user, setting))
     :open(key) => {
-      access.check_lead(database.state(), @user, key.0)
+      state = database.state()
+      access.check_lead(state, @user, key.0)
       @open_week = key
-      "OK open"
+      if state.books.is_closed(key) { "OK closed" } else { "OK open" }
     }
-    :command(command) => database.change(rules.no_caller(), (state, _) => {
+    :command(command) => database.change(rules.no_caller(), (state, tx) => {
       key = @permitted_week(state)
       match command {
         :change(change) => drafts.edit_draft(edit state, key, change)
+        :close => closing.close(edit state, key, @user, tx.now)
         :discard => {
           drafts.discard(edit state, key)
           "OK"

@@ -2,22 +2,21 @@
 import time
 import server/saved_state
 import server/store
+import ./books { Books, WeekKey }
 import ./calendar { Calendar, Period }
 import ./contract { Contract }
-import ./names { Name }
+import ./lines { Lines }
+import ./names { Currency, Name }
 import ./overtime { Rules }
+import ./pricing { BillingDay, Terms }
 import ./refusal { Refusal }
 import ./sheet { Sheet }
 import ./timeline { Timeline }
-import ./week { Week }
+import ./week { dates_in, Week }
 
-pub type Currency = Text where it.size == 3 and it.bytes.all(c => c is 'A'..='Z')
 pub data Client { calendar: Calendar, currency: Currency }
 pub data Project { client: Name, lead: Name }
 pub data Holiday {}
-
-// A project, and one of its weeks.
-pub type WeekKey = (Name, Week)
 
 pub type State {
   pub clients: store.Table<Name, Client> = store.Table(),
@@ -32,8 +31,10 @@ pub type State {
   // What leads are working on. Nothing is billed from here.
   pub drafts: store.Table<WeekKey, Sheet> = store.Table(),
 
-  // Each person's closed work, by week.
+  // Closed work: the entries as they were last billed, each person's minutes, and the charges.
+  pub closed_sheets: store.Table<WeekKey, Sheet> = store.Table(),
   pub timelines: store.Table<(Week, Name), Timeline> = store.Table(),
+  pub books: Books = Books(),
 }
 
 pub State is store.Tables
@@ -41,8 +42,47 @@ pub State is store.Tables
 pub const database = saved_state.Database<State>.new()
 
 pub State is saved_state.Stored {
-  fn rules(_before: State, _after: State, edit _tx: saved_state.Tx) {}
+  // This runs after every change, and nothing is saved if a rule is broken.
+  fn rules(before: State, after: State, edit tx: saved_state.Tx) {
+    are_frozen = after.books.postings.all_old_rows(before.books.postings, _ => false)
+    kept_frozen =
+      tx.keeps_rule("a statement or an adjustment is never changed or removed", are_frozen)
+    proved require kept_frozen
+
+    add_up = after.books.postings.totals_match(
+      before.books.postings,
+      key: posting => posting.week,
+      amount: posting => posting.lines.amount(),
+      totals: after.books.corrected,
+      totals_before: before.books.corrected,
+      total: lines => lines.amount(),
+    )
+    tx.guard_rule("a statement and its adjustments add up to the corrected total", add_up)
+
+    each_week_matches = after.books.corrected.all_changes(
+      before.books.corrected,
+      (key, _, lines) => {
+        lines is some(corrected) and after.has_booked(key, corrected)
+      },
+    )
+    booked = after.timelines.total_change(before.timelines, timeline => timeline.all_work().size())
+    billed = after.books.corrected.total_change(before.books.corrected, lines => lines.minutes())
+    tx.guard_rule(
+      "the lines have just the minutes that are booked",
+      each_week_matches and booked == billed,
+    )
+  }
 }
+
+// Whether each person has as many minutes on the lines as their timeline gives the project.
+fn State.has_booked(self, key: WeekKey, lines: Lines) -> Bool {
+  var billed = Map<Name, Int>()
+  for label, charge in lines.charges { billed.get_or_insert(label.person, 0) += charge.minutes }
+
+  billed.all((person, minutes) => @timeline(key.1, person).work_on(key.0).size() == minutes)
+}
+
+// ## Terms
 
 pub fn State.client(self, name: Name) -> Client {
   @clients.get(name) else fail Refusal(:missing, "there's no client {name}")
@@ -52,12 +92,48 @@ pub fn State.project(self, name: Name) -> Project {
   @projects.get(name) else fail Refusal(:missing, "there's no project {name}")
 }
 
-pub fn State.draft(self, key: WeekKey) -> Sheet { @drafts.get(key) else Sheet {} }
+pub fn State.client_of(self, project: Name) -> Client { @client(@project(project).client) }
 
 pub fn State.rules_for(self, week: Week) -> Rules {
   var earlier = @overtime_rules.all().through(week).reversed()
   latest = earlier.next() else fail Refusal(:no_terms, "there are no overtime rules for {week}")
   latest.value()
+}
+
+fn State.contract_for(self, project: Name, period: Period) -> Contract? {
+  var earlier = @contracts.all().under(project).through((project, period)).reversed()
+  (try earlier.next()).value()
+}
+
+pub fn State.terms_for(self, key: WeekKey) -> Terms {
+  (project, week) = key
+  client = @project(project).client
+  Terms {
+    week,
+    rules: @rules_for(week),
+    firm_holidays: dates_in(week).filter(date => @firm_holidays.has(date)),
+    days: @client(client).calendar.days_in(week).map(day => BillingDay {
+      day,
+      is_holiday: @client_holidays.has((client, day.date)),
+      contract: @contract_for(project, day.period),
+    }),
+  }
+}
+
+// ## Work
+
+// A week that has nothing saved is open, with an empty draft.
+pub fn State.draft(self, key: WeekKey) -> Sheet {
+  if @books.is_closed(key) { fail Refusal(:closed, "the week is closed") }
+  @drafts.get(key) else Sheet {}
+}
+
+pub fn State.latest_sheet(self, key: WeekKey) -> Sheet {
+  @drafts.get(key) else @closed_sheets.get(key) else Sheet {}
+}
+
+pub fn State.people_billed(self, key: WeekKey) -> List<Name> {
+  @closed_sheets.read(key, sheet => sheet.people()) else []
 }
 
 pub fn State.timeline(self, week: Week, person: Name) -> Timeline {

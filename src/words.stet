@@ -3,10 +3,9 @@ import time
 import ./calendar { DayOfMonth, Period, ZoneName }
 import ./contract { Rate }
 import ./minutes { Allowance, between, Minute, Span }
-import ./names { Name, Note }
+import ./names { Currency, Name, Note }
 import ./overtime { Percent, Weekday }
 import ./refusal { Refusal }
-import ./state { Currency }
 import ./week { is_supported, minute_at, Week }
 
 pub fn expected(what: Str) -> Refusal { Refusal(:syntax, "expected {what}") }

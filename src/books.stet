@@ -1,0 +1,64 @@
+// The statements and adjustments. Other modules can add to them only through `post`.
+import server/store
+import ./lines { difference, Lines, total }
+import ./names { Currency, Name, Note }
+import ./week { Week }
+
+// A project, and one of its weeks.
+pub type WeekKey = (Name, Week)
+
+// Who caused a posting, when and why.
+pub data Cause { user: Text, at: Moment, reason: Note }
+
+// A week's posting number 0 is its statement, and the later ones are its adjustments.
+pub data Posting { week: WeekKey, client: Name, currency: Currency, cause: Cause, lines: Lines }
+
+pub type Books {
+  pub readonly postings: store.Table<(Name, Week, Int), Posting> = store.Table(),
+
+  // What each closed week comes to now.
+  pub readonly corrected: store.Table<WeekKey, Lines> = store.Table(),
+}
+
+pub Books is store.Tables
+
+pub fn Books.new() -> Books { Books {} }
+
+pub fn Books.is_closed(self, key: WeekKey) -> Bool { @corrected.has(key) }
+
+// What would have to be posted for the week to come to `corrected`.
+pub fn Books.still_to_post(self, key: WeekKey, corrected: Lines) -> Lines {
+  difference(@corrected.get(key) else Lines {}, corrected)
+}
+
+// Brings a week to `corrected`, with its statement if it has none, or else with an adjustment.
+// Returns the posting's number.
+pub fn Books.post(
+  edit self,
+  key: WeekKey,
+  client: Name,
+  currency: Currency,
+  cause: Cause,
+  corrected: Lines,
+) -> Int {
+  // **Frozen.** No earlier posting is changed or removed.
+  claim (old self).postings.row((key.0, key.1, result)) is none
+  claim @postings.differs_only_at((old self).postings, (key.0, key.1, result))
+
+  // **Adding up.** The week's total moves by exactly what's posted, and ends at the corrected
+  // total.
+  claim @corrected.row(key) is some(now) and identical(now, corrected)
+  claim @corrected.differs_only_at((old self).corrected, key)
+  claim @postings.row((key.0, key.1, result)) is some(posting)
+    and (old self).total_of(key) + total(posting.lines) == total(corrected)
+
+  number = @postings.count_under(key)
+  lines = @still_to_post(key, corrected)
+  @postings.insert((key.0, key.1, number), Posting { week: key, client, currency, cause, lines })
+  @corrected.put(key, corrected)
+  number
+}
+
+pub spec fn Books.total_of(self, key: WeekKey) -> Int {
+  if @corrected.row(key) is some(lines) { total(lines) } else { 0 }
+}

@@ -1,0 +1,70 @@
+// Turns a draft into billed work.
+import ./books { Cause, WeekKey }
+import ./drafts
+import ./lines { Lines }
+import ./pricing { Usage, Worker }
+import ./refusal { Refusal }
+import ./state { State }
+import ./week { days_after }
+
+// A billing period has at most 31 days, so two weeks that share one are at most five weeks apart.
+const cap_reach_days = 5 * 7
+
+// Freezes the week's statement, and returns the reply.
+pub fn close(edit state: State, key: WeekKey, user: Str, now: Moment) -> Text {
+  book_draft(edit state, key)
+  lines = price(state, key)
+  _ = post(edit state, key, Cause { user, at: now, reason: "" }, lines)
+  "OK closed {lines.amount()} {state.client_of(key.0).currency}"
+}
+
+// The lines that would be posted if the draft were billed now.
+pub fn preview(state: State, key: WeekKey) -> Lines {
+  var trial = copy state
+
+  // allow(lost-edit): a preview is a dry run
+  book_draft(edit trial, key)
+  state.books.still_to_post(key, price(trial, key))
+}
+
+// Puts the draft's work in its people's timelines.
+fn book_draft(edit state: State, key: WeekKey) {
+  (project, monday) = key
+  sheet = state.draft(key)
+  issues = drafts.issues_in(state, key, sheet)
+  if not issues.is_empty() {
+    fail Refusal(:unresolved, "ISSUES lists {issues.size} to resolve")
+  }
+
+  for person, card in sheet.cards {
+    timeline = state.timeline(monday, person).rebooked(project, card.work())
+      else panic("work that another project has is an issue")
+    state.timelines.put((monday, person), timeline)
+  }
+
+  state.closed_sheets.put(key, sheet)
+  state.drafts.remove(key)
+}
+
+// What the week's booked work comes to under the present terms.
+fn price(state: State, key: WeekKey) -> Lines {
+  (project, monday) = key
+  workers = state.people_billed(key).map(name => {
+    timeline = state.timeline(monday, name)
+    Worker { name, on_project: timeline.work_on(project), overall: timeline.all_work() }
+  })
+
+  var usage = Usage {}
+  earliest = days_after(monday, -cap_reach_days)
+  for row in state.books.corrected.all().from((project, earliest)).before(key) {
+    for label, charge in row.value().charges { usage.add(label, charge.minutes) }
+  }
+
+  pricing.price(state.terms_for(key), workers, usage)
+}
+
+fn post(edit state: State, key: WeekKey, cause: Cause, corrected: Lines) -> Int {
+  client = state.project(key.0).client
+  currency = state.client(client).currency
+  state.books.post(key, client, currency, cause, corrected)
+}

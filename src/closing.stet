@@ -4,18 +4,37 @@ import ./drafts
 import ./lines { Lines }
 import ./pricing { Usage, Worker }
 import ./refusal { Refusal }
+import ./sheet { Timecard }
 import ./state { State }
 import ./week { days_after }
 
 // A billing period has at most 31 days, so two weeks that share one are at most five weeks apart.
 const cap_reach_days = 5 * 7
 
+// A lead can't post to a week that has this many adjustments.
+const max_adjustments = 1_000
+
 // Freezes the week's statement, and returns the reply.
 pub fn close(edit state: State, key: WeekKey, user: Str, now: Moment) -> Text {
+  if state.stage(key) is not :open { fail Refusal(:closed, "the week is already closed") }
   book_draft(edit state, key)
   lines = price(state, key)
   _ = post(edit state, key, Cause { user, at: now, reason: "" }, lines)
   "OK closed {lines.amount()} {state.client_of(key.0).currency}"
+}
+
+// Posts the difference that the draft makes, and ends adjustment mode. Returns the reply.
+pub fn post_adjustment(edit state: State, key: WeekKey, cause: Cause) -> Text {
+  if state.stage(key) is not :adjusting { fail Refusal(:not_adjusting, "ADJUST the week first") }
+  book_draft(edit state, key)
+  lines = price(state, key)
+  change = state.books.still_to_post(key, lines).amount()
+  number = post(edit state, key, cause, lines)
+  if number > max_adjustments {
+    fail Refusal(:full, "the week already has {max_adjustments} adjustments")
+  }
+
+  "OK adjustment {number} {change} {state.client_of(key.0).currency}"
 }
 
 // The lines that would be posted if the draft were billed now.
@@ -27,7 +46,7 @@ pub fn preview(state: State, key: WeekKey) -> Lines {
   state.books.still_to_post(key, price(trial, key))
 }
 
-// Puts the draft's work in its people's timelines.
+// Puts the draft's work in its people's timelines, in place of what the week had there.
 fn book_draft(edit state: State, key: WeekKey) {
   (project, monday) = key
   sheet = state.draft(key)
@@ -36,8 +55,9 @@ fn book_draft(edit state: State, key: WeekKey) {
     fail Refusal(:unresolved, "ISSUES lists {issues.size} to resolve")
   }
 
-  for person, card in sheet.cards {
-    timeline = state.timeline(monday, person).rebooked(project, card.work())
+  for person in Set.of(state.people_billed(key) + sheet.people()) {
+    work = (sheet.cards.get(person) else Timecard {}).work()
+    timeline = state.timeline(monday, person).rebooked(project, work)
       else panic("work that another project has is an issue")
     state.timelines.put((monday, person), timeline)
   }

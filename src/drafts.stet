@@ -24,7 +24,17 @@ pub fn edit_draft(edit state: State, key: WeekKey, change: Edit) -> Text {
   reply
 }
 
-pub fn discard(edit state: State, key: WeekKey) { state.drafts.remove(key) }
+// Enters adjustment mode, in which the draft begins as the entries that were last billed.
+pub fn adjust(edit state: State, key: WeekKey) -> Text {
+  if state.stage(key) is :open { fail Refusal(:not_closed, "the week isn't closed") }
+  save(edit state, key, state.latest_sheet(key))
+  "OK adjusting"
+}
+
+pub fn discard(edit state: State, key: WeekKey) -> Text {
+  state.drafts.remove(key)
+  "OK {state.stage(key).name}"
+}
 
 pub fn issues_in(state: State, key: WeekKey, sheet: Sheet) -> List<Issue> {
   (project, monday) = key

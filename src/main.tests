@@ -181,7 +181,7 @@ test "a lead submits entries and edits them, and the draft outlives a power fail
       * break lan 2027-01-04T12:00 2027-01-04T14:00
       OK 4
       """
-    expect send("later", "DISCARD") == "OK"
+    expect send("later", "DISCARD") == "OK open"
     expect send("later", "ENTRIES") == "OK 0"
   })
 }
@@ -286,5 +286,106 @@ test "when two leads close the same hour at once, only one bills it" {
     replies = simulate(only: [], () => tasks.map(leads, lead => send(lead, "CLOSE")))
     expect replies.count(reply => reply.starts_with("OK closed 6000")) == 1
     expect replies.has("ERR unresolved ISSUES lists 1 to resolve")
+  })
+}
+
+// ## Adjustments
+
+fn close_week(lead: Str, entries: [Text]) -> Text {
+  expect submit(lead, entries).starts_with("OK")
+  send(lead, "CLOSE")
+}
+
+// Sends a request, and returns its reply without the times of the postings.
+fn undated(connection: Str, request: Str) -> Text {
+  send(connection, request)
+    .lines()
+    .map(line => line.words().filter(word => not word.starts_with("at=")).join(" "))
+    .join("\n")
+}
+
+test "a correction makes separate difference lines, and leaves the statement alone" {
+  with_projects(() => {
+    expect close_week("hoa", [lan(4, 12, 21)]) == "OK closed 57000 USD"
+    statement = send("hoa", "STATEMENT")
+
+    expect send("hoa", "ADJUST") == "OK adjusting"
+    expect send("hoa", "CUT 1 2027-01-04T19:30 2027-01-04T21:00") == "OK"
+    expect send("hoa", "OPEN web 2027-01-04") == "OK adjusting"
+    expect send("hoa", "ADJUST") == "OK adjusting"
+    expect last_line(send("hoa", "PREVIEW")) == "OK -12000 USD"
+    expect send("hoa", "POST Lan left early") == "OK adjustment 1 -12000 USD"
+
+    expect undated("hoa", "ADJUSTMENT 1") == """
+      * adjustment 1 web 2027-01-04 client=acme by=hoa Lan left early
+      * line lan 2027-01-04 regular client-day=2027-01-04 period=2027-01 minutes=-30 rate=6000 percent=100 amount=-3000
+      * line lan 2027-01-04 overtime client-day=2027-01-04 period=2027-01 minutes=-60 rate=6000 percent=150 amount=-9000
+      OK -12000 USD
+      """
+    expect undated("hoa", "ADJUSTMENTS") == """
+      * statement amount=57000 by=hoa
+      * adjustment 1 amount=-12000 by=hoa Lan left early
+      OK 45000 USD
+      """
+    expect send("hoa", "STATEMENT") == statement
+  })
+}
+
+test "each command is refused at the wrong stage" {
+  with_projects(() => {
+    for request in ["ADJUST", "ADJUSTMENTS"] {
+      expect send("hoa", request) == "ERR not-closed the week isn't closed"
+    }
+
+    expect send("hoa", "POST early") == "ERR not-adjusting ADJUST the week first"
+    expect send("hoa", "CLOSE") == "OK closed 0 USD"
+    expect send("hoa", "POST early") == "ERR not-adjusting ADJUST the week first"
+    expect send("hoa", "ADJUST") == "OK adjusting"
+    expect send("hoa", "CLOSE") == "ERR closed the week is already closed"
+    expect send("hoa", "POST") == "ERR syntax expected POST reason"
+    for number in 0..=1 {
+      expect send("hoa", "ADJUSTMENT {number}") == "ERR missing there's no adjustment {number}"
+    }
+  })
+}
+
+test "an hour is free for another project only once its removal is posted" {
+  with_projects(() => {
+    expect close_week("hoa", [lan(4, 8, 9)]) == "OK closed 6000 USD"
+    for request in ["ADJUST", "DROP 1"] { expect send("hoa", request).starts_with("OK") }
+
+    expect close_week("tuan", [lan(4, 8, 9)]).starts_with("ERR unresolved")
+    expect send("tuan", "ISSUES") == "* overlap {lan(4, 8, 9)} entry 1 project web\nOK 1"
+    expect send("hoa", "DISCARD") == "OK closed"
+    for request in ["ADJUST", "DROP 1"] { expect send("hoa", request).starts_with("OK") }
+
+    expect send("hoa", "POST wrong project") == "OK adjustment 1 -6000 USD"
+    expect send("tuan", "CLOSE") == "OK closed 6000 JPY"
+
+    expect send("hoa", "ADJUST") == "OK adjusting"
+    expect submit("hoa", [lan(4, 8, 9)]) == "OK entries 2 to 2"
+    expect send("hoa", "POST ours after all").starts_with("ERR unresolved")
+  })
+}
+
+test "splitting an entry changes no line, even where each piece would round down" {
+  with_projects(() => {
+    expect send("admin", "CONTRACT web 2026-12\nrate lan 20\n.") == "OK"
+    expect close_week("hoa", ["lan 2027-01-04T08:00 2027-01-04T08:03"]) == "OK closed 1 USD"
+    expect send("hoa", "ADJUST") == "OK adjusting"
+    expect send("hoa", "SPLIT 1 2027-01-04T08:01") == "OK entry 2"
+    expect send("hoa", "SPLIT 2 2027-01-04T08:02") == "OK entry 3"
+    expect send("hoa", "PREVIEW") == "OK 0 USD"
+  })
+}
+
+test "an adjustment that's posted twice at once is posted once" {
+  with_projects(() => {
+    expect close_week("hoa", [lan(4, 8, 9)]) == "OK closed 6000 USD"
+    for request in ["OPEN web 2027-01-04", "ADJUST", "DROP 1"] { _ = send("admin", request) }
+
+    replies = simulate(only: [], () => tasks.map(["hoa", "admin"], user => send(user, "POST ill")))
+    expect replies.sorted()
+      == ["ERR not-adjusting ADJUST the week first", "OK adjustment 1 -6000 USD"]
   })
 }

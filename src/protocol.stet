@@ -5,7 +5,7 @@ import ./books { WeekKey }
 import ./calendar { Calendar, Period }
 import ./contract { Contract }
 import ./minutes { Minute, Span }
-import ./names { Name }
+import ./names { Name, Note }
 import ./overtime { Rules }
 import ./refusal { Refusal }
 import ./state { Client, Project }
@@ -30,8 +30,8 @@ pub type Edit =
   | confirm_break(person: Name, span: Span)
 
 // Commands change the open week, and queries read it.
-pub type Command = change(Edit) | discard | close
-pub type Query = entries | issues | preview | statement
+pub type Command = change(Edit) | discard | close | adjust | post(reason: Note)
+pub type Query = entries | issues | preview | statement | adjustments | adjustment(number: Int)
 
 pub type Request = set(Setting) | open(WeekKey) | command(Command) | query(Query) | quit
 
@@ -53,6 +53,10 @@ pub table Verb | has_body: Bool | arguments: Str {
   preview      | false          | ""
   close        | false          | ""
   statement    | false          | ""
+  adjust       | false          | ""
+  post         | false          | " reason"
+  adjustments  | false          | ""
+  adjustment   | false          | " number"
   quit         | false          | ""
 }
 
@@ -107,6 +111,10 @@ pub fn parse(line: [u8], body: Body) -> Request {
     (:preview, []) => :query(:preview)
     (:close, []) => :command(:close)
     (:statement, []) => :query(:statement)
+    (:adjust, []) => :command(:adjust)
+    (:post, [_, ..]) => :command(:post(words.note(words.after(text, 1))))
+    (:adjustments, []) => :query(:adjustments)
+    (:adjustment, [number]) => :query(:adjustment(words.number(number)))
     (:quit, []) => :quit
     else => fail words.expected("{verb.name.upper_ascii()}{verb.arguments}")
   }

@@ -1,5 +1,5 @@
 // The commands that only read. A reply's lines each begin with "* ", until the last.
-import ./books { Posting, WeekKey }
+import ./books { Cause, Posting, WeekKey }
 import ./closing
 import ./drafts
 import ./protocol { Query }
@@ -22,7 +22,15 @@ pub fn about_week(state: State, key: WeekKey, query: Query) -> Text {
     :statement => {
       posting = state.books.postings.get((key.0, key.1, 0))
         else fail Refusal(:not_closed, "the week isn't closed")
-      document("statement", posting)
+      document(0, posting)
+    }
+    :adjustments => adjustments(state, key)
+    :adjustment(number) => {
+      if number > 0 and state.books.postings.get((key.0, key.1, number)) is some(posting) {
+        return document(number, posting)
+      }
+
+      fail Refusal(:missing, "there's no adjustment {number}")
     }
   }
 }
@@ -48,13 +56,31 @@ fn entries(sheet: Sheet) -> Text {
   listing(items, "{items.size}")
 }
 
+// The statement and each adjustment, and then the corrected total.
+fn adjustments(state: State, key: WeekKey) -> Text {
+  corrected = state.books.corrected.get(key) else fail Refusal(:not_closed, "the week isn't closed")
+  var items = List<Text>()
+  for row in state.books.postings.all().under(key) {
+    posting = row.value()
+    items.push("{title(row.key().2)} amount={posting.lines.amount()} {signature(posting.cause)}")
+  }
+
+  listing(items, "{corrected.amount()} {state.client_of(key.0).currency}")
+}
+
 // This reads nothing but the posting, so it never changes.
-fn document(title: Str, posting: Posting) -> Text {
+fn document(number: Int, posting: Posting) -> Text {
   (project, monday) = posting.week
-  cause = posting.cause
-  heading = "{title} {project} {monday} client={posting.client} by={cause.user}"
-    + " at={show_minute(minute_of(cause.at))} {cause.reason}"
-  var items: List<Text> = [heading.trim_end()]
+  heading = "{title(number)} {project} {monday} client={posting.client} {signature(posting.cause)}"
+  var items: List<Text> = [heading]
   items.append(posting.lines.shown())
   listing(items, "{posting.lines.amount()} {posting.currency}")
+}
+
+fn title(number: Int) -> Text {
+  if number == 0 { "statement" } else { "adjustment {number}" }
+}
+
+fn signature(cause: Cause) -> Text {
+  "by={cause.user} at={show_minute(minute_of(cause.at))} {cause.reason}".trim_end()
 }

@@ -2,7 +2,7 @@
 import server/rules
 import ./access
 import ./bodies { Body }
-import ./books { WeekKey }
+import ./books { Cause, WeekKey }
 import ./closing
 import ./drafts
 import ./protocol
@@ -26,17 +26,17 @@ pub fn Session.respond(edit self, line: [u8], body: Body) -> Reply {
       state = database.state()
       access.check_lead(state, @user, key.0)
       @open_week = key
-      if state.books.is_closed(key) { "OK closed" } else { "OK open" }
+      "OK {state.stage(key).name}"
     }
     :command(command) => database.change(rules.no_caller(), (state, tx) => {
       key = @permitted_week(state)
       match command {
         :change(change) => drafts.edit_draft(edit state, key, change)
         :close => closing.close(edit state, key, @user, tx.now)
-        :discard => {
-          drafts.discard(edit state, key)
-          "OK"
-        }
+        :discard => drafts.discard(edit state, key)
+        :adjust => drafts.adjust(edit state, key)
+        :post(reason) =>
+          closing.post_adjustment(edit state, key, Cause { user: @user, at: tx.now, reason })
       }
     })
     :query(query) => {

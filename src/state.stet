@@ -122,9 +122,19 @@ pub fn State.terms_for(self, key: WeekKey) -> Terms {
 
 // ## Work
 
+pub type Stage = open | closed | adjusting
+
+pub fn State.stage(self, key: WeekKey) -> Stage {
+  if not @books.is_closed(key) { return :open }
+  if @drafts.has(key) { :adjusting } else { :closed }
+}
+
 // A week that has nothing saved is open, with an empty draft.
 pub fn State.draft(self, key: WeekKey) -> Sheet {
-  if @books.is_closed(key) { fail Refusal(:closed, "the week is closed") }
+  if @stage(key) is :closed {
+    fail Refusal(:closed, "the week is closed, so ADJUST it first")
+  }
+
   @drafts.get(key) else Sheet {}
 }
 

@@ -1,7 +1,8 @@
-// Turns a draft into billed work.
+// Turns a draft into billed work, and keeps every closed week's total right as others change.
 import ./books { Cause, WeekKey }
 import ./drafts
 import ./lines { Lines }
+import ./names { Name }
 import ./pricing { Usage, Worker }
 import ./refusal { Refusal }
 import ./sheet { Timecard }
@@ -17,24 +18,19 @@ const max_adjustments = 1_000
 // Freezes the week's statement, and returns the reply.
 pub fn close(edit state: State, key: WeekKey, user: Str, now: Moment) -> Text {
   if state.stage(key) is not :open { fail Refusal(:closed, "the week is already closed") }
-  book_draft(edit state, key)
-  lines = price(state, key)
-  _ = post(edit state, key, Cause { user, at: now, reason: "" }, lines)
-  "OK closed {lines.amount()} {state.client_of(key.0).currency}"
+  (_, amount) = bill_draft(edit state, key, Cause { user, at: now, reason: "" })
+  "OK closed {amount} {state.client_of(key.0).currency}"
 }
 
 // Posts the difference that the draft makes, and ends adjustment mode. Returns the reply.
 pub fn post_adjustment(edit state: State, key: WeekKey, cause: Cause) -> Text {
   if state.stage(key) is not :adjusting { fail Refusal(:not_adjusting, "ADJUST the week first") }
-  book_draft(edit state, key)
-  lines = price(state, key)
-  change = state.books.still_to_post(key, lines).amount()
-  number = post(edit state, key, cause, lines)
+  (number, amount) = bill_draft(edit state, key, cause)
   if number > max_adjustments {
     fail Refusal(:full, "the week already has {max_adjustments} adjustments")
   }
 
-  "OK adjustment {number} {change} {state.client_of(key.0).currency}"
+  "OK adjustment {number} {amount} {state.client_of(key.0).currency}"
 }
 
 // The lines that would be posted if the draft were billed now.
@@ -46,6 +42,49 @@ pub fn preview(state: State, key: WeekKey) -> Lines {
   state.books.still_to_post(key, price(trial, key))
 }
 
+// Returns the posting's number and its amount.
+fn bill_draft(edit state: State, key: WeekKey, cause: Cause) -> (Int, Int) {
+  people = people_affected(state, key)
+  book_draft(edit state, key)
+  lines = price(state, key)
+  amount = state.books.still_to_post(key, lines).amount()
+  number = post(edit state, key, cause, lines)
+
+  knock_on = Cause { ..cause, reason: "follows from {key.0} {key.1}" }
+  for other in dependent_weeks(state, key, people) { reprice(edit state, other, knock_on) }
+
+  (number, amount)
+}
+
+// Everyone who is in the draft, or has been taken out of it.
+fn people_affected(state: State, key: WeekKey) -> Set<Name> {
+  Set.of(state.people_billed(key) + state.draft(key).people())
+}
+
+// The closed weeks whose charges depend on this one's work: the project's later weeks, which share
+// its caps, and other projects' same week, which shares its people's overtime. Overtime has no
+// effect on a cap, so it goes no further than these.
+fn dependent_weeks(state: State, key: WeekKey, people: Set<Name>) -> Set<WeekKey> {
+  (project, monday) = key
+  latest = days_after(monday, cap_reach_days)
+  var found = Set.of(state.books.corrected.all().after(key).through((project, latest)).keys())
+  for person in people {
+    for booking in state.timeline(monday, person).apart_from(project) {
+      found.add((booking.project, monday))
+    }
+  }
+
+  found
+}
+
+// Adds an adjustment to a closed week, if it no longer comes to what was billed. A project's weeks
+// have to be repriced from the earliest on, since each is given what the earlier ones left of a
+// cap.
+pub fn reprice(edit state: State, key: WeekKey, cause: Cause) {
+  lines = price(state, key)
+  if state.books.corrected.get(key) != some(lines) { _ = post(edit state, key, cause, lines) }
+}
+
 // Puts the draft's work in its people's timelines, in place of what the week had there.
 fn book_draft(edit state: State, key: WeekKey) {
   (project, monday) = key
@@ -55,7 +94,7 @@ fn book_draft(edit state: State, key: WeekKey) {
     fail Refusal(:unresolved, "ISSUES lists {issues.size} to resolve")
   }
 
-  for person in Set.of(state.people_billed(key) + sheet.people()) {
+  for person in people_affected(state, key) {
     work = (sheet.cards.get(person) else Timecard {}).work()
     timeline = state.timeline(monday, person).rebooked(project, work)
       else panic("work that another project has is an issue")

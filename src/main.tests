@@ -389,3 +389,53 @@ test "an adjustment that's posted twice at once is posted once" {
       == ["ERR not-adjusting ADJUST the week first", "OK adjustment 1 -6000 USD"]
   })
 }
+
+// ## Weeks that depend on each other
+
+test "closing another project's morning makes an afternoon that's already billed overtime" {
+  with_projects(() => {
+    expect close_week("hoa", [lan(4, 14, 18)]) == "OK closed 24000 USD"
+    expect close_week("tuan", [lan(4, 7, 13)]) == "OK closed 36000 JPY"
+    expect undated("hoa", "ADJUSTMENTS") == """
+      * statement amount=24000 by=hoa
+      * adjustment 1 amount=6000 by=tuan follows from app 2027-01-04
+      OK 30000 USD
+      """
+
+    for request in ["ADJUST", "DROP 1", "POST ill"] {
+      expect send("tuan", request).starts_with("OK")
+    }
+
+    expect last_line(send("hoa", "ADJUSTMENTS")) == "OK 24000 USD"
+  })
+}
+
+// In New York, August 2027 begins on a Sunday, so it reaches into six of the firm's weeks.
+test "a cap is shared by weeks that are five apart, whichever is closed first" {
+  with_projects(() => {
+    expect send("admin", "CONTRACT web 2027-08\nrate lan 6000\nperiod-cap 1:30\n.") == "OK"
+    expect send("hoa", "OPEN web 2027-08-30") == "OK open"
+    expect close_week("hoa", ["lan 2027-08-31T08:00 2027-08-31T09:00"]) == "OK closed 6000 USD"
+    expect send("hoa", "OPEN web 2027-07-26") == "OK open"
+    expect close_week("hoa", ["lan 2027-08-01T15:00 2027-08-01T16:00"]) == "OK closed 12000 USD"
+
+    expect send("hoa", "OPEN web 2027-08-30") == "OK closed"
+    expect last_line(send("hoa", "ADJUSTMENTS")) == "OK 3000 USD"
+  })
+}
+
+// This runs many times, with a crash, a power loss or a bad disk at each write in turn.
+test "whatever fails, a close and the adjustment that follows from it are saved together" {
+  with_projects(() => {
+    expect close_week("hoa", [lan(4, 14, 18)]) == "OK closed 24000 USD"
+    expect submit("tuan", [lan(4, 7, 13)]) == "OK entries 1 to 1"
+    reply = simulate(() => send("tuan", "CLOSE"))
+
+    sign_in("later", "admin")
+    stage = send("later", "OPEN app 2027-01-04")
+    expect send("later", "OPEN web 2027-01-04") == "OK closed"
+    total = last_line(send("later", "ADJUSTMENTS"))
+    if reply.starts_with("OK") { expect stage == "OK closed" }
+    expect (stage, total) is ("OK closed", "OK 30000 USD") | ("OK open", "OK 24000 USD")
+  })
+}

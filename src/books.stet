@@ -1,4 +1,5 @@
 // The statements and adjustments. Other modules can add to them only through `post`.
+import time
 import server/store
 import ./lines { difference, Lines, total }
 import ./names { Currency, Name, Note }
@@ -25,6 +26,15 @@ pub Books is store.Tables
 pub fn Books.new() -> Books { Books {} }
 
 pub fn Books.is_closed(self, key: WeekKey) -> Bool { @corrected.has(key) }
+
+// A project's closed weeks whose Mondays are from `first` to `last`, in order.
+pub fn Books.closed_weeks(self, project: Name, first: time.Date, last: time.Date) -> List<WeekKey> {
+  @corrected.all().from((project, first)).through((project, last)).keys()
+}
+
+pub fn Books.line_count(self, key: WeekKey) -> Int {
+  @corrected.read(key, lines => lines.charges.size) else 0
+}
 
 // What would have to be posted for the week to come to `corrected`.
 pub fn Books.still_to_post(self, key: WeekKey, corrected: Lines) -> Lines {

@@ -66,8 +66,9 @@ fn people_affected(state: State, key: WeekKey) -> Set<Name> {
 // effect on a cap, so it goes no further than these.
 fn dependent_weeks(state: State, key: WeekKey, people: Set<Name>) -> Set<WeekKey> {
   (project, monday) = key
-  latest = days_after(monday, cap_reach_days)
-  var found = Set.of(state.books.corrected.all().after(key).through((project, latest)).keys())
+  later =
+    state.books.closed_weeks(project, days_after(monday, 7), days_after(monday, cap_reach_days))
+  var found = Set.of(later)
   for person in people {
     for booking in state.timeline(monday, person).apart_from(project) {
       found.add((booking.project, monday))

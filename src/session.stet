@@ -20,8 +20,10 @@ pub fn Session.respond(edit self, line: [u8], body: Body) -> Reply {
   if protocol.verb_of(line) is some(:open) { @open_week = none }
 
   text = match protocol.parse(line, body) {
-    :set(setting) =>
-      database.change(rules.no_caller(), (state, _) => terms.set(edit state, @user, setting))
+    :set(setting) => database.change(
+      rules.no_caller(),
+      (state, tx) => terms.set(edit state, @user, tx.now, setting),
+    )
     :open(key) => {
       state = database.state()
       access.check_lead(state, @user, key.0)

@@ -1,16 +1,44 @@
-// The commands that set the terms which work is billed under.
+// The commands that set the terms which work is billed under. Closed weeks that they reach get an
+// adjustment in the same change.
+import time
 import ./access
+import ./books { Cause, WeekKey }
+import ./closing
+import ./names { Name }
 import ./protocol { Setting }
+import ./refusal { Refusal }
 import ./state { Holiday, State }
+import ./week { days_after }
+
+// Other leads wait while closed weeks are repriced, so one request may only reach this many.
+const max_repriced_weeks = 2_000
+const max_repriced_lines = 200_000
 
 // Returns the reply.
-pub fn set(edit state: State, user: Str, setting: Setting) -> Text {
+pub fn set(edit state: State, user: Str, now: Moment, setting: Setting) -> Text {
   access.check_admin(user)
+  apply(edit state, setting)
+
+  (weeks, reason) = reach(state, setting) else return "OK"
+  check_quota(state, weeks)
+  postings_before = state.books.postings.size()
+  for key in weeks {
+    closing.reprice(edit state, key, Cause { user, at: now, reason })
+  }
+
+  adjusted = state.books.postings.size() - postings_before
+  if adjusted == 0 { "OK" } else { "OK adjusted {adjusted}" }
+}
+
+fn apply(edit state: State, setting: Setting) {
   match setting {
-    :client(name, client) => state.clients.put(name, client)
     :rules(from, rules) => state.overtime_rules.put(from, rules)
     :firm_holiday(date, true) => state.firm_holidays.put(date, Holiday {})
     :firm_holiday(date, false) => state.firm_holidays.remove(date)
+    :client(name, client) => {
+      if state.clients.get(name) != some(client) { check_unbilled(state, projects_of(state, name)) }
+      state.clients.put(name, client)
+    }
     :client_holiday(client, date, is_holiday) => {
       _ = state.client(client)
       if is_holiday {
@@ -21,6 +49,7 @@ pub fn set(edit state: State, user: Str, setting: Setting) -> Text {
     }
     :project(name, project) => {
       _ = state.client(project.client)
+      if state.projects.get(name)?.client != some(project.client) { check_unbilled(state, [name]) }
       state.projects.put(name, project)
     }
     :contract(project, from, contract) => {
@@ -28,6 +57,68 @@ pub fn set(edit state: State, user: Str, setting: Setting) -> Text {
       state.contracts.put((project, from), contract)
     }
   }
+}
 
-  "OK"
+// An adjustment has to be in the same currency and periods, and to the same client, as its
+// statement.
+fn check_unbilled(state: State, projects: [Name]) {
+  for project in projects {
+    if state.books.corrected.count_under(project) > 0 {
+      fail Refusal(
+        :closed,
+        "{project} has closed weeks, so its client, calendar and currency are fixed",
+      )
+    }
+  }
+}
+
+fn projects_of(state: State, client: Name) -> List<Name> {
+  state.projects.all().to_list().filter_map(((name, project)) => {
+    if project.client == client { some(name) } else { none }
+  })
+}
+
+// The closed weeks that a setting may affect, in order, and the reason to give their adjustments.
+// A client's day is within two days of the firm's day of the same date.
+fn reach(state: State, setting: Setting) -> (List<WeekKey>, Text)? {
+  match setting {
+    :rules(from, _) => {
+      next = state.overtime_rules.all().after(from).limit(1).keys().first()
+      last = next.map(monday => days_after(monday, -1)) else week.last_date
+      (closed_weeks(state, state.projects.all().keys(), from, last), "overtime rules from {from}")
+    }
+    :firm_holiday(date, _) =>
+      (closed_weeks(state, state.projects.all().keys(), date, date), "firm holiday {date}")
+    :client_holiday(client, date, _) => {
+      weeks =
+        closed_weeks(state, projects_of(state, client), days_after(date, -2), days_after(date, 2))
+      (weeks, "client holiday {date}")
+    }
+    :contract(project, from, _) => {
+      next = state.contracts.all().under(project).after((project, from)).limit(1).keys().first()
+      last = next.map(key => days_after(key.1.last_day(), 2)) else week.last_date
+      (
+        closed_weeks(state, [project], days_after(from.first_day(), -2), last),
+        "contract from {from}",
+      )
+    }
+    :client(_, _) | :project(_, _) => none
+  }
+}
+
+// The closed weeks that have any of the firm's days from `first` to `last`.
+fn closed_weeks(
+  state: State,
+  projects: [Name],
+  first: time.Date,
+  last: time.Date,
+) -> List<WeekKey> {
+  projects.flat_map(project => state.books.closed_weeks(project, first.monday(), last))
+}
+
+fn check_quota(state: State, weeks: [WeekKey]) {
+  if weeks.size > max_repriced_weeks
+      or weeks.sum(key => state.books.line_count(key)) > max_repriced_lines {
+    fail Refusal(:full, "that reaches too many closed weeks, so set a later stretch first")
+  }
 }

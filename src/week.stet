@@ -13,6 +13,8 @@ pub type Week = time.Date where is_supported(it) and it.weekday() == 1
 // periods around them.
 pub fn is_supported(date: time.Date) -> Bool { 2000 <= date.year <= 2099 }
 
+pub const last_date = time.Date { year: 2099, month: 12, day: 31 }
+
 pub fn midnight(date: time.Date) -> Minute { date.day_number() * minutes_per_day }
 
 pub fn minute_at(date: time.Date, clock: time.TimeOfDay) -> Minute {

@@ -75,7 +75,9 @@ pub fn after(line: Str, count: Size) -> Str {
 }
 
 pub fn period(word: Str) -> Period {
-  time.YearMonth.parse(word) else fail expected("a billing period such as 2027-01")
+  // The first week may be in a period that began in 1999, and the last in one that begins in 2100.
+  if time.YearMonth.parse(word) is some(parsed) and 1999 <= parsed.year <= 2100 { return parsed }
+  fail expected("a billing period such as 2027-01")
 }
 
 pub fn rate(word: Str) -> Rate {

@@ -159,7 +159,7 @@ test "statements plus adjustments are what the model bills for all the work, fro
 ) {
   set_time_limit(120s)
   var world = World(seed)
-  for _ in 0..12 {
+  for _ in 0..40 {
     before = copy world.state
     world.step()
     expect world.posted() == world.model.lines()

@@ -38,3 +38,16 @@ pub fn Calendar.period_of(self, date: time.Date) -> Period {
   if date >= date.with_day(@period_starts) { return date.year_month() }
   days_after(date.with_day(1), -1).year_month()
 }
+
+// The first and last of the firm's dates that any client's day of this date can touch.
+pub fn firm_dates_around_day(date: time.Date) -> (time.Date, time.Date) {
+  (days_after(date, -1), days_after(date, 2))
+}
+
+// The same for a billing period, which ends by the last day of the next month.
+pub fn firm_dates_around(period: Period) -> (time.Date, time.Date) {
+  (
+    firm_dates_around_day(period.first_day()).0,
+    firm_dates_around_day(days_after(period.last_day(), 31)).1,
+  )
+}

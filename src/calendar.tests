@@ -1,5 +1,5 @@
 import ./samples { clock, date }
-import ./week { show_span }
+import ./week { date_of, show_span }
 
 fn calendar(name: ZoneName, day_starts: Str, period_starts: DayOfMonth = 1) -> Calendar {
   Calendar { zone: name, day_starts: clock(day_starts), period_starts }
@@ -44,8 +44,12 @@ test "in every zone, each minute of a week is in exactly one of the client's day
   day_starts = each("00:00", "02:30", "23:59")
   for name in tzdata.names() {
     var reached = week_span(week).start
-    for day in calendar(name, day_starts).days_in(week) {
+    for day in calendar(name, day_starts, 31).days_in(week) {
       expect day.span.start == reached
+      for (first, last) in [firm_dates_around_day(day.date), firm_dates_around(day.period)] {
+        expect first <= date_of(day.span.start) and date_of(day.span.end - 1) <= last
+      }
+
       reached = day.span.end
     }
 

@@ -52,6 +52,11 @@ pub fn Lines.amount(self) -> Int {
 
 pub fn Lines.minutes(self) -> Int { @charges.values().sum(charge => charge.minutes) }
 
+pub fn Lines.in_period(take self, period: Period) -> Lines {
+  @charges.retain((label, _) => label.period == period)
+  self
+}
+
 pub spec fn total(lines: Lines) -> Int { lines.charges.values().sum(charge => charge.amount) }
 
 // The lines that turn what was billed into what should have been.

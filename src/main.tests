@@ -499,3 +499,38 @@ test "the first and the last week can be closed and repriced" {
     for date in ["2000-01-01", "2099-12-31"] { expect send("admin", "HOLIDAY {date} yes") == "OK" }
   })
 }
+
+// ## Reports
+
+test "a week that spans two billing periods is on both invoices" {
+  with_projects(() => {
+    expect close_week("hoa", [lan(4, 8, 9)]) == "OK closed 6000 USD"
+    expect send("hoa", "OPEN web 2027-02-01") == "OK open"
+    expect close_week("hoa", ["lan 2027-02-01T10:00 2027-02-01T15:00"]) == "OK closed 30000 USD"
+    for request in ["ADJUST", "CUT 1 2027-02-01T10:00 2027-02-01T10:30", "POST late"] {
+      expect send("hoa", request).starts_with("OK")
+    }
+
+    expect send("hoa", "INVOICE web 2027-01") == """
+      * statement 2027-01-04 amount=6000
+      * statement 2027-02-01 amount=12000
+      * adjustment 1 2027-02-01 amount=-3000
+      OK 15000 USD
+      """
+    expect send("hoa", "INVOICE web 2027-02") == "* statement 2027-02-01 amount=18000\nOK 18000 USD"
+    expect send("tuan", "INVOICE web 2027-02") == "ERR forbidden you don't lead web"
+  })
+}
+
+test "a project's weeks are listed with their stages" {
+  with_projects(() => {
+    for request in ["CLOSE", "ADJUST", "OPEN web 2027-01-18", "CLOSE", "OPEN web 2027-01-11"] {
+      expect send("hoa", request).starts_with("OK")
+    }
+
+    _ = submit("hoa", [lan(11, 8, 9)])
+    expect send("hoa", "WEEKS web")
+      == "* week 2027-01-04 adjusting\n* week 2027-01-11 open\n* week 2027-01-18 closed\nOK 3"
+    expect send("tuan", "WEEKS app") == "OK 0"
+  })
+}

@@ -33,7 +33,16 @@ pub type Edit =
 pub type Command = change(Edit) | discard | close | adjust | post(reason: Note)
 pub type Query = entries | issues | preview | statement | adjustments | adjustment(number: Int)
 
-pub type Request = set(Setting) | open(WeekKey) | command(Command) | query(Query) | quit
+// A query about a whole project, which needs no open week.
+pub type Report = weeks | invoice(Period)
+
+pub type Request =
+  | set(Setting)
+  | open(WeekKey)
+  | command(Command)
+  | query(Query)
+  | report(project: Name, report: Report)
+  | quit
 
 pub table Verb | has_body: Bool | arguments: Str {
   client       | false          | " name zone day-starts period-starts currency"
@@ -57,6 +66,8 @@ pub table Verb | has_body: Bool | arguments: Str {
   post         | false          | " reason"
   adjustments  | false          | ""
   adjustment   | false          | " number"
+  weeks        | false          | " project"
+  invoice      | false          | " project period"
   quit         | false          | ""
 }
 
@@ -115,6 +126,8 @@ pub fn parse(line: [u8], body: Body) -> Request {
     (:post, [_, ..]) => :command(:post(words.note(words.after(text, 1))))
     (:adjustments, []) => :query(:adjustments)
     (:adjustment, [number]) => :query(:adjustment(words.number(number)))
+    (:weeks, [project]) => :report(words.name(project), :weeks)
+    (:invoice, [project, period]) => :report(words.name(project), :invoice(words.period(period)))
     (:quit, []) => :quit
     else => fail words.expected("{verb.name.upper_ascii()}{verb.arguments}")
   }

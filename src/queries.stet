@@ -1,8 +1,10 @@
 // The commands that only read. A reply's lines each begin with "* ", until the last.
 import ./books { Cause, Posting, WeekKey }
+import ./calendar { Period }
 import ./closing
 import ./drafts
-import ./protocol { Query }
+import ./names { Name }
+import ./protocol { Query, Report }
 import ./refusal { Refusal }
 import ./sheet { Sheet }
 import ./state { State }
@@ -32,6 +34,13 @@ pub fn about_week(state: State, key: WeekKey, query: Query) -> Text {
 
       fail Refusal(:missing, "there's no adjustment {number}")
     }
+  }
+}
+
+pub fn about_project(state: State, project: Name, report: Report) -> Text {
+  match report {
+    :weeks => weeks(state, project)
+    :invoice(period) => invoice(state, project, period)
   }
 }
 
@@ -66,6 +75,31 @@ fn adjustments(state: State, key: WeekKey) -> Text {
   }
 
   listing(items, "{corrected.amount()} {state.client_of(key.0).currency}")
+}
+
+// The weeks that are closed or have a draft.
+fn weeks(state: State, project: Name) -> Text {
+  var keys =
+    state.books.corrected.all().under(project).keys() + state.drafts.all().under(project).keys()
+  keys.sort()
+  keys.dedup()
+  listing(keys.map(key => "week {key.1} {state.stage(key).name}"), "{keys.size}")
+}
+
+// What each statement and adjustment charges in one of the client's billing periods.
+fn invoice(state: State, project: Name, period: Period) -> Text {
+  var items = List<Text>(), total = 0
+  (first, last) = calendar.firm_dates_around(period)
+  for key in state.books.closed_weeks(project, first.monday(), last) {
+    for row in state.books.postings.all().under(key) {
+      lines = row.value().lines.in_period(period)
+      if lines.charges.is_empty() { continue }
+      items.push("{title(row.key().2)} {key.1} amount={lines.amount()}")
+      total += lines.amount()
+    }
+  }
+
+  listing(items, "{total} {state.client_of(project).currency}")
 }
 
 // This reads nothing but the posting, so it never changes.

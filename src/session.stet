@@ -45,6 +45,11 @@ pub fn Session.respond(edit self, line: [u8], body: Body) -> Reply {
       state = database.state()
       queries.about_week(state, @permitted_week(state), query)
     }
+    :report(project, report) => {
+      state = database.state()
+      access.check_lead(state, @user, project)
+      queries.about_project(state, project, report)
+    }
     :quit => return Reply { text: "OK bye", is_last: true }
   }
 

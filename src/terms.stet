@@ -3,6 +3,7 @@
 import time
 import ./access
 import ./books { Cause, WeekKey }
+import ./calendar { firm_dates_around_day }
 import ./closing
 import ./names { Name }
 import ./protocol { Setting }
@@ -79,7 +80,6 @@ fn projects_of(state: State, client: Name) -> List<Name> {
 }
 
 // The closed weeks that a setting may affect, in order, and the reason to give their adjustments.
-// A client's day is within two days of the firm's day of the same date.
 fn reach(state: State, setting: Setting) -> (List<WeekKey>, Text)? {
   match setting {
     :rules(from, _) => {
@@ -90,17 +90,14 @@ fn reach(state: State, setting: Setting) -> (List<WeekKey>, Text)? {
     :firm_holiday(date, _) =>
       (closed_weeks(state, state.projects.all().keys(), date, date), "firm holiday {date}")
     :client_holiday(client, date, _) => {
-      weeks =
-        closed_weeks(state, projects_of(state, client), days_after(date, -2), days_after(date, 2))
-      (weeks, "client holiday {date}")
+      (first, last) = firm_dates_around_day(date)
+      (closed_weeks(state, projects_of(state, client), first, last), "client holiday {date}")
     }
     :contract(project, from, _) => {
       next = state.contracts.all().under(project).after((project, from)).limit(1).keys().first()
-      last = next.map(key => days_after(key.1.last_day(), 2)) else week.last_date
-      (
-        closed_weeks(state, [project], days_after(from.first_day(), -2), last),
-        "contract from {from}",
-      )
+      first = firm_dates_around_day(from.first_day()).0
+      last = next.map(key => firm_dates_around_day(key.1.last_day()).1) else week.last_date
+      (closed_weeks(state, [project], first, last), "contract from {from}")
     }
     :client(_, _) | :project(_, _) => none
   }

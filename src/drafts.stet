@@ -5,12 +5,13 @@ import ./issues { Issue }
 import ./minutes { Span }
 import ./protocol { Edit }
 import ./refusal { Refusal }
-import ./sheet { max_items, Sheet }
+import ./sheet { Sheet }
 import ./state { State }
 import ./week { Week, week_span }
 
-// The most weeks of one project that may be in progress at once.
-const max_drafts = 100
+const max_items = 10_000  // entries and breaks in one week of one project
+const max_people = 1_000  // in one week of one project
+const max_drafts = 100    // weeks of one project that are in progress at once
 
 // Returns the reply.
 pub fn edit_draft(edit state: State, key: WeekKey, change: Edit) -> Text {
@@ -18,6 +19,10 @@ pub fn edit_draft(edit state: State, key: WeekKey, change: Edit) -> Text {
   reply = apply(edit sheet, key.1, change)
   if sheet.size() > max_items {
     fail Refusal(:full, "a week holds at most {max_items} entries and breaks")
+  }
+
+  if sheet.cards.size > max_people {
+    fail Refusal(:full, "a week holds at most {max_people} people")
   }
 
   save(edit state, key, sheet)

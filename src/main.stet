@@ -16,6 +16,10 @@ data Options is cli.Cli {
   data: cli.File?,      // the folder that holds the books (data by default)
 }
 
+// One request may reprice as many lines as terms.stet allows. Each is written up to three times: as
+// it now stands, and twice in the adjustment if its rate has changed.
+const store_options: saved_state.Options = saved_state.Options { max_change_bytes: 256 << 20 }
+
 fn run_listener(address: net.Address, tokens: config.Tokens) {
   has_listened = listener.serve(
     address.host,
@@ -35,7 +39,7 @@ fn main() {
   options = cli.read<Options>("timesheets")
   tokens = config.tokens_from_env("TOKENS")
   folder: Path = options.data?.path() else "data"
-  with saved_state.Store = database.open_in(folder, saved_state.Options {}) {
+  with saved_state.Store = database.open_in(folder, store_options) {
     database.upkeep().run(() => run_listener(options.listen, tokens))
   }
 }

@@ -1,4 +1,6 @@
 // What a signed-in connection remembers, and how it carries out a request.
+import cores
+import tasks
 import server/rules
 import ./access
 import ./bodies { Body }
@@ -43,12 +45,13 @@ pub fn Session.respond(edit self, line: [u8], body: Body) -> Reply {
     })
     :query(query) => {
       state = database.state()
-      queries.about_week(state, @permitted_week(state), query)
+      key = @permitted_week(state)
+      in_slices(() => queries.about_week(state, key, query))
     }
     :report(project, report) => {
       state = database.state()
       access.check_lead(state, @user, project)
-      queries.about_project(state, project, report)
+      in_slices(() => queries.about_project(state, project, report))
     }
     :quit => return Reply { text: "OK bye", is_last: true }
   }
@@ -61,4 +64,9 @@ fn Session.permitted_week(self, state: State) -> WeekKey {
   key = @open_week else fail Refusal(:no_week, "OPEN a week first")
   access.check_lead(state, @user, key.0)
   key
+}
+
+// Runs a query with regular pauses, so that a long statement doesn't hold up other leads.
+fn in_slices(query: pure fn() -> Text fails Refusal allowing tasks.Pauses) -> Text {
+  cores.compute(query) else fail Refusal(:busy, "try again later")
 }

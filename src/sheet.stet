@@ -3,9 +3,6 @@ import ./minutes { between, covers, Minute, MinuteSet, Span }
 import ./names { Name, Note }
 import ./refusal { Refusal }
 
-// The most entries and breaks that a sheet holds.
-pub const max_items = 10_000
-
 pub data Entry { id: Int, span: Span, note: Note }
 
 // One person's part of a sheet. A break is time that the lead has confirmed wasn't worked.

@@ -1,0 +1,170 @@
+#!/usr/bin/env python3
+"""Runs the built server on real sockets: a kill, many leads at once, and each quota at its limit.
+
+The test runner sets PROGRAM and PORT, and starts this in an empty folder.
+"""
+import datetime
+import os
+import socket
+import subprocess
+import time
+from concurrent.futures import ThreadPoolExecutor
+
+PORT = int(os.environ["PORT"])
+TOKEN = "a-token-for-this-test-only"
+RULES = """normal-day 8:00
+normal-week 48:00
+longest-break 1:30
+rest-days sun
+night 22:00 06:00
+regular 100 130
+overtime 150 200
+rest-day 200 270
+holiday 300 390""".splitlines()
+
+
+def start_server():
+    process = subprocess.Popen(
+        [os.environ["PROGRAM"], "--listen", f"127.0.0.1:{PORT}", "--data", "data"],
+        env={**os.environ, "TOKENS": f"admin:{TOKEN}"},
+        stdout=subprocess.PIPE,
+    )
+    assert process.stdout.readline().startswith(b"listening on")
+    return process
+
+
+class Connection:
+    def __init__(self):
+        self.stream = socket.create_connection(("127.0.0.1", PORT), timeout=60).makefile("rw")
+        self.expect(f"LOGIN {TOKEN}", "OK admin")
+
+    def ask(self, request, body=None):
+        """Returns the lines of the reply."""
+        began = time.monotonic()
+        self.stream.write("\n".join([request] + (body + ["."] if body else [])) + "\n")
+        self.stream.flush()
+        reply = [self.stream.readline().rstrip("\n")]
+        while reply[-1].startswith("* "):
+            reply.append(self.stream.readline().rstrip("\n"))
+        if time.monotonic() - began > 0.2:
+            print(f"{request}: {time.monotonic() - began:.1f} s, {len(reply)} lines")
+        return reply
+
+    def expect(self, request, beginning, body=None):
+        reply = self.ask(request, body)
+        assert reply[-1].startswith(beginning), f"{request} gave {reply[-1]!r}"
+        return reply
+
+    def add_project(self, name, contract):
+        self.expect(f"PROJECT {name} acme admin", "OK")
+        self.expect(f"CONTRACT {name} 2026-12", "OK", contract)
+
+
+def at(minutes, week=0):
+    moment = datetime.datetime(2027, 1, 4) + datetime.timedelta(weeks=week, minutes=minutes)
+    return moment.strftime("%Y-%m-%dT%H:%M")
+
+
+def monday(week):
+    return at(0, week)[:10]
+
+
+def many_leads_close_the_same_hour(admin):
+    def close(project):
+        lead = Connection()
+        lead.expect(f"OPEN {project} {monday(0)}", "OK open")
+        lead.expect("SUBMIT", "OK", [f"lan {at(480)} {at(540)}"])
+        return lead.ask("CLOSE")[-1]
+
+    projects = [f"race{i}" for i in range(50)]
+    for project in projects:
+        admin.add_project(project, ["rate lan 6000"])
+    with ThreadPoolExecutor(50) as pool:
+        replies = sorted(pool.map(close, projects))
+    assert replies == ["ERR unresolved ISSUES lists 1 to resolve"] * 49 + ["OK closed 6000 USD"]
+
+
+def most_entries_for_one_person(admin):
+    admin.add_project("solo", ["rate minh 6000", "day-cap 11:00", "period-cap 50:00"])
+    admin.expect(f"OPEN solo {monday(0)}", "OK open")
+    admin.expect("SUBMIT", "OK", [f"minh {at(2 * (i // 2))} {at(2 * (i // 2) + 1)}" for i in range(10_000)])
+    admin.expect("ISSUES", "OK 5000")
+    admin.expect(f"BREAK minh {at(1)} {at(2)}", "ERR full")
+    admin.expect("DISCARD", "OK open")
+    admin.expect("SUBMIT", "OK", [f"minh {at(2 * i)} {at(2 * i + 1)}" for i in range(5_040)])
+    admin.expect("CLOSE", "OK closed")
+
+
+def most_people_for_a_whole_period(admin):
+    """Everyone works every minute at the highest rate, and the weeks are closed from last to first."""
+    rates = [f"rate {i:064} 1000000000" for i in range(9_998)]
+    admin.add_project("big", rates + ["day-cap 23:00", "period-cap 400000:00"])
+    for week in reversed(range(5)):
+        admin.expect(f"OPEN big {monday(week)}", "OK open")
+        entries = [
+            f"{i // 10:064} {at(i % 10 * 1008, week)} {at((i % 10 + 1) * 1008, week)} ".ljust(512, "x")
+            for i in range(10_000)
+        ]
+        admin.expect("SUBMIT", "OK entries 1 to 10000", entries)
+        admin.expect("ISSUES", "OK 0")
+        total = admin.expect("PREVIEW", "OK")[-1].split()[1]
+        admin.expect("CLOSE", f"OK closed {total} USD")
+
+    admin.expect("ENTRIES", "OK 10000")
+    admin.expect("ADJUST", "OK adjusting")
+    admin.expect("DROP 1", "OK")
+    admin.expect("SUBMIT", "ERR full a week holds at most 1000 people", [f"extra {at(0)} {at(1)}"])
+    admin.expect("POST one entry too many", "OK adjustment 1 -")
+    admin.expect("ADJUSTMENT 1", "OK -")
+    admin.expect("CONTRACT big 2026-12", "OK adjusted 5", [rate[:-1] for rate in rates])
+    postings = admin.expect("INVOICE big 2027-01", "OK")
+    assert sum(int(line.split("=")[1]) for line in postings[:-1]) == int(postings[-1].split()[1])
+
+
+def most_weeks_and_adjustments(admin):
+    admin.add_project("long", [f"rate p{i} 6000" for i in range(10)])
+    for week in range(10, 2_011):
+        admin.expect(f"OPEN long {monday(week)}", "OK open")
+        days = [(i // 5, i % 5 * 1440) for i in range(50)]
+        admin.expect("SUBMIT", "OK", [f"p{p} {at(day + 480, week)} {at(day + 960, week)}" for p, day in days])
+        admin.expect("CLOSE", "OK closed 2400000 USD")
+
+    dearer = [rule.replace("regular 100", "regular 110") for rule in RULES]
+    admin.expect(f"RULES {monday(10)}", "ERR full", dearer)
+    admin.expect(f"RULES {monday(11)}", "OK adjusted 2000", dearer)
+    admin.expect(f"RULES {monday(10)}", "OK adjusted 1", dearer)
+    admin.expect("WEEKS long", "OK 2001")
+
+    for number in range(2, 1_002):
+        admin.expect("ADJUST", "OK adjusting")
+        admin.expect("POST again", f"OK adjustment {number} 0" if number <= 1_000 else "ERR full")
+    admin.expect("ADJUSTMENTS", "OK 2640000 USD")
+
+    for week in range(10, 110):
+        admin.expect(f"OPEN long {monday(week)}", "OK closed")
+        admin.expect("ADJUST", "OK adjusting" if week < 109 else "ERR full")
+
+
+server = start_server()
+try:
+    admin = Connection()
+    admin.expect(f"RULES {monday(0)}", "OK", RULES)
+    admin.expect("CLIENT acme America/New_York 00:00 1 USD", "OK")
+    many_leads_close_the_same_hour(admin)
+    most_entries_for_one_person(admin)
+    most_people_for_a_whole_period(admin)
+    most_weeks_and_adjustments(admin)
+
+    admin.expect(f"OPEN big {monday(1)}", "OK closed")
+    saved = [admin.expect(request, "OK") for request in ["STATEMENT", "ADJUSTMENTS"]]
+    server.kill()
+    server.wait()
+    server = start_server()
+    admin = Connection()
+    admin.expect(f"OPEN big {monday(1)}", "OK closed")
+    assert saved == [admin.ask(request) for request in ["STATEMENT", "ADJUSTMENTS"]]
+
+    server.terminate()
+    assert server.wait(30) == 0
+finally:
+    server.kill()

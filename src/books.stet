@@ -51,16 +51,11 @@ pub fn Books.post(
   cause: Cause,
   corrected: Lines,
 ) -> Int {
-  // **Frozen.** No earlier posting is changed or removed.
-  claim (old self).postings.row((key.0, key.1, result)) is none
-  claim @postings.differs_only_at((old self).postings, (key.0, key.1, result))
+  claim @follows(old self)
 
-  // **Adding up.** The week's total moves by exactly what's posted, and ends at the corrected
-  // total.
+  // The week ends at the corrected total, and no other week moves.
   claim @corrected.row(key) is some(now) and identical(now, corrected)
   claim @corrected.differs_only_at((old self).corrected, key)
-  claim @postings.row((key.0, key.1, result)) is some(posting)
-    and (old self).total_of(key) + total(posting.lines) == total(corrected)
 
   number = @postings.count_under(key)
   lines = @still_to_post(key, corrected)
@@ -69,6 +64,26 @@ pub fn Books.post(
   number
 }
 
-pub spec fn Books.total_of(self, key: WeekKey) -> Int {
-  if @corrected.row(key) is some(lines) { total(lines) } else { 0 }
+// **The books.** This is all that any change may do to them.
+pub spec fn Books.follows(self, earlier: Books) -> Bool {
+  @keeps_postings_of(earlier) and @adds_up_like(earlier)
+}
+
+// Every earlier posting is still there, unchanged.
+pub spec fn Books.keeps_postings_of(self, earlier: Books) -> Bool {
+  every id: (Name, Week, Int) {
+    if earlier.postings.row(id) is some(posting) {
+      @postings.row(id) is some(now) and identical(now, posting)
+    }
+  }
+}
+
+// Each week's corrected total has moved by exactly what has been posted to it since.
+pub spec fn Books.adds_up_like(self, earlier: Books) -> Bool {
+  every key: WeekKey { @unposted(key) == earlier.unposted(key) }
+}
+
+pub spec fn Books.unposted(self, key: WeekKey) -> Int {
+  corrected = if @corrected.row(key) is some(lines) { total(lines) } else { 0 }
+  corrected - @postings.sum(posting => if posting.week == key { total(posting.lines) } else { 0 })
 }

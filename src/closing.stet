@@ -44,6 +44,8 @@ pub fn preview(state: State, key: WeekKey) -> Lines {
 
 // Returns the posting's number and its amount.
 fn bill_draft(edit state: State, key: WeekKey, cause: Cause) -> (Int, Int) {
+  claim state.books.follows(old state.books)
+
   people = people_affected(state, key)
   book_draft(edit state, key)
   lines = price(state, key)
@@ -51,7 +53,7 @@ fn bill_draft(edit state: State, key: WeekKey, cause: Cause) -> (Int, Int) {
   number = post(edit state, key, cause, lines)
 
   knock_on = Cause { ..cause, reason: "follows from {key.0} {key.1}" }
-  for other in dependent_weeks(state, key, people) { reprice(edit state, other, knock_on) }
+  reprice(edit state, dependent_weeks(state, key, people), knock_on)
 
   (number, amount)
 }
@@ -64,7 +66,7 @@ fn people_affected(state: State, key: WeekKey) -> Set<Name> {
 // The closed weeks whose charges depend on this one's work: the project's later weeks, which share
 // its caps, and other projects' same week, which shares its people's overtime. Overtime has no
 // effect on a cap, so it goes no further than these.
-fn dependent_weeks(state: State, key: WeekKey, people: Set<Name>) -> Set<WeekKey> {
+fn dependent_weeks(state: State, key: WeekKey, people: Set<Name>) -> List<WeekKey> {
   (project, monday) = key
   later =
     state.books.closed_weeks(project, days_after(monday, 7), days_after(monday, cap_reach_days))
@@ -75,15 +77,20 @@ fn dependent_weeks(state: State, key: WeekKey, people: Set<Name>) -> Set<WeekKey
     }
   }
 
-  found
+  found.keys()
 }
 
-// Adds an adjustment to a closed week, if it no longer comes to what was billed. A project's weeks
-// have to be repriced from the earliest on, since each is given what the earlier ones left of a
-// cap.
-pub fn reprice(edit state: State, key: WeekKey, cause: Cause) {
-  lines = price(state, key)
-  if state.books.corrected.get(key) != some(lines) { _ = post(edit state, key, cause, lines) }
+// Adds an adjustment to each of these closed weeks that no longer comes to what was billed. A
+// project's weeks have to be in order, since each is given what the earlier ones left of a cap.
+pub fn reprice(edit state: State, weeks: [WeekKey], cause: Cause) {
+  claim state.books.follows(old state.books)
+
+  for key in weeks {
+    invariant state.books.follows(old state.books)
+
+    lines = price(state, key)
+    if state.books.corrected.get(key) != some(lines) { _ = post(edit state, key, cause, lines) }
+  }
 }
 
 // Puts the draft's work in its people's timelines, in place of what the week had there.

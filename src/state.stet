@@ -45,9 +45,7 @@ pub State is saved_state.Stored {
   // This runs after every change, and nothing is saved if a rule is broken.
   fn rules(before: State, after: State, edit tx: saved_state.Tx) {
     are_frozen = after.books.postings.all_old_rows(before.books.postings, _ => false)
-    kept_frozen =
-      tx.keeps_rule("a statement or an adjustment is never changed or removed", are_frozen)
-    proved require kept_frozen
+    tx.guard_rule("a statement or an adjustment is never changed or removed", are_frozen)
 
     add_up = after.books.postings.totals_match(
       before.books.postings,
@@ -58,6 +56,11 @@ pub State is saved_state.Stored {
       total: lines => lines.amount(),
     )
     tx.guard_rule("a statement and its adjustments add up to the corrected total", add_up)
+
+    // Those two are also proved of every command. The tests that break a rule skip the proof.
+    if not tx.skips_proof {
+      proved require after.books.follows(before.books)
+    }
 
     each_week_matches = after.books.corrected.all_changes(
       before.books.corrected,

@@ -1,6 +1,8 @@
 // These tests run the real main on a simulated network, disk and clock.
 import tasks
-import server/scenarios { checkpoint, power_loss, send_sigterm, set_disk_fault, start, write_bytes }
+import server/scenarios {
+  checkpoint, power_loss, send_sigterm, set_disk_fault, start, wait, write_bytes,
+}
 import ./samples { january, vietnam_text }
 import ./week { show_span }
 
@@ -41,6 +43,15 @@ test "nothing is run for a caller who hasn't signed in" {
     reply = write_bytes("stranger", "{line}\n{acme}\n", 10s)
     expect reply.bytes() == answer
     expect reply.is_closed()
+  })
+}
+
+test "a lead may pause or send a blank line, but a stranger isn't waited for" {
+  with_server(() => {
+    expect not write_bytes("stranger", "", 1s).is_closed()
+    wait(2m, jumps: 4)
+    expect write_bytes("stranger", "", 1s).is_closed()
+    expect send("hoa", "\r\nQUIT") == "OK bye"
   })
 }
 

@@ -12,9 +12,10 @@ import ./session { Reply, Session }
 
 const max_line_size = 512
 const max_body_lines = 10_000
+const signed_in_idle_timeout = 30m
 
 pub const options: listener.Options = listener.Options {
-  idle_timeout: 30m,
+  idle_timeout: 1m,  // until the client has signed in
   request_read_timeout: 10m,
   shutdown_timeout: 10s,
   files_per_connection: 0,
@@ -28,10 +29,12 @@ pub fn handle_connection(edit connection: listener.Connection, tokens: config.To
   }
 
   connection.send("OK {user}\n")
+  connection.idle_timeout = signed_in_idle_timeout
   var session = Session { user }
   loop {
     connection.mark_idle()  // A shutdown doesn't wait for a connection that is between requests.
     line = connection.read_line(max_line_size)
+    if line.trim().is_empty() { continue }
     body = if protocol.has_body(line) { read_body(edit connection) } else { Body() }
     reply = session.respond(line, body) catch e {
       match e {

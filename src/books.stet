@@ -53,8 +53,9 @@ pub fn Books.post(
 ) -> Int {
   claim @follows(old self)
 
-  // The week ends at the corrected total, and no other week moves.
+  // The week gets the posting and ends at the corrected total, and no other week moves.
   claim @corrected.row(key) is some(now) and identical(now, corrected)
+  claim @postings.row((key.0, key.1, result)) is some(posting) and posting.week == key
   claim @corrected.differs_only_at((old self).corrected, key)
 
   number = @postings.count_under(key)

@@ -31,6 +31,12 @@ pub fn share_allowance(stints: [Stint], day: Span, allowance: Allowance) -> List
   // **Caps.** What's left of a cap is never exceeded.
   claim result.sum(stint => billable(stint, day, stint.end)) <= allowance
 
+  // Nobody is left out, or gets minutes that an earlier cap had cut off.
+  claim result.size == stints.size
+  claim every i, share in result {
+    share.person == stints[i].person and share.work == stints[i].work and share.end <= stints[i].end
+  }
+
   cutoff = day.last_time(time => size_by(stints, day, time) <= allowance)
   proof nothing_is_done_by_the_start(stints, day)
   var spare = allowance - size_by(stints, day, cutoff), shares = List<Stint>()

@@ -1,20 +1,4 @@
-import ./samples { date }
-
-fn label(person: Name, rate: Rate = 6_000) -> Label {
-  day = date("2027-01-04")
-  Label {
-    person,
-    worked_on: day,
-    billed_on: day,
-    period: day.year_month(),
-    kind: :regular,
-    is_night: false,
-    is_client_holiday: false,
-    is_over_cap: false,
-    rate,
-    percent: 100,
-  }
-}
+import ./samples { label }
 
 fn lines(minutes: [(Label, Size)]) -> Lines {
   Lines { charges: Map.of(minutes, ((each, count)) => (each, each.charge_for(count))) }

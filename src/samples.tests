@@ -1,6 +1,9 @@
 // Values that several modules' tests use.
 import time
+import ./contract { Rate }
+import ./lines { Label }
 import ./minutes { Minute, Span }
+import ./names { Name }
 import ./overtime { Percents, Rules }
 import ./week { minute_at }
 
@@ -44,3 +47,19 @@ pub const vietnam_text: Str = """
   rest-day 200 270
   holiday 300 390
   """
+
+pub fn label(person: Name, rate: Rate = 6_000) -> Label {
+  day = date("2027-01-04")
+  Label {
+    person,
+    worked_on: day,
+    billed_on: day,
+    period: day.year_month(),
+    kind: :regular,
+    is_night: false,
+    is_client_holiday: false,
+    is_over_cap: false,
+    rate,
+    percent: 100,
+  }
+}

@@ -14,3 +14,22 @@
 5. Every minute of a closed week is on one of its lines, and no client is charged for more hours than its caps allow.
 6. What the server has confirmed survives a crash, and a request that it refuses changes nothing.
 7. Only a project's lead and the admin can see or change its weeks, and only the admin sets the terms.
+
+## Other rules
+- Only closed work counts against another project, for overlaps, gaps and overtime. Of two drafts with the same hour, the first to close gets it, and keeps it until an adjustment that removes it is posted.
+- An entry has to be inside its week, so a shift from Sunday night into Monday is two entries. The firm's day begins at midnight, even in the middle of a shift.
+- A firm holiday on a rest day is charged as a holiday. Work on either uses none of the normal week.
+- If the night begins and ends at the same time, there's no night.
+- Minutes over a day's cap use none of the period's. If a period's cap runs out in a minute that several people worked, it goes to the first by name.
+- In a month that's too short for a client's start day, the period begins on the last day.
+- If the client's clocks show its day's start twice, the day begins at the first. If they skip it, it begins when it would have on the old clock.
+- A client's calendar and currency, and a project's client, are fixed once a week of theirs is closed. To change them, make a new client or project.
+- A change of terms is refused if it would leave closed work without a rate. If it adjusts closed weeks, the reply is `OK adjusted` and their number.
+- A week may be closed when it's empty, or before it has ended. A POST always makes an adjustment, even one with no lines.
+- Drafts and adjustment mode are saved, and shared by the lead's and the admin's connections. A refused OPEN leaves the connection with no week open.
+- ISSUES gives each entry at most one overlap in its own sheet and one with another project, so resolving those may show more.
+- A person's breaks are dropped with their last entry. Work that's submitted during a break is billed.
+- Commands may be in either case, and blank lines are skipped. A caller has a minute to sign in, and may then be silent for 30.
+- Dates are from 2000 to 2099, a rate is at most 1,000,000,000, and a percentage at most 1,000.
+- A line is at most 512 bytes, and a body 10,000 lines. A project's week holds 10,000 entries and breaks, for 1,000 people, and takes no POST once it has 1,000 adjustments. A project may have 100 weeks in progress.
+- One change of terms may reach 2,000 closed weeks, with 200,000 lines. To go further back, set the same terms from a later date first.

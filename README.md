@@ -1,3 +1,136 @@
 # Client Timesheet Closing
 
-A TCP server where project leads submit and close weeks of work. SPEC.md has the brief.
+A TCP server where project leads submit and close weeks of work. It divides the same hours by the firm's overtime rules, each contract's caps and each client's billing calendar. Closing a week freezes its statement, and later corrections become separate difference lines.
+
+## Running it
+    stet build
+    export TOKENS=admin:$(openssl rand -hex 16),hoa:$(openssl rand -hex 16)
+    echo "$TOKENS"
+    tmp/main --listen 127.0.0.1:7000 --data data
+
+`TOKENS` gives each user a token. The user `admin` sets the terms, and the others are leads. The books are saved in the `--data` folder. The protocol is plain text, so reach it from other machines through a VPN or a TLS tunnel.
+
+## A session
+Lines that begin with `>` are sent. First the admin sets the terms:
+
+    > LOGIN admin's-token
+    OK admin
+    > RULES 2027-01-04
+    > normal-day 8:00
+    > normal-week 48:00
+    > longest-break 1:30
+    > rest-days sun
+    > night 22:00 06:00
+    > regular 100 130
+    > overtime 150 200
+    > rest-day 200 270
+    > holiday 300 390
+    > .
+    OK
+    > CLIENT acme America/New_York 00:00 1 USD
+    OK
+    > PROJECT web acme hoa
+    OK
+    > CONTRACT web 2027-01
+    > rate lan 3000
+    > period-cap 160:00
+    > .
+    OK
+
+Then Hoa closes a week and corrects it. Lan's Monday morning is still January in New York.
+
+    > LOGIN hoa's-token
+    OK hoa
+    > OPEN web 2027-02-01
+    OK open
+    > SUBMIT
+    > lan 2027-02-01T08:00 2027-02-01T12:00 login page
+    > lan 2027-02-01T11:30 2027-02-01T12:00 stand-up
+    > lan 2027-02-01T14:00 2027-02-01T20:00 release
+    > .
+    OK entries 1 to 3
+    > ISSUES
+    * overlap lan 2027-02-01T11:30 2027-02-01T12:00 entry 2 entry 1
+    * gap lan 2027-02-01T12:00 2027-02-01T14:00
+    OK 2
+    > CUT 1 2027-02-01T11:30 2027-02-01T12:00
+    OK
+    > BREAK lan 2027-02-01T12:00 2027-02-01T14:00
+    OK
+    > PREVIEW
+    * line lan 2027-02-01 regular client-day=2027-01-31 period=2027-01 minutes=240 rate=3000 percent=100 amount=12000
+    * line lan 2027-02-01 regular client-day=2027-02-01 period=2027-02 minutes=240 rate=3000 percent=100 amount=12000
+    * line lan 2027-02-01 overtime client-day=2027-02-01 period=2027-02 minutes=120 rate=3000 percent=150 amount=9000
+    OK 33000 USD
+    > CLOSE
+    OK closed 33000 USD
+    > ADJUST
+    OK adjusting
+    > CUT 3 2027-02-01T19:00 2027-02-01T20:00
+    OK
+    > PREVIEW
+    * line lan 2027-02-01 overtime client-day=2027-02-01 period=2027-02 minutes=-60 rate=3000 percent=150 amount=-4500
+    OK -4500 USD
+    > POST Lan left at seven
+    OK adjustment 1 -4500 USD
+    > INVOICE web 2027-02
+    * statement 2027-02-01 amount=21000
+    * adjustment 1 2027-02-01 amount=-4500
+    OK 16500 USD
+
+## The protocol
+A request is one line of UTF-8. RULES, CONTRACT and SUBMIT are followed by a body, which ends with a line that has just a dot. A reply is any number of lines that begin with `* `, and then `OK …` or `ERR code explanation`. src/refusal.stet explains the codes.
+
+Times are whole minutes on the firm's clock (UTC+7), and a week is named by its Monday. Rates are per hour. Rates and amounts are in the currency's smallest unit, such as cents. Names are up to 64 of `a-z 0-9 - _ .`.
+
+| Command | What it does |
+|-|-|
+| `LOGIN token`, `QUIT` | Begins and ends a connection. |
+| **For the admin** | |
+| `RULES monday` | Sets the overtime rules from that week until the next set. All nine lines above are required. The last four give the percentage by day and at night. |
+| `CLIENT name zone day-starts period-starts currency` | Sets a client's time zone, the time at which its days begin, and the day of the month on which its billing periods begin. |
+| `HOLIDAY [client] date yes\|no` | Adds or removes a holiday of the firm's, or of a client's. |
+| `PROJECT name client lead` | Creates a project, or gives it another lead. |
+| `CONTRACT project period` | Sets the contract from that period until the next one. It has a `rate person amount` for each person, and may have `day-cap H:MM`, `period-cap H:MM` and `holiday-extra percent`. |
+| **For a project's lead, or the admin** | |
+| `OPEN project monday` | Chooses the week for the commands below, and says if it's `open`, `closed` or `adjusting`. |
+| `SUBMIT` | Adds entries, all or none. Each line is `person start end [note]`. |
+| `ENTRIES`, `ISSUES` | Lists the entries and breaks, or the overlaps and gaps. |
+| `DROP entry`, `CUT entry start end`, `SPLIT entry time` | Removes an entry, takes some time out of it, or makes two of it. |
+| `BREAK person start end` | Confirms that a gap wasn't worked. To bill it instead, submit an entry. |
+| `PREVIEW` | Shows the lines that CLOSE or POST would now make for this week. |
+| `CLOSE` | Freezes the statement, if there are no issues. |
+| `ADJUST`, `POST reason` | Enters adjustment mode, in which the entries can be edited again, and ends it with an adjustment, if there are no issues. |
+| `DISCARD` | Throws away what hasn't been closed or posted, and ends adjustment mode. |
+| `STATEMENT`, `ADJUSTMENT number` | Shows one with its lines. |
+| `ADJUSTMENTS` | Lists the statement and its adjustments, with the corrected total. |
+| `WEEKS project`, `INVOICE project period` | Lists a project's weeks, or its charges in one billing period. They need no OPEN. |
+
+A refused request changes nothing. After `ERR unsure` or no reply, a change may or may not have been saved, so look before you send it again. The server closes the connection after `ERR` with `login`, `unknown`, `too-long`, `not-saved` or `unsure`.
+
+## How a minute is charged
+1. **By the firm's calendar,** it's `holiday` or `rest-day` work on those days. Otherwise it's `regular` until the person has worked a normal day, or a normal week of regular minutes, on all projects together. After that it's `overtime`. Any of them may be at `night`.
+2. **By the client's calendar,** it's in one day and one billing period, which is named by the month in which it begins. On a `client-holiday`, the contract's extra is added to the percentage.
+3. **By the contract,** it's `over-cap` and free once the person has used that client day's cap, or everyone together has used the period's. Caps count minutes, in the order they were worked.
+4. A person's minutes that agree in all this on one day make a line. Its amount is minutes ÷ 60 × rate × percent ÷ 100, rounded once, with a half going up.
+
+If a change to another week or to the terms alters what a closed week comes to, that week gets an adjustment in the same save. NOTES.md has the finer rules and the quotas.
+
+## What's proved, checked and tested
+**Proved**
+- A person's record of closed work in a week never has a minute twice, for one project or for two, because each booking is checked and a clash is refused. One that's accepted gives the project just those minutes, and leaves the other projects theirs. That no other booking is refused is only tested.
+- However the same minutes are cut into entries, they make the same set of minutes, and SPLIT leaves everyone's set as it was. Pricing is given those sets, and no entries.
+- No command changes or removes a statement or an adjustment.
+- Every command moves a week's corrected total by exactly what it posts to that week, so the statement and its adjustments add up to it. What was billed plus the difference lines is the corrected amount and minutes, line by line.
+- Dividing a person's minutes in one client day among lines keeps their number. The amount worked out for a line is exact to the nearest unit, or nothing if it's over a cap. Choosing each minute's line, rate and percentage is only tested.
+- Where a cap cuts a day's work off, no more minutes come before the cut than were left of the cap. Working out what's left, and marking the later minutes as over the cap, are only tested.
+
+**Checked at every save,** which is refused if it fails: the two rules on statements and totals again, and that a week's lines have as many of each person's minutes as are booked to it.
+
+**Only tested:** that the corrected total is the right one, which takes in overtime, the clients' calendars, caps across weeks, and finding every closed week that a change affects. Those are compared with a plain minute-by-minute model on random histories. Also only tested are finding overlaps and gaps, the protocol and its replies, who may do what, leads who act at once, crashes and the quotas.
+
+## The code
+- **main, talk, session and access** start the server, read requests and say who may make them. **protocol, bodies and words** parse them.
+- **terms, drafts, closing and queries** carry them out, on the tables in **state** and **books**.
+- **pricing** divides a week by **overtime, calendar and contract** into **lines**.
+- **sheet and issues** hold and check the entries, **timeline** holds a person's closed work, and **minutes and week** count time.

@@ -52,6 +52,7 @@ fn bill_draft(edit state: State, key: WeekKey, cause: Cause) -> (Int, Int) {
   amount = state.books.still_to_post(key, lines).amount()
   number = post(edit state, key, cause, lines)
 
+  // allow(slow-guard): the reason is one short line
   knock_on = Cause { ..cause, reason: "follows from {key.0} {key.1}" }
   reprice(edit state, dependent_weeks(state, key, people), knock_on)
 

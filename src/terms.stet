@@ -23,6 +23,8 @@ pub fn set(edit state: State, user: Str, now: Moment, setting: Setting) -> Text 
   (weeks, reason) = reach(state, setting) else return "OK"
   check_quota(state, weeks)
   postings_before = state.books.postings.size()
+
+  // allow(slow-guard): the reason is one short line
   closing.reprice(edit state, weeks, Cause { user, at: now, reason })
   adjusted = state.books.postings.size() - postings_before
   if adjusted == 0 { "OK" } else { "OK adjusted {adjusted}" }

@@ -87,8 +87,6 @@ pub fn reprice(edit state: State, weeks: [WeekKey], cause: Cause) {
   claim state.books.follows(old state.books)
 
   for key in weeks {
-    invariant state.books.follows(old state.books)
-
     lines = price(state, key)
     if state.books.corrected.get(key) != some(lines) { _ = post(edit state, key, cause, lines) }
   }

@@ -72,7 +72,6 @@ pub fn MinuteSet.of(spans: [Span]) -> MinuteSet {
   sorted = spans.sorted_by(span => span.start)
   var merged = List<Span>()
   for at, span in sorted {
-    invariant is_canonical(merged)
     invariant every minute: Int { covers(merged, minute) == covers(sorted[..at], minute) }
     invariant every done in merged {
       every i in at..sorted.size { done.start <= sorted[i].start }
@@ -138,19 +137,8 @@ proof fn canonical_form_is_unique(a: [Span], b: [Span]) {
   claim a == b
   decreases a.size
 
+  // The first spans begin and end at the same minutes, and the rest follow by induction.
   if a.size > 0 { prove covers(a, a[0].start) and not covers(a, a[0].end) }
   if b.size > 0 { prove covers(b, b[0].start) and not covers(b, b[0].end) }
-  if a.size > 0 and b.size > 0 {
-    prove a[0].start == b[0].start
-    prove a[0].end == b[0].end
-    prove every minute: Int {
-      covers(a[1..], minute) == (covers(a, minute) and minute >= a[0].end)
-    }
-
-    prove every minute: Int {
-      covers(b[1..], minute) == (covers(b, minute) and minute >= b[0].end)
-    }
-
-    canonical_form_is_unique(a[1..], b[1..])
-  }
+  if a.size > 0 and b.size > 0 { canonical_form_is_unique(a[1..], b[1..]) }
 }

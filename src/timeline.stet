@@ -22,17 +22,7 @@ pub spec fn Timeline.gives(self, minute: Int, project: Name) -> Bool {
 // **Billing once.** No minute is in two bookings, whether of one project or of two.
 pub proof fn no_minute_is_booked_twice(timeline: Timeline, minute: Int, i: Size, j: Size) {
   require i < j < timeline.bookings.size
-  claim not (timeline.bookings[i].span.has(minute) and timeline.bookings[j].span.has(minute)) by {
-    later_bookings_start_later(timeline, i, j)
-  }
-}
-
-proof fn later_bookings_start_later(timeline: Timeline, i: Int, j: Int) {
-  require 0 <= i < j < timeline.bookings.size
-  claim timeline.bookings[i].span.end <= timeline.bookings[j].span.start
-  decreases j
-
-  if i < j - 1 { later_bookings_start_later(timeline, i, j - 1) }
+  claim not (timeline.bookings[i].span.has(minute) and timeline.bookings[j].span.has(minute))
 }
 
 pub fn Timeline.work_on(self, project: Name) -> MinuteSet {

@@ -545,3 +545,21 @@ test "a project's weeks are listed with their stages" {
     expect send("tuan", "WEEKS app") == "OK 0"
   })
 }
+
+test "requests at the ends of their ranges are answered" {
+  with_projects(() => {
+    expect close_week("hoa", [lan(4, 8, 9)]) == "OK closed 6000 USD"
+    for period in ["1999-01", "2100-12"] {
+      expect send("admin", "CONTRACT web {period}\nday-cap 1000000:00\n.") == "OK"
+      expect send("hoa", "INVOICE web {period}") == "OK 0 USD"
+    }
+
+    expect send("hoa", "ADJUST") == "OK adjusting"
+    expect send("hoa", "SPLIT 1 2100-12-31T23:59").starts_with("ERR outside")
+    expect send("hoa", "ADJUSTMENT 9223372036854775807").starts_with("ERR missing")
+    expect send("hoa", "DROP 9223372036854775808").starts_with("ERR syntax")
+    expect send("hoa", "CUT 1 2000-01-01T00:00 2100-12-31T23:59") == "OK"
+    expect send("hoa", "OPEN web 2000-01-03") == "OK open"
+    expect send("hoa", "CLOSE") == "ERR no-terms there are no overtime rules for 2000-01-03"
+  })
+}

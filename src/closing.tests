@@ -14,17 +14,42 @@ import ./state { Client, Project }
 import ./terms
 import ./week { midnight, Week }
 
-type World { state: State = State {}, model: Model = Model {}, rng: Rng }
+// A history keeps to the days around a few dates, so that its steps often affect each other.
+type World {
+  state: State = State {},
+  model: Model = Model {},
+  busy_dates: List<time.Date> = [],
+  rng: Rng,
+}
 
-const projects: List<Text> = ["app", "web"]
+const clients: List<Text> = ["acme", "sakura"]
+const projects: List<Text> = ["app", "shop", "web"]
 const people: List<Text> = ["an", "lan"]
+
+// Dates that a client's calendar could go wrong on, each with a zone in which it could.
+const landmarks: List<(Text, Text)> = [
+  ("2027-03-14", "America/New_York"),    // 02:00 becomes 03:00.
+  ("2027-11-07", "America/New_York"),    // 02:00 becomes 01:00.
+  ("2027-10-31", "Europe/Berlin"),       // 03:00 becomes 02:00, on a month's last day.
+  ("2027-04-04", "America/Santiago"),    // Midnight becomes 23:00 on the day before.
+  ("2011-12-30", "Pacific/Apia"),        // This whole day was skipped.
+  ("2027-02-28", "Pacific/Pago_Pago"),   // A short month and a week end together.
+  ("2028-02-29", "Pacific/Kiritimati"),  // It's a leap day.
+  ("2027-01-01", "Pacific/Pago_Pago"),   // A year ends in the middle of a week.
+  ("2029-01-01", "Pacific/Kiritimati"),  // A year and a week end together.
+  ("2027-08-01", "America/New_York"),    // This month reaches into six weeks.
+]
 
 fn World.one_of<T: Copy>(edit self, choices: [T]) -> T { choices[@rng.below(choices.size)] }
 
-// New York's clocks change at the end of the second of these weeks.
-fn World.monday(edit self) -> Week { days_after(date("2027-03-01"), 7 * @rng.below(3)) }
+fn World.day(edit self) -> time.Date { days_after(@one_of(@busy_dates), @rng.below(3) - 1) }
 
-fn World.day_in(edit self, monday: Week) -> time.Date { days_after(monday, @one_of([0, 1, 6])) }
+fn World.monday(edit self) -> Week { @day().monday() }
+
+fn World.day_in(edit self, monday: Week) -> time.Date {
+  day = @day()
+  if day.monday() == monday { day } else { @day_in(monday) }
+}
 
 // The limits are a few minutes, so that short entries reach them.
 fn World.rules(edit self) -> Rules {
@@ -56,33 +81,51 @@ fn World.set(edit self, setting: Setting) {
     :client(name, client) => @model.calendars[name] = client.calendar
     :client_holiday(name, day, true) => @model.client_holidays.add((name, day))
     :client_holiday(name, day, false) => @model.client_holidays.swap_remove((name, day))
-    :project(_, _) => {}
+    :project(name, project) => @model.clients[name] = project.client
     :contract(project, from, contract) => @model.contracts[(project, from)] = contract
   }
 }
 
+// Acme has two of the projects, and its calendar decides which dates are busy.
 fn World.new(seed: u64) -> World {
   var world = World { rng: random.new(seed) }
-  world.set(:rules(date("2027-02-22"), world.rules()))
-  for project in projects {
+  (landmark, zone) = world.one_of(landmarks)
+  for client in clients {
     calendar = Calendar {
-      zone: world.one_of(["America/New_York", "Pacific/Kiritimati", "Pacific/Pago_Pago"]),
-      day_starts: clock(world.one_of(["00:00", "06:00", "18:00"])),
-      period_starts: world.one_of([1, 8, 14, 26]),
+      zone: if client == "acme" { zone } else { world.one_of(landmarks).1 },
+      day_starts: clock(world.one_of(["00:00", "01:30", "02:30", "06:00", "18:00", "23:30"])),
+      period_starts: world.one_of([1, 1, 8, 14, 26, 29, 30, 31]),
     }
 
-    world.set(:client(project, Client { calendar, currency: "USD" }))
-    world.set(:project(project, Project { client: project, lead: "hoa" }))
-    world.set(:contract(project, date("2027-01-01").year_month(), world.contract()))
+    world.set(:client(client, Client { calendar, currency: "USD" }))
+  }
+
+  day = date(landmark)
+  this_period = model.period_start(world.model.calendars["acme"], day)
+  next_period = model.period_start(world.model.calendars["acme"], days_after(this_period, 31))
+  world.busy_dates = [day, days_after(day.monday(), 7), this_period, next_period]
+
+  long_before = days_after(day, -90)
+  world.set(:rules(long_before.monday(), world.rules()))
+  for index, project in projects {
+    world.set(:project(project, Project { client: clients[index % 2], lead: "hoa" }))
+    world.set(:contract(project, long_before.year_month(), world.contract()))
   }
 
   world
 }
 
-// An entry near an hour at which a night or one of the clients' days may begin or end.
+// An entry near a time at which a night, the firm's day or one of the clients' days begins or ends.
 fn World.entry(edit self, monday: Week) -> Submission {
-  hour = @one_of([0, 6, 11, 12, 17, 18, 22, 24])
-  start = midnight(@day_in(monday)) + hour * 60 - @rng.below(20)
+  day = @day_in(monday)
+  boundary = if @rng.below(2) == 0 {
+    midnight(day) + @one_of([0, 6, 22, 24]) * 60
+  } else {
+    client = @one_of(clients)
+    model.day_start(@model.calendars[client], days_after(day, -@rng.below(2)))
+  }
+
+  start = boundary - @rng.below(20) + @one_of([0, 0, 0, -60, 60])
   span = Span { start, end: start + 1 + @rng.below(25) }
   Submission {
     person: @one_of(people),
@@ -130,12 +173,15 @@ fn World.bill(edit self) {
 }
 
 fn World.step(edit self) {
-  monday = @monday()
   match @rng.below(10) {
-    0 => @set(:rules(monday, @rules()))
-    1 => @set(:firm_holiday(@day_in(monday), @rng.below(3) > 0))
-    2 => @set(:client_holiday(@one_of(projects), @day_in(monday), @rng.below(3) > 0))
-    3 => @set(:contract(@one_of(projects), days_after(monday, -7).year_month(), @contract()))
+    0 => @set(:rules(@monday(), @rules()))
+    1 => @set(:firm_holiday(@day(), @rng.below(3) > 0))
+    2 => @set(
+      :client_holiday(@one_of(clients), days_after(@day(), -@rng.below(2)), @rng.below(3) > 0)
+    )
+    3 => @set(
+      :contract(@one_of(projects), days_after(@day(), -@one_of([0, 7])).year_month(), @contract())
+    )
     else => @bill()
   }
 }

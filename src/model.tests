@@ -11,9 +11,12 @@ pub data Model {
   rules: Map<time.Date, Rules> = Map(),
   firm_holidays: Set<time.Date> = Set(),
 
-  // These are by project, and each project has a client of its own.
+  // These are by client.
   calendars: Map<Text, Calendar> = Map(),
   client_holidays: Set<(Text, time.Date)> = Set(),
+
+  // These are by project.
+  clients: Map<Text, Text> = Map(),
   contracts: Map<(Text, time.YearMonth), Contract> = Map(),
 
   // The project that has each minute of each person's work.
@@ -40,11 +43,8 @@ pub fn Model.bill(edit self, project: Str, monday: time.Date, work: [(Int, Text)
 
 // The minutes and the amount of every line.
 pub fn Model.lines(self) -> Map<LineKey, (Int, Int)> {
-  zones = Map.of(@calendars.keys(), project => {
-    (project, tzdata.load(@calendars[project].zone) else panic("that's a zone"))
-  })
-
   var minutes = Map<LineKey, Int>(), counts = Map<Text, Int>()
+  var day_starts = Map<(Text, time.Date), Int>()
   for (minute, person) in @owners.keys().sorted() {
     project = @owners[(minute, person)]
     date = firm_date(minute)
@@ -69,16 +69,18 @@ pub fn Model.lines(self) -> Map<LineKey, (Int, Int)> {
     is_night = (minute - dusk) % 1440 < (clock_minutes(rules.night_ends) - dusk + 1440) % 1440
     percents = [rules.regular, rules.overtime, rules.rest_day, rules.holiday][Int(kind)]
 
-    calendar = @calendars[project]
-    wall = zones[project].to_local(Moment.from_seconds(minute * 60) - 7h)
-    billed_on = if wall.time < calendar.day_starts { day_before(wall.date) } else { wall.date }
-    var period_began = billed_on
-    while period_began.day != calendar.period_starts { period_began = day_before(period_began) }
+    client = @clients[project]
+    calendar = @calendars[client]
+    var billed_on = firm_date(minute + 1440)
+    while minute
+        < day_starts.get_or_insert_by((client, billed_on), () => day_start(calendar, billed_on)) {
+      billed_on = day_before(billed_on)
+    }
 
-    period = period_began.year_month()
+    period = period_start(calendar, billed_on).year_month()
     latest = @contracts.keys().filter(key => key.0 == project and key.1 <= period).max()
     contract = @contracts[latest else panic("there's a contract")]
-    is_client_holiday = @client_holidays.has((project, billed_on))
+    is_client_holiday = @client_holidays.has((client, billed_on))
     is_billable = fits(
       edit counts,
       "day cap {project} {person} {billed_on}",
@@ -105,6 +107,32 @@ pub fn Model.lines(self) -> Map<LineKey, (Int, Int)> {
   }
 
   Map.of_pairs(minutes.map((key, count) => (key, (count, amount(key.2, count)))))
+}
+
+// Watches the client's clocks until they first reach the day's start. Every zone is a whole number
+// of quarter hours from the firm's, and at most seven hours ahead of it.
+pub fn day_start(calendar: Calendar, date: time.Date) -> Int {
+  clocks = tzdata.load(calendar.zone) else panic("that's a zone")
+  awaited = date.day_number() * 1440 + clock_minutes(calendar.day_starts)
+  var minute = awaited - 8 * 60, due = 0
+  loop {
+    wall = clocks.to_local(Moment.from_seconds(minute * 60) - 7h)
+    still_to_go = awaited - (wall.date.day_number() * 1440 + clock_minutes(wall.time))
+    if still_to_go == 0 { return minute }
+    if still_to_go < 0 { return due }  // The clocks skipped it.
+    due = minute + still_to_go
+    minute += 15
+  }
+}
+
+// The first day of the billing period that has this date.
+pub fn period_start(calendar: Calendar, date: time.Date) -> time.Date {
+  var day = date
+  while day.day != min(calendar.period_starts, day.year_month().last_day().day) {
+    day = day_before(day)
+  }
+
+  day
 }
 
 // Counts one more minute against two limits, if it's within both.

@@ -1,4 +1,4 @@
-// Runs random closes, corrections and changes of terms on the server's state and on the model.
+// Runs random edits, closes, corrections and changes of terms on the server's state and the model.
 import random { Rng }
 import time
 import server/saved_state
@@ -7,8 +7,10 @@ import ./calendar { Calendar }
 import ./contract { Contract }
 import ./minutes { Span }
 import ./model { LineKey, Model }
+import ./model_sheet { each_minute, ModelSheet, PersonMinute }
 import ./overtime { Rules }
-import ./protocol { Setting }
+import ./protocol { Edit, Setting }
+import ./refusal { Code }
 import ./samples { clock, date, vietnam }
 import ./state { Client, Project }
 import ./terms
@@ -18,6 +20,8 @@ import ./week { midnight, Week }
 type World {
   state: State = State {},
   model: Model = Model {},
+  model_drafts: Map<WeekKey, ModelSheet> = Map(),
+  model_closed: Map<WeekKey, ModelSheet> = Map(),
   busy_dates: List<time.Date> = [],
   rng: Rng,
 }
@@ -59,7 +63,7 @@ fn World.rules(edit self) -> Rules {
     normal_week: @rng.below(50),
     rest_days: [@one_of([2, 5, 7])],
     night_starts: clock(@one_of(["22:00", "00:00"])),
-    longest_break: 24 * 60,
+    longest_break: @one_of([0, 5, 50, 24 * 60]),
   }
 }
 
@@ -73,7 +77,7 @@ fn World.contract(edit self) -> Contract {
 }
 
 fn World.set(edit self, setting: Setting) {
-  _ = terms.set(edit @state, "admin", Moment.epoch(), setting)
+  @request(none, state => terms.set(edit state, "admin", Moment.epoch(), setting))
   match setting {
     :rules(from, rules) => @model.rules[from] = rules
     :firm_holiday(day, true) => @model.firm_holidays.add(day)
@@ -134,42 +138,143 @@ fn World.entry(edit self, monday: Week) -> Submission {
   }
 }
 
-// Closes a week or corrects it. The server gets some entries in two pieces, and the model doesn't.
-fn World.bill(edit self) {
-  key: WeekKey = (@one_of(projects), @monday())
-  entries = List.filled_by(@rng.below(6), _ => @entry(key.1))
-  var state = copy @state
-  is_correction = state.stage(key) is :closed
-  if is_correction { _ = drafts.adjust(edit state, key) }
-  for entry in state.draft(key).cards.values().flat_map(card => card.entries) {
-    _ = drafts.edit_draft(edit state, key, :drop(entry.id))
+fn refusal_of(request: fn() -> Text fails Refusal) -> Code? {
+  _ = request() catch refusal { return refusal.code }
+  none
+}
+
+// Makes a request as the store would. It has to be refused just if the model says so.
+fn World.request(edit self, expected: Code?, change: fn(edit State) -> Text fails Refusal) {
+  var after = copy @state, tx = saved_state.fake_tx("", Moment.epoch())
+  expect refusal_of(() => change(edit after)) == expected
+  if expected is not none { return }
+
+  saved_state.run_rules(@state, after, edit tx)
+  expect tx.broken_rule is none
+  @state = after
+}
+
+fn World.model_sheet(self, key: WeekKey) -> ModelSheet {
+  @model_drafts.get(key) else @model_closed.get(key) else ModelSheet {}
+}
+
+fn World.edit_model(edit self, key: WeekKey, change: Edit) -> Code? {
+  if @model_closed.has(key) and not @model_drafts.has(key) { return :closed }
+  @model_drafts[key] = @model_sheet(key).edited(key.1, change) catch code { return code }
+  none
+}
+
+fn World.edit_draft(edit self, key: WeekKey, change: Edit) {
+  @request(@edit_model(key, change), state => drafts.edit_draft(edit state, key, change))
+}
+
+fn World.adjust(edit self, key: WeekKey) {
+  is_closed = @model_closed.has(key)
+  if is_closed { @model_drafts[key] = @model_sheet(key) }
+  @request(if is_closed { none } else { :not_closed }, state => drafts.adjust(edit state, key))
+}
+
+fn World.discard(edit self, key: WeekKey) {
+  _ = @model_drafts.swap_remove(key)
+  @request(none, state => drafts.discard(edit state, key))
+}
+
+// An edit in or just beside one of the entries. It may name an entry that isn't there.
+fn World.random_edit(edit self, key: WeekKey) -> Edit {
+  sheet = @model_sheet(key)
+  id = @one_of(sheet.entries.keys() + [sheet.last_id])
+  (minute, person) = @one_of(sheet.entries.get(id) else [(midnight(key.1), "lan")])
+  start = minute + @rng.below(5) - 2
+  span = Span { start, end: start + 1 + @rng.below(@one_of([3, 30])) }
+  match @rng.below(8) {
+    0 => :drop(id)
+    1 | 2 => :split(id, start)
+    3 | 4 => :cut(id, span)
+    5 => :confirm_break(person, span)
+    6 => :submit([@entry(key.1), Submission { person, span, note: "" }])
+    else => :submit([@entry(key.1)])
   }
+}
 
-  var work = List<(Int, Text)>()
-  for entry in entries {
-    for minute in entry.span.start..entry.span.end { work.push((minute, entry.person)) }
+fn World.model_gaps(self, key: WeekKey) -> List<PersonMinute> {
+  elsewhere = @model.owners.keys().filter(each => @model.owners[each] != key.0)
+  @model_sheet(key).gaps(elsewhere, @model.rules_on(key.1).longest_break)
+}
 
+// Confirms most of the gaps that the server lists as breaks.
+fn World.confirm_gaps(edit self, key: WeekKey) {
+  gaps =
+    drafts.issues_in(@state, key, @state.latest_sheet(key)).filter(each => each.problem is :gap)
+  expect gaps.flat_map(gap => each_minute(gap.person, gap.span.start, gap.span.end)).sorted()
+    == @model_gaps(key)
+  for gap in gaps {
+    if @rng.below(20) > 0 { @edit_draft(key, :confirm_break(gap.person, gap.span)) }
+  }
+}
+
+// Replaces all of a week's entries. Some of the new ones are submitted in two pieces.
+fn World.rewrite(edit self, key: WeekKey) {
+  for id in @model_sheet(key).entries.keys() { @edit_draft(key, :drop(id)) }
+
+  for _ in 0..@rng.below(6) {
+    entry = @entry(key.1)
     pieces = entry.span.cut_at([entry.span.start + @rng.below(25)]).reversed()
-    _ = drafts.edit_draft(edit state, key, :submit(pieces.map(span => Submission {
-      ..entry,
-      span,
-    })))
+    @edit_draft(key, :submit(pieces.map(span => Submission { ..entry, span })))
+  }
+}
+
+fn World.bill_model(edit self, key: WeekKey) -> Code? {
+  if @model_closed.has(key) and not @model_drafts.has(key) { return :not_adjusting }
+  sheet = @model_sheet(key)
+  if not @model_gaps(key).is_empty() or not @model.bill(key.0, key.1, sheet.work()) {
+    return :unresolved
   }
 
-  if not @model.bill(key.0, key.1, work) {
-    expect preview(state, key) fails Refusal { code: :unresolved, .. }
-    return
+  @model_closed[key] = sheet
+  _ = @model_drafts.swap_remove(key)
+  none
+}
+
+// Closes a week, or posts its correction.
+fn World.bill(edit self, key: WeekKey) {
+  before = copy @state
+  is_correction = @model_closed.has(key)
+  refusal = @bill_model(key)
+  cause = Cause { user: "hoa", at: Moment.epoch(), reason: "corrected" }
+  @request(refusal, state => {
+    if is_correction { return post_adjustment(edit state, key, cause) }
+    close(edit state, key, cause.user, cause.at)
+  })
+
+  if refusal is some(:unresolved) {
+    expect preview(before, key) fails Refusal { code: :unresolved, .. }
+  } else if refusal is none {
+    expect @state.books.postings.all().under(key).values().last()?.lines
+      == some(preview(before, key))
+  }
+}
+
+// A lead's visit to one week. They may leave a draft behind, or forget to ADJUST first.
+fn World.visit(edit self, key: WeekKey) {
+  if @rng.below(10) > 0 { @adjust(key) }
+  if @rng.below(4) > 0 { @rewrite(key) }
+  for _ in 0..@rng.below(4) { @edit_draft(key, @random_edit(key)) }
+
+  @confirm_gaps(key)
+  match @rng.below(10) {
+    0 => {}
+    1 => @discard(key)
+    else => @bill(key)
   }
 
-  previewed = preview(state, key)
-  _ = if is_correction {
-    post_adjustment(edit state, key, Cause { user: "hoa", at: Moment.epoch(), reason: "corrected" })
-  } else {
-    close(edit state, key, "hoa", Moment.epoch())
+  var entries = Map<Int, List<PersonMinute>>()
+  for person, card in @state.latest_sheet(key).cards {
+    for entry in card.entries {
+      entries[entry.id] = each_minute(person, entry.span.start, entry.span.end)
+    }
   }
 
-  expect state.books.postings.all().under(key).values().last()?.lines == some(previewed)
-  @state = state
+  expect entries == @model_sheet(key).entries
 }
 
 fn World.step(edit self) {
@@ -182,7 +287,7 @@ fn World.step(edit self) {
     3 => @set(
       :contract(@one_of(projects), days_after(@day(), -@one_of([0, 7])).year_month(), @contract())
     )
-    else => @bill()
+    else => @visit((@one_of(projects), @monday()))
   }
 }
 
@@ -205,13 +310,8 @@ test "statements plus adjustments are what the model bills for all the work, fro
 ) {
   set_time_limit(120s)
   var world = World(seed)
-  for _ in 0..40 {
-    before = copy world.state
+  for _ in 0..60 {
     world.step()
     expect world.posted() == world.model.lines()
-
-    var tx = saved_state.fake_tx("", Moment.epoch())
-    saved_state.run_rules(before, world.state, edit tx)
-    expect tx.broken_rule is none
   }
 }

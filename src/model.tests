@@ -41,6 +41,10 @@ pub fn Model.bill(edit self, project: Str, monday: time.Date, work: [(Int, Text)
   true
 }
 
+pub fn Model.rules_on(self, date: time.Date) -> Rules {
+  @rules[@rules.keys().filter(from => from <= date).max() else panic("there are rules")]
+}
+
 // The minutes and the amount of every line.
 pub fn Model.lines(self) -> Map<LineKey, (Int, Int)> {
   var minutes = Map<LineKey, Int>(), counts = Map<Text, Int>()
@@ -48,7 +52,7 @@ pub fn Model.lines(self) -> Map<LineKey, (Int, Int)> {
   for (minute, person) in @owners.keys().sorted() {
     project = @owners[(minute, person)]
     date = firm_date(minute)
-    rules = @rules[@rules.keys().filter(from => from <= date).max() else panic("there are rules")]
+    rules = @rules_on(date)
 
     var kind = Kind.overtime
     if @firm_holidays.has(date) {

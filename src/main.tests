@@ -3,6 +3,7 @@ import tasks
 import server/scenarios {
   checkpoint, power_loss, send_sigterm, set_disk_fault, start, wait, write_bytes,
 }
+import ./protocol { Verb }
 import ./samples { january, vietnam_text }
 import ./week { show_span }
 
@@ -561,5 +562,61 @@ test "requests at the ends of their ranges are answered" {
     expect send("hoa", "CUT 1 2000-01-01T00:00 2100-12-31T23:59") == "OK"
     expect send("hoa", "OPEN web 2000-01-03") == "OK open"
     expect send("hoa", "CLOSE") == "ERR no-terms there are no overtime rules for 2000-01-03"
+  })
+}
+
+// ## Who may see and change what
+
+// A well-formed request about a project, with the week of 4 January. A new verb has to be added
+// here, and is then tried by the tests below.
+fn sample_request(verb: Verb, project: Str) -> Text {
+  match verb {
+    :client => "CLIENT new UTC 00:00 1 EUR"
+    :rules => "RULES 2027-01-04\n{vietnam_text.replace("100", "101")}\n."
+    :holiday => "HOLIDAY 2027-01-04 yes"
+    :project => "PROJECT {project} acme hoa"
+    :contract => "CONTRACT {project} 2026-12\nrate lan 1\n."
+    :open => "OPEN {project} 2027-01-04"
+    :submit => "SUBMIT\n{lan(4, 15, 17)}\n."
+    :drop => "DROP 1"
+    :split => "SPLIT 1 2027-01-04T08:30"
+    :cut => "CUT 1 2027-01-04T08:10 2027-01-04T08:20"
+    :break => "BREAK {lan(4, 0, 48)}"
+    :post => "POST corrected"
+    :adjustment => "ADJUSTMENT 1"
+    :weeks => "WEEKS {project}"
+    :invoice => "INVOICE {project} 2027-01"
+    :discard | :entries | :issues | :preview | :close | :statement | :adjust | :adjustments
+      | :quit => verb.name
+  }
+}
+
+fn all_about_web() -> List<Text> {
+  [Verb.open, :entries, :preview, :statement, :adjustments, :weeks, :invoice].map(verb => {
+    send("admin", sample_request(verb, "web"))
+  })
+}
+
+test "at every stage, a former lead is refused every request, and changes nothing" {
+  with_projects(() => {
+    for verb in [Verb.submit, :close, :adjust, :post].first_items(each(1..=4)) {
+      expect send("hoa", sample_request(verb, "web")).starts_with("OK")
+    }
+
+    expect send("admin", "PROJECT web acme tuan") == "OK"
+    before = all_about_web()
+
+    // OPEN comes last, since its refusal makes the connection forget the week.
+    for verb in Verb.all.filter(each => each is not :open | :quit) + [Verb.open] {
+      expect send("hoa", sample_request(verb, "web"))
+        == if verb is :client | :rules | :holiday | :project | :contract {
+          "ERR forbidden only the admin sets the terms"
+        } else {
+          "ERR forbidden you don't lead web"
+        }
+    }
+
+    expect all_about_web() == before
+    expect send("tuan", "OPEN web 2027-01-04") == before[0]
   })
 }

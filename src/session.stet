@@ -2,12 +2,12 @@
 import cores
 import tasks
 import server/rules
-import ./access
+import ./access { may_use }
 import ./bodies { Body }
 import ./books { Cause, WeekKey }
 import ./closing
 import ./drafts
-import ./protocol
+import ./protocol { Command }
 import ./queries
 import ./refusal { Refusal }
 import ./state { database, State }
@@ -18,6 +18,12 @@ pub data Session { user: Text, open_week: WeekKey? = none }
 pub data Reply { text: Text, is_last: Bool = false }
 
 pub fn Session.respond(edit self, line: [u8], body: Body) -> Reply {
+  // **Access.** A query is only answered from a state in which this user may use the project.
+  claim before queries.about_week(state, key, _) { may_use(state, old @user, key.0) }
+  claim before queries.about_project(state, project, _) { may_use(state, old @user, project) }
+  claim before terms.set(_, user, _, _) { user == old @user }
+  claim @user == old @user
+
   // If an OPEN is refused, the requests that were sent after it mustn't reach another week.
   if protocol.verb_of(line) is some(:open) { @open_week = none }
 
@@ -32,17 +38,8 @@ pub fn Session.respond(edit self, line: [u8], body: Body) -> Reply {
       @open_week = key
       "OK {state.stage(key).name}"
     }
-    :command(command) => database.change(rules.no_caller(), (state, tx) => {
-      key = @permitted_week(state)
-      match command {
-        :change(change) => drafts.edit_draft(edit state, key, change)
-        :close => closing.close(edit state, key, @user, tx.now)
-        :discard => drafts.discard(edit state, key)
-        :adjust => drafts.adjust(edit state, key)
-        :post(reason) =>
-          closing.post_adjustment(edit state, key, Cause { user: @user, at: tx.now, reason })
-      }
-    })
+    :command(command) =>
+      database.change(rules.no_caller(), (state, tx) => @carry_out(edit state, command, tx.now))
     :query(query) => {
       state = database.state()
       key = @permitted_week(state)
@@ -57,6 +54,28 @@ pub fn Session.respond(edit self, line: [u8], body: Body) -> Reply {
   }
 
   Reply { text }
+}
+
+fn Session.carry_out(self, edit state: State, command: Command, now: Moment) -> Text {
+  // **Access.** A command needs the project's lead or the admin. It changes none of the terms, and
+  // no other week's entries.
+  claim if succeeds {
+    @open_week is some(key)
+      and may_use(old state, @user, key.0)
+      and state.has_terms_of(old state)
+      and state.drafts.differs_only_at(old state.drafts, key)
+      and state.closed_sheets.differs_only_at(old state.closed_sheets, key)
+  }
+
+  key = @permitted_week(state)
+  match command {
+    :change(change) => drafts.edit_draft(edit state, key, change)
+    :close => closing.close(edit state, key, @user, now)
+    :discard => drafts.discard(edit state, key)
+    :adjust => drafts.adjust(edit state, key)
+    :post(reason) =>
+      closing.post_adjustment(edit state, key, Cause { user: @user, at: now, reason })
+  }
 }
 
 // The project may have been given to another lead since its week was opened.

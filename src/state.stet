@@ -87,6 +87,15 @@ fn State.has_booked(self, key: WeekKey, lines: Lines) -> Bool {
 
 // ## Terms
 
+pub spec fn State.has_terms_of(self, other: State) -> Bool {
+  identical(@clients, other.clients)
+    and identical(@projects, other.projects)
+    and identical(@firm_holidays, other.firm_holidays)
+    and identical(@client_holidays, other.client_holidays)
+    and identical(@overtime_rules, other.overtime_rules)
+    and identical(@contracts, other.contracts)
+}
+
 pub fn State.client(self, name: Name) -> Client {
   @clients.get(name) else fail Refusal(:missing, "there's no client {name}")
 }

@@ -17,6 +17,8 @@ const max_repriced_lines = 200_000
 
 // Returns the reply.
 pub fn set(edit state: State, user: Str, now: Moment, setting: Setting) -> Text {
+  claim if succeeds { user == "admin" }
+
   access.check_admin(user)
   apply(edit state, setting)
 

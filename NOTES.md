@@ -14,8 +14,15 @@
 5. Every minute of a closed week is on one of its lines, and no client is charged for more hours than its caps allow.
 6. What the server has confirmed survives a crash, and a request that it refuses changes nothing.
 7. Only a project's lead and the admin can see or change its weeks, and only the admin sets the terms.
+8. No reply to a lead depends on the rates, caps, amounts, notes or drafts of a project that they don't lead.
 
 ## Other rules
+- A lead does learn this much of a project that they don't lead, as exceptions to rule 7:
+  - An overlap names that project and the time that overlaps. A lead can put anyone in a draft, so they can find anyone's closed hours this way.
+  - A knock-on adjustment names that project, its week, and who closed or corrected it and when.
+  - A shared person's closed hours there affect the lead's gaps and overtime.
+  - It exists, since it gets `ERR forbidden` and a project that doesn't gets `ERR missing`.
+- Caps belong to a project's contract, so two projects of one client don't share one.
 - Only closed work counts against another project, for overlaps, gaps and overtime. Of two drafts with the same hour, the first to close gets it, and keeps it until an adjustment that removes it is posted.
 - An entry has to be inside its week, so a shift from Sunday night into Monday is two entries. The firm's day begins at midnight, even in the middle of a shift.
 - A firm holiday on a rest day is charged as a holiday. Work on either uses none of the normal week.

@@ -1,4 +1,5 @@
 // These tests run the real main on a simulated network, disk and clock.
+import random { Rng }
 import tasks
 import server/scenarios {
   checkpoint, power_loss, send_sigterm, set_disk_fault, start, wait, write_bytes,
@@ -619,4 +620,83 @@ test "at every stage, a former lead is refused every request, and changes nothin
     expect all_about_web() == before
     expect send("tuan", "OPEN web 2027-01-04") == before[0]
   })
+}
+
+fn one_of<T: Copy>(edit rng: Rng, choices: [T]) -> T { choices[rng.below(choices.size)] }
+
+fn some_hours(edit rng: Rng) -> Text {
+  from_hour = one_of(edit rng, [0, 4, 8, 10, 14, 19])
+  lan(4 + rng.below(3), from_hour, from_hour + 1 + rng.below(6))
+}
+
+// Tuan replaces his week's closed work. Hoa may learn Lan's hours in it, and nothing that's drawn
+// from `secrets`: the notes, the reason, and the hours of Thu, who never works for Hoa.
+fn bill_app(lans_hours: Str, edit secrets: Rng) {
+  for request in ["DISCARD", "ADJUST"] { _ = send("tuan", request) }
+
+  for line in send("tuan", "ENTRIES").lines() {
+    if line.words().list()[..] is ["*", "entry", id, ..] {
+      expect send("tuan", "DROP {id}") == "OK"
+    }
+  }
+
+  thus_hours = some_hours(edit secrets).replace("lan", "thu")
+  entries = ["{lans_hours} note {secrets.below(1_000)}", thus_hours]
+  expect submit("tuan", entries.first_items(1 + secrets.below(2))).starts_with("OK")
+  for request in ["CLOSE", "POST reason {secrets.below(1_000)}"] { _ = send("tuan", request) }
+}
+
+fn change_secrets_of_app(edit secrets: Rng) {
+  contract = """
+    CONTRACT app 2026-12
+    rate lan {secrets.below(9_000)}
+    rate thu {secrets.below(9_000)}
+    day-cap {secrets.below(9)}:00
+    period-cap {secrets.below(9)}:00
+    holiday-extra {secrets.below(90)}
+    .
+    """
+  holiday = "HOLIDAY sakura 2027-01-04 {one_of(edit secrets, ["yes", "no"])}"
+  for request in [contract, holiday] { expect send("admin", request).starts_with("OK") }
+
+  _ = send("tuan", one_of(edit secrets, ["ADJUST", "DISCARD"]))
+  _ = submit("tuan", ["{some_hours(edit secrets)} draft {secrets.below(1_000)}"])
+}
+
+// All of Hoa's requests and their replies, in a history that's drawn from `seed`.
+fn seen_by_hoa(seed: u64, seed_of_secrets: u64) -> List<Text> {
+  var rng = random.new(seed), secrets = random.new(seed_of_secrets), seen = List<Text>()
+  with_projects(() => {
+    expect send("admin", "PROJECT app {one_of(edit rng, ["acme", "sakura"])} tuan") == "OK"
+    expect send("admin", "RULES 2027-01-04\n{vietnam_text.replace("48:00", "2:00")}\n.") == "OK"
+    expect send("admin", "CONTRACT web 2026-12\nrate lan 6000\nperiod-cap 6:00\n.") == "OK"
+    for _ in 0..4 {
+      change_secrets_of_app(edit secrets)
+      if rng.below(4) > 0 { bill_app(some_hours(edit rng), edit secrets) }
+      change_secrets_of_app(edit secrets)
+
+      var requests =
+        Verb.all.filter(verb => verb is not :quit).map(verb => sample_request(verb, "web"))
+      for verb in [Verb.weeks, :invoice, :project, :contract] {
+        requests.push(sample_request(verb, "app"))
+      }
+
+      requests.push("OPEN app 2027-01-04\nENTRIES\nOPEN web 2027-01-04")
+      requests.push(
+        "DISCARD\nADJUST\nSUBMIT\n{some_hours(edit rng)}\n.\nISSUES\nPREVIEW\nCLOSE\nPOST more"
+      )
+      rng.shuffle(edit requests)
+      for request in requests { seen.push("{request}: {undated("hoa", request)}") }
+    }
+  })
+
+  seen
+}
+
+test "another project's rates, amounts, notes and drafts make no difference to any reply" (
+  seed: u64,
+) {
+  set_time_limit(120s)
+  (one_way, another) = (seen_by_hoa(seed, seed +% 1), seen_by_hoa(seed, seed +% 2))
+  for index, reply in one_way { expect reply == another[index] }
 }

@@ -11,6 +11,9 @@ pub type DayOfMonth = Int where 1 <= it <= 31
 // A billing period is named by the month in which it begins.
 pub type Period = time.YearMonth
 
+// No week reaches into a later one.
+pub const last_period = Period { year: 2100, month: 1 }
+
 pub data Calendar { zone: ZoneName, day_starts: time.TimeOfDay, period_starts: DayOfMonth }
 
 // The part of one of the client's days that falls in one of the firm's weeks.

@@ -52,6 +52,8 @@ pub fn Lines.amount(self) -> Int {
 
 pub fn Lines.minutes(self) -> Int { @charges.values().sum(charge => charge.minutes) }
 
+pub fn Lines.periods(self) -> Set<Period> { Set.of(@charges.map((label, _) => label.period)) }
+
 pub fn Lines.in_period(take self, period: Period) -> Lines {
   @charges.retain((label, _) => label.period == period)
   self

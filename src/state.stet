@@ -4,6 +4,7 @@ import server/saved_state
 import server/store
 import ./books { Books, WeekKey }
 import ./calendar { Calendar, Period }
+import ./cap_audit { CapAudit }
 import ./contract { Contract }
 import ./lines { Lines }
 import ./names { Currency, Name }
@@ -74,6 +75,10 @@ pub State is saved_state.Stored {
       "the lines have just the minutes that are booked",
       each_week_matches and booked == billed,
     )
+
+    keeps_caps = after.periods_changed_since(before)
+      .all(((project, period)) => { after.keeps_caps(project, period) })
+    tx.guard_rule("a period is charged for just the minutes that its caps allow", keeps_caps)
   }
 }
 
@@ -83,6 +88,45 @@ fn State.has_booked(self, key: WeekKey, lines: Lines) -> Bool {
   for label, charge in lines.charges { billed.get_or_insert(label.person, 0) += charge.minutes }
 
   billed.all((person, minutes) => @timeline(key.1, person).work_on(key.0).size() == minutes)
+}
+
+// Each project's billing periods in which a line or the contract has changed.
+fn State.periods_changed_since(self, before: State) -> Set<(Name, Period)> {
+  var changed = Set<(Name, Period)>()
+  _ = @books.corrected.all_changes(before.books.corrected, ((project, _), was, now) => {
+    if was is some(lines) {
+      changed.extend(lines.periods().map(period => (project, period)))
+    }
+
+    if now is some(lines) {
+      changed.extend(lines.periods().map(period => (project, period)))
+    }
+
+    true
+  })
+
+  _ = @contracts.all_changes(before.contracts, ((project, from), _, _) => {
+    for period in from.through(calendar.last_period) {
+      if period != from and @contracts.has((project, period)) { break }
+      changed.add((project, period))
+    }
+
+    true
+  })
+
+  changed
+}
+
+fn State.keeps_caps(self, project: Name, period: Period) -> Bool {
+  (first, last) = calendar.firm_dates_around(period)
+  weeks = @books.closed_weeks(project, first.monday(), last)
+  if weeks.is_empty() { return true }
+  var audit = CapAudit(period, @contract_for(project, period) else return false)
+  for key in weeks {
+    if @books.corrected.read(key, lines => audit.passes(lines)) != true { return false }
+  }
+
+  true
 }
 
 // ## Terms

@@ -3,6 +3,7 @@ import ./books { Cause }
 import ./bodies { Submission }
 import ./closing
 import ./drafts
+import ./minutes { Allowance }
 import ./samples { clock, date, january, vietnam }
 
 fn web() -> WeekKey { ("web", date("2027-01-04")) }
@@ -34,8 +35,9 @@ fn closed_state() -> State {
   state
 }
 
-fn is_allowed(make_edit: fn(edit State)) -> Bool {
-  before = closed_state()
+fn is_allowed(make_edit: fn(edit State)) -> Bool { is_allowed_in(closed_state(), make_edit) }
+
+fn is_allowed_in(before: State, make_edit: fn(edit State)) -> Bool {
   var after = copy before, tx = saved_state.fake_tx("", Moment.epoch())
   make_edit(edit after)
   saved_state.run_rules(before, after, edit tx)
@@ -64,4 +66,46 @@ test "a statement can't be replaced, even by one with the same lines" {
     state.books = Books()
     post(edit state, relabeled("lan", 60))
   })
+}
+
+fn set_caps(edit state: State, day_cap: Allowance?, period_cap: Allowance?) {
+  contract = Contract { rates: Map.of_pairs([("lan", 6_000)]), day_cap, period_cap }
+  state.contracts.put(("web", web().1.year_month()), contract)
+}
+
+// Lan has two more hours on the client's 17 January, one on each side of the end of the firm's
+// week.
+fn three_weeks(day_cap: Allowance?, period_cap: Allowance?) -> State {
+  var state = closed_state()
+  set_caps(edit state, day_cap, period_cap)
+  for span in [january(17, 23, 24), january(18, 0, 1)] {
+    key: WeekKey = ("web", week.date_of(span.start).monday())
+    _ = drafts.edit_draft(edit state, key, :submit([Submission { person: "lan", span, note: "" }]))
+    _ = closing.close(edit state, key, "hoa", Moment.epoch())
+  }
+
+  state
+}
+
+test "weeks that each fit in a cap can't be over it together" {
+  uncapped = three_weeks(none, none)
+  expect is_allowed_in(uncapped, state => set_caps(edit state, 120, 180))
+  expect not is_allowed_in(uncapped, state => set_caps(edit state, 119, none))
+  expect not is_allowed_in(uncapped, state => set_caps(edit state, none, 179))
+}
+
+test "minutes can't be free while their caps have room" {
+  expect not is_allowed_in(three_weeks(100, none), state => set_caps(edit state, 101, none))
+  expect not is_allowed_in(three_weeks(none, 150), state => set_caps(edit state, none, 151))
+}
+
+test "a week can't be repriced as if the earlier ones had used none of a cap" {
+  key: WeekKey = ("web", date("2027-01-18"))
+  in_full = three_weeks(none, none).books.corrected.get(key) else panic("the week is closed")
+  cause = Cause { user: "hoa", at: Moment.epoch(), reason: "" }
+  for capped in [three_weeks(100, none), three_weeks(none, 150)] {
+    expect not is_allowed_in(capped, state => {
+      _ = state.books.post(key, "acme", "USD", cause, in_full)
+    })
+  }
 }

@@ -27,8 +27,19 @@ pub fn Span.overlap(self, other: Span) -> Span? {
 
 // Cuts the span at each of those points that's inside it.
 pub fn Span.cut_at(self, points: [Minute]) -> List<Span> {
+  claim every piece in result {
+    @contains(piece) and every point in points { not piece.start < point < piece.end }
+  }
+
+  sorted = points.sorted()
   var pieces = List<Span>(), start = @start
-  for point in points.sorted() {
+  for at, point in sorted {
+    invariant @start <= start < @end
+    invariant every i in 0..at { sorted[i] <= start or sorted[i] >= @end }
+    invariant every piece in pieces {
+      @contains(piece) and every each in sorted { not piece.start < each < piece.end }
+    }
+
     if start < point < @end {
       pieces.push(Span { start, end: point })
       start = point
@@ -87,6 +98,8 @@ pub fn MinuteSet.of(spans: [Span]) -> MinuteSet {
   MinuteSet { spans: merged }
 }
 
+pub spec fn MinuteSet.has(self, minute: Int) -> Bool { covers(@spans, minute) }
+
 pub fn MinuteSet.size(self) -> Int { @spans.sum(span => span.size()) }
 
 // The stretches between one of the set's spans and the next.
@@ -110,15 +123,43 @@ pub fn MinuteSet.count_before(self, limit: Minute) -> Int {
   @spans.sum(span => min(span.end, limit) - min(span.start, limit))
 }
 
+pub spec fn MinuteSet.minutes_between(self, start: Int, end: Int) -> Int {
+  @minutes_before(end) - @minutes_before(start)
+}
+
+// That's the same as counting them one at a time.
+pub proof fn counts_each_minute_once(set: MinuteSet, start: Int, end: Int) {
+  require start <= end
+  claim set.minutes_between(start, end) == range_list(start, end).count(minute => set.has(minute))
+  decreases end - start
+
+  if start < end {
+    counts_each_minute_once(set, start, end - 1)
+    one_more_minute(set.spans, end - 1)
+  }
+}
+
+proof fn one_more_minute(spans: [Span], minute: Int) {
+  require is_canonical(spans)
+  claim spans.sum(span => min(span.end, minute + 1) - min(span.start, minute + 1))
+    == spans.sum(span => min(span.end, minute) - min(span.start, minute))
+      + if covers(spans, minute) { 1 } else { 0 }
+  decreases spans.size
+
+  if spans.size > 0 { one_more_minute(spans[..spans.size - 1], minute) }
+}
+
 pub fn MinuteSet.count_between(self, start: Minute, end: Minute) -> Int {
+  claim result == @minutes_between(start, end)
+
   @count_before(end) - @count_before(start)
 }
 
 // The first minute of work in `window` that's over the allowance, or else the window's end.
 pub fn MinuteSet.end_of_allowance(self, window: Span, allowance: Allowance) -> Minute {
   claim window.start <= result <= window.end
-  claim @count_between(window.start, result) <= allowance
-  claim result == window.end or @count_between(window.start, result + 1) > allowance
+  claim @minutes_between(window.start, result) <= allowance
+  claim result == window.end or @minutes_between(window.start, result + 1) > allowance
 
   window.last_time(time => @count_between(window.start, time) <= allowance)
 }

@@ -1,7 +1,7 @@
 // The firm's overtime rules, and how they divide one person's week.
 import time
-import ./minutes { Allowance, Minute, MinuteSet, Span }
-import ./week { date_of, dates_in, day_span, minute_at, Week }
+import ./minutes { Allowance, counts_each_minute_once, Minute, MinuteSet, Span }
+import ./week { date_of, dates_in, day_span, minute_at, minutes_per_day, since_midnight, Week }
 
 pub type Percent = Int where 0 <= it <= 1_000
 pub type Weekday = Int where 1 <= it <= 7  // 1 is Monday.
@@ -38,17 +38,105 @@ pub fn Rules.percent(self, band: Band) -> Percent {
   if band.is_night { percents.at_night } else { percents.by_day }
 }
 
+// **Overtime.** The kind of one minute of a person's work, as README.md defines it.
+pub spec fn Rules.kind_of(
+  self,
+  week: Week,
+  holidays: [time.Date],
+  worked: MinuteSet,
+  minute: Minute,
+) -> Kind {
+  date = date_of(minute)
+  if holidays.has(date) { return :holiday }
+  if @rest_days.has(date.weekday()) { return :rest_day }
+  today = worked.minutes_between(minute - minute % minutes_per_day, minute)
+  this_week = @normal_minutes(week, holidays, worked, date.day_number() - week.day_number()) + today
+  if today < @normal_day and this_week < @normal_week { :regular } else { :overtime }
+}
+
+// The work in the week's first few days that was neither on a day off nor past a normal day.
+pub spec fn Rules.normal_minutes(
+  self,
+  week: Week,
+  holidays: [time.Date],
+  worked: MinuteSet,
+  days: Int,
+) -> Int {
+  if not 1 <= days <= 7 { return 0 }
+  earlier = @normal_minutes(week, holidays, worked, days - 1)
+  date = time.Date.from_day_number(week.day_number() + days - 1)
+  if holidays.has(date) or @rest_days.has(date.weekday()) { return earlier }
+  start = date.day_number() * minutes_per_day
+  earlier + min(@normal_day, worked.minutes_between(start, start + minutes_per_day))
+}
+
+// Less time has passed since the night last began than the night lasts.
+pub spec fn Rules.is_at_night(self, minute: Int) -> Bool {
+  dusk = since_midnight(@night_starts)
+  (minute - dusk).floor_mod(minutes_per_day)
+    < (since_midnight(@night_ends) - dusk).floor_mod(minutes_per_day)
+}
+
+pub spec fn Rules.is_right(
+  self,
+  band: Band,
+  week: Week,
+  holidays: [time.Date],
+  worked: MinuteSet,
+) -> Bool {
+  every minute: Minute {
+    if band.span.has(minute) and worked.has(minute) {
+      band.kind == @kind_of(week, holidays, worked, minute)
+        and band.is_night == @is_at_night(minute)
+        and date_of(band.span.start) == date_of(minute)
+    }
+  }
+}
+
 // Divides the whole week into bands, in order. `worked` is the person's work on every project.
 pub fn Rules.bands(self, week: Week, holidays: [time.Date], worked: MinuteSet) -> List<Band> {
+  claim every band in result { @is_right(band, week, holidays, worked) }
+
   var bands = List<Band>(), left_this_week = @normal_week
-  for date in dates_in(week) {
+  for days, date in dates_in(week) {
+    invariant left_this_week == max(@normal_week - @normal_minutes(week, holidays, worked, days), 0)
+    invariant every band in bands { @is_right(band, week, holidays, worked) }
+
+    prove days < 7 and date.day_number() == week.day_number() + days
+    prove date == time.Date.from_day_number(week.day_number() + days)
     day = day_span(date)
+    prove every minute: Minute {
+      if day.has(minute) { date_of(minute) == date }
+    }
+
     if @day_off(date, holidays) is some(kind) {
       bands.append(@split_at_night(day, kind))
       continue
     }
 
     overtime_starts = worked.end_of_allowance(day, min(@normal_day, left_this_week))
+    proof counts_each_minute_once(worked, day.start, overtime_starts)
+    proof counts_each_minute_once(worked, overtime_starts, overtime_starts + 1)
+    prove if overtime_starts < day.end {
+      worked.minutes_between(overtime_starts + 1, day.end) >= 0
+    } by {
+      counts_each_minute_once(worked, overtime_starts + 1, day.end)
+    }
+
+    prove every minute: Minute {
+      if day.has(minute) and worked.has(minute) {
+        @kind_of(week, holidays, worked, minute)
+          == if minute < overtime_starts { Kind.regular } else { :overtime }
+      }
+    } by {
+      if minute < overtime_starts {
+        counts_each_minute_once(worked, minute, minute + 1)
+        counts_each_minute_once(worked, minute + 1, overtime_starts)
+      } else {
+        counts_each_minute_once(worked, overtime_starts, minute)
+      }
+    }
+
     left_this_week -= worked.count_between(day.start, overtime_starts)
     if minutes.between(day.start, overtime_starts) is some(span) {
       bands.append(@split_at_night(span, :regular))
@@ -67,8 +155,15 @@ fn Rules.day_off(self, date: time.Date, holidays: [time.Date]) -> Kind? {
   if @rest_days.has(date.weekday()) { :rest_day } else { none }
 }
 
-// The span is within one day.
 fn Rules.split_at_night(self, span: Span, kind: Kind) -> List<Band> {
+  proved require span.start / minutes_per_day == (span.end - 1) / minutes_per_day
+
+  claim every band in result {
+    band.kind == kind and span.contains(band.span) and every minute: Minute {
+      if band.span.has(minute) { band.is_night == @is_at_night(minute) }
+    }
+  }
+
   date = date_of(span.start)
   dusk = minute_at(date, @night_starts)
   dawn = minute_at(date, @night_ends)

@@ -19,15 +19,40 @@ pub data Calendar { zone: ZoneName, day_starts: time.TimeOfDay, period_starts: D
 // The part of one of the client's days that falls in one of the firm's weeks.
 pub data ClientDay { date: time.Date, period: Period, span: Span }
 
+// The days are in order, and each minute of the week is in just one.
+pub spec fn fill_week(days: [ClientDay], week: Week) -> Bool {
+  days.size > 0
+    and days[0].span.start == week_span(week).start
+    and days[days.size - 1].span.end == week_span(week).end
+    and every i in 1..days.size {
+      days[i - 1].span.end == days[i].span.start and days[i - 1].date < days[i].date
+    }
+}
+
 // Divides the whole week among the client's days, in order.
 pub fn Calendar.days_in(self, week: Week) -> List<ClientDay> {
+  claim fill_week(result, week)
+  claim every day in result {
+    @is_in_period(day.date, day.period) and -2 <= day.date.day_number() - week.day_number() <= 7
+  }
+
   clocks = tzdata.load(@zone) else panic("a ZoneName is in the database")
 
-  // A client's day begins less than two days from the firm's day of the same date.
-  days_after(week, -3).through(days_after(week, 8)).filter_map(date => {
+  // These are the days that can touch the week, by `firm_dates_around_day`.
+  days = days_after(week, -2).through(days_after(week, 7)).filter_map(date => {
     whole_day = try between(@start_of(date, clocks), @start_of(days_after(date, 1), clocks))
     some(ClientDay { date, period: @period_of(date), span: try whole_day.overlap(week_span(week)) })
   })
+
+  // A proof knows nothing of the time zone database, so this much is checked.
+  has_both_ends = days.first()?.span.start == week_span(week).start
+    and days.last()?.span.end == week_span(week).end
+  has_no_holes = every i in 1..days.size {
+    days[i - 1].span.end == days[i].span.start and days[i - 1].date < days[i].date
+  }
+
+  if not (has_both_ends and has_no_holes) { panic("a zone's days fill the week") }
+  days
 }
 
 fn Calendar.start_of(self, date: time.Date, clocks: Zone) -> Minute {
@@ -37,7 +62,14 @@ fn Calendar.start_of(self, date: time.Date, clocks: Zone) -> Minute {
 }
 
 // In a month that's too short for `period_starts`, the period begins on the last day.
+pub spec fn Calendar.is_in_period(self, date: time.Date, period: Period) -> Bool {
+  has_begun = date.day >= @period_starts or date == date.year_month().last_day()
+  period.months_until(date.year_month()) == if has_begun { 0 } else { 1 }
+}
+
 pub fn Calendar.period_of(self, date: time.Date) -> Period {
+  claim @is_in_period(date, result)
+
   if date >= date.with_day(@period_starts) { return date.year_month() }
   days_after(date.with_day(1), -1).year_month()
 }

@@ -3,7 +3,7 @@ import ./books { Cause, WeekKey }
 import ./drafts
 import ./lines { Lines }
 import ./names { Name }
-import ./pricing { Usage, Worker }
+import ./pricing { Usage }
 import ./refusal { Refusal }
 import ./sheet { Timecard }
 import ./state { State }
@@ -115,18 +115,13 @@ fn book_draft(edit state: State, key: WeekKey) {
 // What the week's booked work comes to under the present terms.
 fn price(state: State, key: WeekKey) -> Lines {
   (project, monday) = key
-  workers = state.people_billed(key).map(name => {
-    timeline = state.timeline(monday, name)
-    Worker { name, on_project: timeline.work_on(project), overall: timeline.all_work() }
-  })
-
   var usage = Usage {}
   earliest = days_after(monday, -cap_reach_days)
   for row in state.books.corrected.all().from((project, earliest)).before(key) {
     for label, charge in row.value().charges { usage.add(label, charge.minutes) }
   }
 
-  pricing.price(state.terms_for(key), workers, usage)
+  pricing.price(state.terms_for(key), state.workers(key), usage)
 }
 
 fn post(edit state: State, key: WeekKey, cause: Cause, corrected: Lines) -> Int {

@@ -26,15 +26,14 @@ pub data Label {
 pub data Charge { minutes: Int = 0, amount: Int = 0 }
 
 // A line is rounded once, when all its minutes have been counted, and a half is rounded up.
-pub fn Label.charge_for(self, minutes: Size) -> Charge {
-  spec exact = minutes * @rate * @percent  // in 6,000ths of a unit
+pub spec fn Label.has_right_amount(self, charge: Charge) -> Bool {
+  exact = charge.minutes * @rate * @percent  // in 6,000ths of a unit
+  if @is_over_cap { charge.amount == 0 } else { -3_000 < charge.amount * 6_000 - exact <= 3_000 }
+}
 
+pub fn Label.charge_for(self, minutes: Size) -> Charge {
   claim result.minutes == minutes
-  claim if @is_over_cap {
-    result.amount == 0
-  } else {
-    -3_000 < result.amount * 6_000 - exact <= 3_000
-  }
+  claim @has_right_amount(result)
 
   if @is_over_cap { return Charge { minutes } }
   Charge { minutes, amount: (minutes * @rate * @percent + 3_000) / 6_000 }
@@ -43,6 +42,12 @@ pub fn Label.charge_for(self, minutes: Size) -> Charge {
 pub data Lines { charges: Map<Label, Charge> = Map() }
 
 pub fn Lines.charge(self, label: Label) -> Charge { @charges.get(label) else Charge {} }
+
+// The minutes that have this label, whether or not they're over a cap.
+pub spec fn Lines.minutes_like(self, label: Label) -> Int {
+  @charge(Label { ..label, is_over_cap: false }).minutes
+    + @charge(Label { ..label, is_over_cap: true }).minutes
+}
 
 pub fn Lines.amount(self) -> Int {
   claim result == total(self)

@@ -27,7 +27,14 @@ pub data Rules {
 // A stretch of one day in which all of a person's work is of one kind.
 pub data Band { span: Span, kind: Kind, is_night: Bool }
 
+pub spec fn Rules.percent_for(self, kind: Kind, at_night: Bool) -> Percent {
+  percents = [@regular, @overtime, @rest_day, @holiday][Int(kind)]
+  if at_night { percents.at_night } else { percents.by_day }
+}
+
 pub fn Rules.percent(self, band: Band) -> Percent {
+  claim result == @percent_for(band.kind, band.is_night)
+
   percents = match band.kind {
     :regular => @regular
     :overtime => @overtime

@@ -1,14 +1,16 @@
 // Prices one project's week. It's given each person's work as a set of minutes and never sees the
 // entries, so how they were cut up can't affect a charge.
+part proofs/pricing
+
 import time
-import ./calendar { ClientDay, Period }
+import ./calendar { ClientDay, fill_week, Period }
 import ./contract { Contract, share_allowance, Stint }
 import ./lines { Label, Lines }
-import ./minutes { Allowance, MinuteSet }
+import ./minutes { Allowance, counts_each_minute_once, Minute, MinuteSet }
 import ./names { Name }
 import ./overtime { Band, Rules }
 import ./refusal { Refusal }
-import ./week { date_of, Week }
+import ./week { date_of, Week, week_span }
 
 // One of the client's days. It only needs a contract if somebody worked in it.
 pub data BillingDay { day: ClientDay, is_holiday: Bool, contract: Contract? }
@@ -27,30 +29,209 @@ pub fn Usage.add(edit self, label: Label, minutes: Int) {
   @by_day.get_or_insert((label.person, label.billed_on), 0) += minutes
 }
 
-// `usage` is that of the project's earlier weeks, under the same terms. The workers are in the
-// order of their names.
+// **A minute's line,** as README.md defines it, before any cap. It has none if it wasn't worked on
+// this project in this week, or has no rate.
+pub spec fn Terms.label_of(self, worker: Worker, minute: Int) -> Label? {
+  opaque
+  if not worker.on_project.has(minute) { return none }
+  billing = try @days.first_where(each => each.day.span.start <= minute < each.day.span.end)
+  contract = try billing.contract
+  kind = @rules.kind_of(@week, @firm_holidays, worker.overall, minute)
+  is_night = @rules.is_at_night(minute)
+  extra = if billing.is_holiday { contract.holiday_extra } else { 0 }
+  Label {
+    person: worker.name,
+    worked_on: date_of(minute),
+    billed_on: billing.day.date,
+    period: billing.day.period,
+    kind,
+    is_night,
+    is_client_holiday: billing.is_holiday,
+    is_over_cap: false,
+    rate: try contract.rates.get(worker.name),
+    percent: @rules.percent_for(kind, is_night) + extra,
+  }
+}
+
+// How many of the worker's minutes from `start` to `end` belong on this line.
+pub spec fn Terms.minutes_for(self, worker: Worker, label: Label, start: Int, end: Int) -> Int {
+  range_list(start, end).count(minute => @label_of(worker, minute) == some(label))
+}
+
+// **Pricing.** Each minute of work is on its own line, once, and the lines have nothing else.
+pub spec fn is_priced(lines: Lines, terms: Terms, workers: [Worker]) -> Bool {
+  opaque
+  whole_week = week_span(terms.week)
+  are_lines_of(lines, workers)
+    and every worker in workers { has_work_until(lines, terms, worker, whole_week.end) }
+}
+
+pub spec fn are_lines_of(lines: Lines, workers: [Worker]) -> Bool {
+  every label, charge in lines.charges {
+    charge.minutes > 0
+      and label.has_right_amount(charge)
+      and any worker in workers { worker.name == label.person }
+  }
+}
+
+pub spec fn has_work_until(lines: Lines, terms: Terms, worker: Worker, end: Int) -> Bool {
+  opaque
+  start = week_span(terms.week).start
+  has_labels = every minute in start..end {
+    if worker.on_project.has(minute) { terms.label_of(worker, minute) is not none }
+  }
+
+  has_labels and every label: Label {
+    if label.person == worker.name and not label.is_over_cap {
+      lines.minutes_like(label) == terms.minutes_for(worker, label, start, end)
+    }
+  }
+}
+
+pub spec fn Terms.are_valid(self) -> Bool { fill_week(@days.map(each => each.day), @week) }
+
+pub spec fn Worker.is_valid(self) -> Bool {
+  every minute: Int {
+    if @on_project.has(minute) { @overall.has(minute) }
+  }
+}
+
+// They're in the order of their names, and nobody is there twice.
+pub spec fn are_valid_workers(workers: [Worker]) -> Bool {
+  every i, worker in workers {
+    worker.is_valid() and every j in 0..i { workers[j].name < worker.name }
+  }
+}
+
+// `usage` is that of the project's earlier weeks, under the same terms.
 pub fn price(terms: Terms, workers: [Worker], take usage: Usage) -> Lines {
+  proved require terms.are_valid()
+  proved require are_valid_workers(workers)
+
+  claim if succeeds { is_priced(result, terms, workers) }
+
   bands = Map.of(workers, worker => {
     (worker.name, terms.rules.bands(terms.week, terms.firm_holidays, worker.overall))
   })
 
+  proof days_are_in_order(terms)
   var lines = Lines {}
-  for billing in terms.days {
-    span = billing.day.span
-    present = workers.filter(worker => worker.on_project.count_between(span.start, span.end) > 0)
-    if present.is_empty() { continue }
-    contract =
-      billing.contract else fail Refusal(:no_terms, "there's no contract for {billing.day.period}")
-
-    for stint in capped_stints(present, billing.day, contract, usage) {
-      for label, minutes in divide(stint, bands[stint.person], billing, contract, terms.rules) {
-        lines.charges[label] = label.charge_for(minutes)
-        usage.add(label, minutes)
-      }
+  for at, billing in terms.days {
+    invariant are_lines_of(lines, workers)
+    invariant every worker in workers { has_work_until(lines, terms, worker, terms.start_of(at)) }
+    invariant every label, _ in lines.charges {
+      at > 0 and label.billed_on <= terms.days[at - 1].day.date
     }
+
+    price_day(edit lines, edit usage, terms, billing, workers, bands)
   }
 
   lines
+}
+
+fn price_day(
+  edit lines: Lines,
+  edit usage: Usage,
+  terms: Terms,
+  billing: BillingDay,
+  workers: [Worker],
+  bands: Map<Name, List<Band>>,
+) {
+  proved require terms.has_day(billing)
+  proved require every i in 0..workers.size {
+    every j in 0..i { workers[j].name != workers[i].name }
+  }
+
+  proved require every worker in workers {
+    bands.get(worker.name) is some(own) and terms.are_bands_of(worker, own)
+  }
+
+  proved require are_lines_of(lines, workers)
+  proved require every worker in workers {
+    has_work_until(lines, terms, worker, billing.day.span.start)
+  }
+
+  proved require every label, _ in lines.charges { label.billed_on < billing.day.date }
+
+  claim if succeeds { are_lines_of(lines, workers) }
+  claim if succeeds {
+    every worker in workers { has_work_until(lines, terms, worker, billing.day.span.end) }
+  }
+
+  claim if succeeds {
+    every label, _ in lines.charges { label.billed_on <= billing.day.date }
+  }
+
+  span = billing.day.span
+  present = workers.filter(worker => worker.on_project.count_between(span.start, span.end) > 0)
+  prove every worker in workers {
+    if worker.on_project.minutes_between(span.start, span.end) <= 0 {
+      has_work_until(lines, terms, worker, span.end)
+    }
+  } by {
+    idle_day(lines, terms, worker, span.start, span.end)
+  }
+
+  if present.is_empty() { return }
+  contract =
+    billing.contract else fail Refusal(:no_terms, "there's no contract for {billing.day.period}")
+
+  prove every i in 0..present.size {
+    every j in 0..i { present[j].name != present[i].name }
+  }
+
+  stints = capped_stints(present, billing.day, contract, usage)
+  for at, stint in stints {
+    invariant are_lines_of(lines, workers)
+    invariant every i, worker in present {
+      has_work_until(lines, terms, worker, if i < at { span.end } else { span.start })
+    }
+
+    invariant every worker in workers {
+      if worker.on_project.minutes_between(span.start, span.end) <= 0 {
+        has_work_until(lines, terms, worker, span.end)
+      }
+    }
+
+    invariant every label, _ in lines.charges { label.billed_on <= billing.day.date }
+    invariant every label, _ in lines.charges {
+      every i in at..present.size {
+        label.billed_on != billing.day.date or label.person != present[i].name
+      }
+    }
+
+    spec earlier = lines
+    counts = divide(present[at], stint.end, bands[stint.person], billing, contract, terms)
+    add_lines(edit lines, edit usage, counts)
+    prove every worker in workers {
+      if worker.name != stint.person {
+        every end: Int {
+          if has_work_until(earlier, terms, worker, end) {
+            has_work_until(lines, terms, worker, end)
+          }
+        }
+      }
+    }
+
+    prove has_work_until(lines, terms, present[at], span.end)
+  }
+}
+
+fn add_lines(edit lines: Lines, edit usage: Usage, counts: Map<Label, Int>) {
+  claim every label: Label {
+    if counts.get(label) is some(minutes) {
+      lines.charges.get(label) is some(charge)
+        and charge.minutes == minutes
+        and label.has_right_amount(charge)
+    } else {
+      lines.charges.get(label) == (old lines).charges.get(label)
+    }
+  }
+
+  for label, minutes in counts {
+    lines.charges[label] = label.charge_for(minutes)
+    usage.add(label, minutes)
+  }
 }
 
 // The day's cap comes first, so minutes that are over it use none of the period's.
@@ -60,6 +241,11 @@ fn capped_stints(
   contract: Contract,
   usage: Usage,
 ) -> List<Stint> {
+  claim result.size == workers.size
+  claim every i, stint in result {
+    stint.person == workers[i].name and stint.work == workers[i].on_project
+  }
+
   var stints = List<Stint>()
   for worker in workers {
     end = match remaining(contract.day_cap, usage.by_day.get((worker.name, day.date))) {
@@ -81,38 +267,63 @@ fn remaining(cap: Allowance?, used: Int?) -> Allowance? {
 }
 
 // Counts one person's minutes in one of the client's days, under the label that each belongs to.
+// Those from `cutoff` on are over a cap.
 fn divide(
-  stint: Stint,
+  worker: Worker,
+  cutoff: Minute,
   bands: [Band],
   billing: BillingDay,
   contract: Contract,
-  rules: Rules,
+  terms: Terms,
 ) -> Map<Label, Int> {
+  spec span = billing.day.span
+
+  proved require terms.has_day(billing) and terms.are_bands_of(worker, bands)
+  proved require billing.contract is some(agreed) and identical(agreed, contract)
+
   // **Dividing.** No minute is lost or counted twice.
   claim if succeeds {
-    result.values().sum()
-      == stint.work.minutes_before(billing.day.span.end)
-        - stint.work.minutes_before(billing.day.span.start)
+    result.values().sum() == worker.on_project.minutes_between(span.start, span.end)
   }
 
+  claim if succeeds {
+    every label: Label {
+      label.is_over_cap
+        or count_like(result, label) == terms.minutes_for(worker, label, span.start, span.end)
+    }
+  }
+
+  claim if succeeds {
+    every minute in span.start..span.end {
+      if worker.on_project.has(minute) { terms.label_of(worker, minute) is not none }
+    }
+  }
+
+  claim if succeeds { are_counts_of(result, worker.name, billing.day) }
+
   day = billing.day
-  rate = contract.rates.get(stint.person)
-    else fail Refusal(:no_terms, "the contract for {day.period} has no rate for {stint.person}")
+  rate = contract.rates.get(worker.name)
+    else fail Refusal(:no_terms, "the contract for {day.period} has no rate for {worker.name}")
   extra = if billing.is_holiday { contract.holiday_extra } else { 0 }
 
   var counts = Map<Label, Int>(), start = day.span.start
   while start < day.span.end {
-    invariant start <= day.span.end
-    invariant counts.values().sum()
-      == stint.work.minutes_before(start) - stint.work.minutes_before(day.span.start)
+    invariant span.start <= start <= span.end
+    invariant counts.values().sum() == worker.on_project.minutes_between(span.start, start)
+    invariant are_counts_of(counts, worker.name, day)
+    invariant every label: Label {
+      label.is_over_cap
+        or count_like(counts, label) == terms.minutes_for(worker, label, span.start, start)
+    }
 
     band = bands.first_where(each => each.span.has(start)) else panic("the bands cover the week")
-    is_over_cap = start >= stint.end
-    end = min(min(band.span.end, day.span.end), if is_over_cap { day.span.end } else { stint.end })
-    minutes = stint.work.count_between(start, end)
+    is_over_cap = start >= cutoff
+    end = min(min(band.span.end, day.span.end), if is_over_cap { day.span.end } else { cutoff })
+    minutes = worker.on_project.count_between(start, end)
+    proof counts_each_minute_once(worker.on_project, start, end)
     if minutes != 0 {
       label = Label {
-        person: stint.person,
+        person: worker.name,
         worked_on: date_of(start),
         billed_on: day.date,
         period: day.period,
@@ -121,10 +332,20 @@ fn divide(
         is_client_holiday: billing.is_holiday,
         is_over_cap,
         rate,
-        percent: rules.percent(band) + extra,
+        percent: terms.rules.percent(band) + extra,
       }
 
+      proof one_label_throughout(
+        terms,
+        worker,
+        Label { ..label, is_over_cap: false },
+        span.start,
+        start,
+        end,
+      )
       counts.get_or_insert(label, 0) += minutes
+    } else {
+      proof no_work_adds_nothing(terms, worker, span.start, start, end)
     }
 
     start = end

@@ -31,7 +31,14 @@ fn Timecard.split(edit self, index: Size, at: Minute, new_id: Int) {
 
 pub data Sheet { cards: Map<Name, Timecard> = Map(), last_id: Int = 0 }
 
-pub fn Sheet.people(self) -> List<Name> { @cards.keys().sorted() }
+pub fn Sheet.people(self) -> List<Name> {
+  claim every name: Name { result.has(name) == @cards.has(name) }
+  claim every i in 0..result.size {
+    every j in 0..i { result[j] < result[i] }
+  }
+
+  @cards.keys().sorted()
+}
 
 pub fn Sheet.size(self) -> Int {
   @cards.values().sum(card => card.entries.size + card.breaks.size)

@@ -9,7 +9,7 @@ import ./contract { Contract }
 import ./lines { Lines }
 import ./names { Currency, Name }
 import ./overtime { Rules }
-import ./pricing { BillingDay, Terms }
+import ./pricing { are_valid_workers, BillingDay, Terms, Worker }
 import ./refusal { Refusal }
 import ./sheet { Sheet }
 import ./timeline { Timeline }
@@ -162,6 +162,8 @@ fn State.contract_for(self, project: Name, period: Period) -> Contract? {
 }
 
 pub fn State.terms_for(self, key: WeekKey) -> Terms {
+  claim if succeeds { result.are_valid() }
+
   (project, week) = key
   client = @project(project).client
   Terms {
@@ -204,4 +206,14 @@ pub fn State.people_billed(self, key: WeekKey) -> List<Name> {
 
 pub fn State.timeline(self, week: Week, person: Name) -> Timeline {
   @timelines.get((week, person)) else Timeline()
+}
+
+pub fn State.workers(self, key: WeekKey) -> List<Worker> {
+  claim are_valid_workers(result)
+
+  (project, monday) = key
+  @people_billed(key).map(name => {
+    timeline = @timeline(monday, name)
+    Worker { name, on_project: timeline.work_on(project), overall: timeline.all_work() }
+  })
 }

@@ -19,6 +19,10 @@ pub spec fn Timeline.gives(self, minute: Int, project: Name) -> Bool {
   }
 }
 
+pub spec fn Timeline.has(self, minute: Int) -> Bool {
+  any booking in @bookings { booking.span.start <= minute < booking.span.end }
+}
+
 // **Billing once.** No minute is in two bookings, whether of one project or of two.
 pub proof fn no_minute_is_booked_twice(timeline: Timeline, minute: Int, i: Size, j: Size) {
   require i < j < timeline.bookings.size
@@ -31,7 +35,11 @@ pub fn Timeline.work_on(self, project: Name) -> MinuteSet {
   MinuteSet.of(@bookings.filter(booking => booking.project == project).map(booking => booking.span))
 }
 
-pub fn Timeline.all_work(self) -> MinuteSet { MinuteSet.of(@bookings.map(booking => booking.span)) }
+pub fn Timeline.all_work(self) -> MinuteSet {
+  claim every minute: Int { result.has(minute) == @has(minute) }
+
+  MinuteSet.of(@bookings.map(booking => booking.span))
+}
 
 pub fn Timeline.apart_from(self, project: Name) -> List<Booking> {
   @bookings.filter(booking => booking.project != project)

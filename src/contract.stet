@@ -37,6 +37,8 @@ pub fn share_allowance(stints: [Stint], day: Span, allowance: Allowance) -> List
     share.person == stints[i].person and share.work == stints[i].work and share.end <= stints[i].end
   }
 
+  claim every i, share in result { share.end >= min(stints[i].end, day.start) }
+
   cutoff = day.last_time(time => size_by(stints, day, time) <= allowance)
   proof nothing_is_done_by_the_start(stints, day)
   var spare = allowance - size_by(stints, day, cutoff), shares = List<Stint>()

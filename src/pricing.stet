@@ -4,7 +4,7 @@ part proofs/pricing
 
 import time
 import ./calendar { ClientDay, fill_week, Period }
-import ./contract { Contract, share_allowance, Stint }
+import ./contract { billable, Contract, share_allowance, Stint }
 import ./lines { Label, Lines }
 import ./minutes { Allowance, counts_each_minute_once, Minute, MinuteSet }
 import ./names { Name }
@@ -22,6 +22,12 @@ pub data Worker { name: Name, on_project: MinuteSet, overall: MinuteSet }
 
 // The minutes that have been counted against a project's caps.
 pub data Usage { by_period: Map<Period, Int> = Map(), by_day: Map<(Name, time.Date), Int> = Map() }
+
+pub spec fn Usage.in_period(self, period: Period) -> Int { @by_period.get(period) else 0 }
+
+pub spec fn Usage.on_day(self, person: Name, date: time.Date) -> Int {
+  @by_day.get((person, date)) else 0
+}
 
 pub fn Usage.add(edit self, label: Label, minutes: Int) {
   if label.is_over_cap { return }
@@ -53,6 +59,12 @@ pub spec fn Terms.label_of(self, worker: Worker, minute: Int) -> Label? {
   }
 }
 
+pub spec fn Terms.has_labels(self, worker: Worker, start: Int, end: Int) -> Bool {
+  every minute in start..end {
+    if worker.on_project.has(minute) { @label_of(worker, minute) is not none }
+  }
+}
+
 // How many of the worker's minutes from `start` to `end` belong on this line.
 pub spec fn Terms.minutes_for(self, worker: Worker, label: Label, start: Int, end: Int) -> Int {
   range_list(start, end).count(minute => @label_of(worker, minute) == some(label))
@@ -77,18 +89,39 @@ pub spec fn are_lines_of(lines: Lines, workers: [Worker]) -> Bool {
 pub spec fn has_work_until(lines: Lines, terms: Terms, worker: Worker, end: Int) -> Bool {
   opaque
   start = week_span(terms.week).start
-  has_labels = every minute in start..end {
-    if worker.on_project.has(minute) { terms.label_of(worker, minute) is not none }
-  }
-
-  has_labels and every label: Label {
+  terms.has_labels(worker, start, end) and every label: Label {
     if label.person == worker.name and not label.is_over_cap {
       lines.minutes_like(label) == terms.minutes_for(worker, label, start, end)
     }
   }
 }
 
-pub spec fn Terms.are_valid(self) -> Bool { fill_week(@days.map(each => each.day), @week) }
+// **Caps.** The lines charge for no more than `used` left of this day's cap and its period's.
+pub spec fn keep_caps(lines: Lines, billing: BillingDay, used: Usage) -> Bool {
+  contract = billing.contract else return true
+  ClientDay { date, period, .. } = billing.day
+  keeps_period_cap = if contract.period_cap is some(cap) {
+    lines.charged_in(period) <= max(cap - used.in_period(period), 0)
+  } else {
+    true
+  }
+
+  keeps_period_cap and every person: Name {
+    if contract.day_cap is some(cap) {
+      lines.charged_on(person, date) <= max(cap - used.on_day(person, date), 0)
+    }
+  }
+}
+
+pub spec fn Terms.are_valid(self) -> Bool {
+  fill_week(@days.map(each => each.day), @week) and every one in @days {
+    every other in @days {
+      if one.day.period == other.day.period {
+        one.contract?.period_cap == other.contract?.period_cap
+      }
+    }
+  }
+}
 
 pub spec fn Worker.is_valid(self) -> Bool {
   every minute: Int {
@@ -109,6 +142,9 @@ pub fn price(terms: Terms, workers: [Worker], take usage: Usage) -> Lines {
   proved require are_valid_workers(workers)
 
   claim if succeeds { is_priced(result, terms, workers) }
+  claim if succeeds {
+    every billing in terms.days { keep_caps(result, billing, old usage) }
+  }
 
   bands = Map.of(workers, worker => {
     (worker.name, terms.rules.bands(terms.week, terms.firm_holidays, worker.overall))
@@ -117,6 +153,8 @@ pub fn price(terms: Terms, workers: [Worker], take usage: Usage) -> Lines {
   proof days_are_in_order(terms)
   var lines = Lines {}
   for at, billing in terms.days {
+    invariant usage_follows(old usage, Lines {}, usage, lines)
+    invariant every each in terms.days { grew_within_caps(old usage, usage, each) }
     invariant are_lines_of(lines, workers)
     invariant every worker in workers { has_work_until(lines, terms, worker, terms.start_of(at)) }
     invariant every label, _ in lines.charges {
@@ -153,6 +191,9 @@ fn price_day(
 
   proved require every label, _ in lines.charges { label.billed_on < billing.day.date }
 
+  claim if succeeds { usage_follows(old usage, old lines, usage, lines) }
+  claim if succeeds { grew_within_caps(old usage, usage, billing) }
+  claim if succeeds { grew_only_in(old usage, usage, billing.day) }
   claim if succeeds { are_lines_of(lines, workers) }
   claim if succeeds {
     every worker in workers { has_work_until(lines, terms, worker, billing.day.span.end) }
@@ -182,6 +223,17 @@ fn price_day(
 
   stints = capped_stints(present, billing.day, contract, usage)
   for at, stint in stints {
+    invariant usage_follows(old usage, old lines, usage, lines)
+    invariant grew_only_in(old usage, usage, billing.day)
+    invariant grew_within_day_cap(old usage, usage, billing.day.date, contract.day_cap)
+    invariant usage.in_period(billing.day.period)
+      == (old usage).in_period(billing.day.period)
+        + stints[..at].sum(each => billable(each, span, each.end))
+    invariant every i in at..present.size {
+      usage.on_day(present[i].name, billing.day.date)
+        == (old usage).on_day(present[i].name, billing.day.date)
+    }
+
     invariant are_lines_of(lines, workers)
     invariant every i, worker in present {
       has_work_until(lines, terms, worker, if i < at { span.end } else { span.start })
@@ -202,33 +254,44 @@ fn price_day(
 
     spec earlier = lines
     counts = divide(present[at], stint.end, bands[stint.person], billing, contract, terms)
-    add_lines(edit lines, edit usage, counts)
-    prove every worker in workers {
-      if worker.name != stint.person {
-        every end: Int {
-          if has_work_until(earlier, terms, worker, end) {
-            has_work_until(lines, terms, worker, end)
-          }
-        }
-      }
-    }
-
-    prove has_work_until(lines, terms, present[at], span.end)
+    add_lines(edit lines, edit usage, counts, proof_only(stint.person), proof_only(billing.day))
+    proof one_more_day(earlier, lines, counts, terms, present[at], billing)
   }
 }
 
-fn add_lines(edit lines: Lines, edit usage: Usage, counts: Map<Label, Int>) {
-  claim every label: Label {
-    if counts.get(label) is some(minutes) {
-      lines.charges.get(label) is some(charge)
-        and charge.minutes == minutes
-        and label.has_right_amount(charge)
-    } else {
-      lines.charges.get(label) == (old lines).charges.get(label)
-    }
-  }
+fn add_lines(
+  edit lines: Lines,
+  edit usage: Usage,
+  counts: Map<Label, Int>,
+  person: ProofOnly<Name>,
+  day: ProofOnly<ClientDay>,
+) {
+  proved require are_counts_of(counts, person, day)
+  proved require every label, _ in counts { not lines.charges.has(label) }
+
+  claim usage_follows(old usage, old lines, usage, lines)
+  claim grew_by(old usage, usage, person, day, charged(counts))
+  claim are_added(counts, old lines, lines)
 
   for label, minutes in counts {
+    invariant every each: Label {
+      if counts.get(each) is some(count) and not _rest.has(each) {
+        has_line(lines, each, count)
+      } else {
+        lines.charges.get(each) == (old lines).charges.get(each)
+      }
+    }
+
+    invariant usage_follows(old usage, old lines, usage, lines)
+    invariant grew_by(
+      old usage,
+      usage,
+      person,
+      day,
+      charged(counts)
+        - _rest.entry_list().sum(each => if each.key.is_over_cap { 0 } else { each.value }),
+    )
+
     lines.charges[label] = label.charge_for(minutes)
     usage.add(label, minutes)
   }
@@ -241,6 +304,17 @@ fn capped_stints(
   contract: Contract,
   usage: Usage,
 ) -> List<Stint> {
+  claim if contract.period_cap is some(cap) {
+    usage.in_period(day.period) + result.sum(each => billable(each, day.span, each.end)) <= cap
+  }
+
+  claim every stint in result {
+    if contract.day_cap is some(cap) {
+      usage.on_day(stint.person, day.date) + billable(stint, day.span, stint.end) <= cap
+    }
+  }
+
+  claim every stint in result { day.span.start <= stint.end <= day.span.end }
   claim result.size == workers.size
   claim every i, stint in result {
     stint.person == workers[i].name and stint.work == workers[i].on_project
@@ -280,23 +354,16 @@ fn divide(
 
   proved require terms.has_day(billing) and terms.are_bands_of(worker, bands)
   proved require billing.contract is some(agreed) and identical(agreed, contract)
+  proved require span.start <= cutoff <= span.end
 
   // **Dividing.** No minute is lost or counted twice.
   claim if succeeds {
     result.values().sum() == worker.on_project.minutes_between(span.start, span.end)
   }
 
+  claim if succeeds { counts_work(result, terms, worker, span.start, span.end) }
   claim if succeeds {
-    every label: Label {
-      label.is_over_cap
-        or count_like(result, label) == terms.minutes_for(worker, label, span.start, span.end)
-    }
-  }
-
-  claim if succeeds {
-    every minute in span.start..span.end {
-      if worker.on_project.has(minute) { terms.label_of(worker, minute) is not none }
-    }
+    charged(result) == worker.on_project.minutes_between(span.start, cutoff)
   }
 
   claim if succeeds { are_counts_of(result, worker.name, billing.day) }
@@ -310,6 +377,7 @@ fn divide(
   while start < day.span.end {
     invariant span.start <= start <= span.end
     invariant counts.values().sum() == worker.on_project.minutes_between(span.start, start)
+    invariant charged(counts) == worker.on_project.minutes_between(span.start, min(start, cutoff))
     invariant are_counts_of(counts, worker.name, day)
     invariant every label: Label {
       label.is_over_cap

@@ -5,7 +5,7 @@ import ./lines { Lines }
 import ./names { Name }
 import ./pricing { Usage }
 import ./refusal { Refusal }
-import ./sheet { Timecard }
+import ./sheet { Sheet, Timecard }
 import ./state { State }
 import ./week { days_after }
 
@@ -45,6 +45,7 @@ pub fn preview(state: State, key: WeekKey) -> Lines {
 // Returns the posting's number and its amount.
 fn bill_draft(edit state: State, key: WeekKey, cause: Cause) -> (Int, Int) {
   claim state.books.follows(old state.books)
+  claim if succeeds and (old state).is_consistent() { state.is_consistent() }
 
   people = people_affected(state, key)
   book_draft(edit state, key)
@@ -61,7 +62,18 @@ fn bill_draft(edit state: State, key: WeekKey, cause: Cause) -> (Int, Int) {
 
 // Everyone who is in the draft, or has been taken out of it.
 fn people_affected(state: State, key: WeekKey) -> Set<Name> {
+  claim if succeeds {
+    every person: Name {
+      result.has(person)
+        == (is_in(state.closed_sheets.row(key), person) or is_in(state.drafts.row(key), person))
+    }
+  }
+
   Set.of(state.people_billed(key) + state.draft(key).people())
+}
+
+spec fn is_in(sheet: Sheet?, person: Name) -> Bool {
+  sheet is some(found) and found.cards.has(person)
 }
 
 // The closed weeks whose charges depend on this one's work: the project's later weeks, which share
@@ -94,6 +106,12 @@ pub fn reprice(edit state: State, weeks: [WeekKey], cause: Cause) {
 
 // Puts the draft's work in its people's timelines, in place of what the week had there.
 fn book_draft(edit state: State, key: WeekKey) {
+  claim if succeeds and (old state).has_entries_in_their_weeks() {
+    state.has_entries_in_their_weeks()
+  }
+
+  claim if succeeds and (old state).books_closed_entries() { state.books_closed_entries() }
+
   (project, monday) = key
   sheet = state.draft(key)
   issues = drafts.issues_in(state, key, sheet)
@@ -101,7 +119,17 @@ fn book_draft(edit state: State, key: WeekKey) {
     fail Refusal(:unresolved, "ISSUES lists {issues.size} to resolve")
   }
 
-  for person in people_affected(state, key) {
+  people = people_affected(state, key)
+  for person in people {
+    invariant every each: WeekKey, name: Name, minute: Int {
+      state.is_booked(each, name, minute)
+        == if each == key and people.has(name) and not _rest.has(name) {
+          sheet.has(name, minute)
+        } else {
+          (old state).is_booked(each, name, minute)
+        }
+    }
+
     work = (sheet.cards.get(person) else Timecard {}).work()
     timeline = state.timeline(monday, person).rebooked(project, work)
       else panic("work that another project has is an issue")

@@ -15,6 +15,8 @@ const max_drafts = 100    // weeks of one project that are in progress at once
 
 // Returns the reply.
 pub fn edit_draft(edit state: State, key: WeekKey, change: Edit) -> Text {
+  claim if succeeds and (old state).is_consistent() { state.is_consistent() }
+
   var sheet = state.draft(key)
   reply = apply(edit sheet, key.1, change)
   if sheet.size() > max_items {
@@ -31,6 +33,8 @@ pub fn edit_draft(edit state: State, key: WeekKey, change: Edit) -> Text {
 
 // Enters adjustment mode, in which the draft begins as the entries that were last billed.
 pub fn adjust(edit state: State, key: WeekKey) -> Text {
+  claim if succeeds and (old state).is_consistent() { state.is_consistent() }
+
   if state.stage(key) is :open { fail Refusal(:not_closed, "the week isn't closed") }
   save(edit state, key, state.latest_sheet(key))
   "OK adjusting"
@@ -58,6 +62,8 @@ fn save(edit state: State, key: WeekKey, take sheet: Sheet) {
 }
 
 fn apply(edit sheet: Sheet, week: Week, change: Edit) -> Text {
+  claim if succeeds and (old sheet).is_inside(week_span(week)) { sheet.is_inside(week_span(week)) }
+
   match change {
     :submit(submissions) => {
       first_id = sheet.last_id + 1

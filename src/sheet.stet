@@ -15,7 +15,13 @@ pub fn Timecard.in_order(self) -> List<Entry> {
 }
 
 // All that pricing is told about a timecard.
-pub fn Timecard.work(self) -> MinuteSet { MinuteSet.of(@spans()) }
+pub fn Timecard.work(self) -> MinuteSet {
+  claim every minute: Int {
+    result.has(minute) == any entry in @entries { entry.span.start <= minute < entry.span.end }
+  }
+
+  MinuteSet.of(@spans())
+}
 
 fn Timecard.split(edit self, index: Size, at: Minute, new_id: Int) {
   require index < @entries.size and @entries[index].span.start < at < @entries[index].span.end
@@ -30,6 +36,17 @@ fn Timecard.split(edit self, index: Size, at: Minute, new_id: Int) {
 }
 
 pub data Sheet { cards: Map<Name, Timecard> = Map(), last_id: Int = 0 }
+
+pub spec fn Sheet.has(self, person: Name, minute: Int) -> Bool {
+  @cards.get(person) is some(card)
+    and any entry in card.entries { entry.span.start <= minute < entry.span.end }
+}
+
+pub spec fn Sheet.is_inside(self, week: Span) -> Bool {
+  every _, card in @cards {
+    every entry in card.entries { week.contains(entry.span) }
+  }
+}
 
 pub fn Sheet.people(self) -> List<Name> {
   claim every name: Name { result.has(name) == @cards.has(name) }

@@ -1,4 +1,6 @@
 // The saved data, and the rules that every change to it has to follow.
+part consistency
+
 import time
 import server/saved_state
 import server/store
@@ -13,7 +15,7 @@ import ./pricing { are_valid_workers, BillingDay, Terms, Worker }
 import ./refusal { Refusal }
 import ./sheet { Sheet }
 import ./timeline { Timeline }
-import ./week { dates_in, Week }
+import ./week { dates_in, Week, week_span }
 
 pub data Client { calendar: Calendar, currency: Currency }
 pub data Project { client: Name, lead: Name }
@@ -61,6 +63,7 @@ pub State is saved_state.Stored {
     // Those two are also proved of every command. The tests that break a rule skip the proof.
     if not tx.skips_proof {
       proved require after.books.follows(before.books)
+      proved require if before.is_consistent() { after.is_consistent() }
     }
 
     each_week_matches = after.books.corrected.all_changes(

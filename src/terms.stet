@@ -18,6 +18,7 @@ const max_repriced_lines = 200_000
 // Returns the reply.
 pub fn set(edit state: State, user: Str, now: Moment, setting: Setting) -> Text {
   claim if succeeds { user == "admin" }
+  claim if succeeds and (old state).is_consistent() { state.is_consistent() }
 
   access.check_admin(user)
   apply(edit state, setting)

@@ -3,7 +3,7 @@ import time
 import server/store
 import ./lines { difference, Lines, total }
 import ./names { Currency, Name, Note }
-import ./week { Week }
+import ./week { mondays, Week }
 
 // A project, and one of its weeks.
 pub type WeekKey = (Name, Week)
@@ -29,7 +29,28 @@ pub fn Books.is_closed(self, key: WeekKey) -> Bool { @corrected.has(key) }
 
 // A project's closed weeks whose Mondays are from `first` to `last`, in order.
 pub fn Books.closed_weeks(self, project: Name, first: time.Date, last: time.Date) -> List<WeekKey> {
-  @corrected.all().from((project, first)).through((project, last)).keys()
+  claim every key: WeekKey {
+    result.has(key)
+      == (@corrected.row(key) is not none and key.0 == project and first <= key.1 <= last)
+  }
+
+  // This looks up each Monday, since a proof can't follow a walk from one date to another.
+  (earliest, latest) = @first_and_last_weeks(project) else return []
+  mondays(max(first, earliest), min(last, latest))
+    .filter(monday => @is_closed((project, monday)))
+    .map(monday => (project, monday))
+}
+
+fn Books.first_and_last_weeks(self, project: Name) -> (Week, Week)? {
+  claim every monday: Week {
+    if @corrected.row((project, monday)) is not none {
+      result is some((earliest, latest)) and earliest <= monday <= latest
+    }
+  }
+
+  (_, earliest) = try @corrected.all().under(project).limit(1).keys().first()
+  (_, latest) = try @corrected.all().under(project).reversed().limit(1).keys().first()
+  (earliest, latest)
 }
 
 pub fn Books.line_count(self, key: WeekKey) -> Int {

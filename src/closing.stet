@@ -1,13 +1,14 @@
 // Turns a draft into billed work, and keeps every closed week's total right as others change.
+import ./basis { order_of_lines_is_ignored, others_work_is_ignored }
 import ./books { Cause, WeekKey }
 import ./drafts
 import ./lines { Lines }
 import ./names { Name }
 import ./pricing { Usage }
 import ./refusal { Refusal }
-import ./sheet { Sheet, Timecard }
+import ./sheet { Timecard }
 import ./state { State }
-import ./week { days_after }
+import ./week { days_after, Week }
 
 // A billing period has at most 31 days, so two weeks that share one are at most five weeks apart.
 const cap_reach_days = 5 * 7
@@ -45,10 +46,24 @@ pub fn preview(state: State, key: WeekKey) -> Lines {
 // Returns the posting's number and its amount.
 fn bill_draft(edit state: State, key: WeekKey, cause: Cause) -> (Int, Int) {
   claim state.books.follows(old state.books)
+  claim state.edits_only(key, old state)
   claim if succeeds and (old state).is_consistent() { state.is_consistent() }
 
   people = people_affected(state, key)
   book_draft(edit state, key)
+
+  // Only a week that has one of these people's minutes can have gone out of date.
+  prove every other: WeekKey {
+    if other != key
+        and (old state).is_consistent()
+        and not shares_people(state, key, people, other) {
+      state.is_current(other)
+    }
+  } by {
+    prove (old state).is_current(other)
+    others_work_is_ignored((old state).basis(), state.basis(), other)
+  }
+
   lines = price(state, key)
   amount = state.books.still_to_post(key, lines).amount()
   number = post(edit state, key, cause, lines)
@@ -63,31 +78,47 @@ fn bill_draft(edit state: State, key: WeekKey, cause: Cause) -> (Int, Int) {
 // Everyone who is in the draft, or has been taken out of it.
 fn people_affected(state: State, key: WeekKey) -> Set<Name> {
   claim if succeeds {
-    every person: Name {
-      result.has(person)
-        == (is_in(state.closed_sheets.row(key), person) or is_in(state.drafts.row(key), person))
-    }
+    every person: Name { result.has(person) == is_affected(state, key, person) }
   }
 
   Set.of(state.people_billed(key) + state.draft(key).people())
 }
 
-spec fn is_in(sheet: Sheet?, person: Name) -> Bool {
-  sheet is some(found) and found.cards.has(person)
+spec fn is_affected(state: State, key: WeekKey, person: Name) -> Bool {
+  (state.closed_sheets.row(key) is some(billed) and billed.cards.has(person))
+    or (state.drafts.row(key) is some(draft) and draft.cards.has(person))
+}
+
+spec fn shares_people(state: State, key: WeekKey, people: Set<Name>, other: WeekKey) -> Bool {
+  other.1 == key.1 and any person: Name, minute: Int {
+    people.has(person) and state.basis().is_booked(other, person, minute)
+  }
 }
 
 // The closed weeks whose charges depend on this one's work: the project's later weeks, which share
 // its caps, and other projects' same week, which shares its people's overtime. Overtime has no
 // effect on a cap, so it goes no further than these.
 fn dependent_weeks(state: State, key: WeekKey, people: Set<Name>) -> List<WeekKey> {
+  claim every other: WeekKey {
+    if other != key and shares_people(state, key, people, other) { result.has(other) }
+  }
+
   (project, monday) = key
   later =
     state.books.closed_weeks(project, days_after(monday, 7), days_after(monday, cap_reach_days))
   var found = Set.of(later)
   for person in people {
-    for booking in state.timeline(monday, person).apart_from(project) {
-      found.add((booking.project, monday))
+    invariant every name: Name, other: Name, minute: Int {
+      if people.has(name)
+          and not _rest.has(name)
+          and other != project
+          and state.basis().is_booked((other, monday), name, minute) {
+        found.has((other, monday))
+      }
     }
+
+    elsewhere = state.timeline(monday, person).apart_from(project)
+    found.extend(elsewhere.map(booking => (booking.project, monday)))
   }
 
   found.keys()
@@ -97,10 +128,21 @@ fn dependent_weeks(state: State, key: WeekKey, people: Set<Name>) -> List<WeekKe
 // project's weeks have to be in order, since each is given what the earlier ones left of a cap.
 pub fn reprice(edit state: State, weeks: [WeekKey], cause: Cause) {
   claim state.books.follows(old state.books)
+  claim if succeeds { has_repriced(old state, state, weeks) }
 
-  for key in weeks {
+  for at, key in weeks {
+    invariant has_repriced(old state, state, weeks[..at])
+
     lines = price(state, key)
+    proof order_of_lines_is_ignored(state.basis(), key, lines)
     if state.books.corrected.get(key) != some(lines) { _ = post(edit state, key, cause, lines) }
+  }
+}
+
+// Those weeks are now up to date, and so is each that was before.
+pub spec fn has_repriced(before: State, after: State, weeks: [WeekKey]) -> Bool {
+  not before.books_closed_entries() or every key: WeekKey {
+    if weeks.has(key) or before.is_current(key) { after.is_current(key) }
   }
 }
 
@@ -111,6 +153,13 @@ fn book_draft(edit state: State, key: WeekKey) {
   }
 
   claim if succeeds and (old state).books_closed_entries() { state.books_closed_entries() }
+  claim state.edits_only(key, old state)
+  claim if succeeds {
+    every monday: Week, person: Name {
+      (monday == key.1 and is_affected(old state, key, person))
+        or state.timelines.row((monday, person)) == (old state).timelines.row((monday, person))
+    }
+  }
 
   (project, monday) = key
   sheet = state.draft(key)
@@ -122,11 +171,11 @@ fn book_draft(edit state: State, key: WeekKey) {
   people = people_affected(state, key)
   for person in people {
     invariant every each: WeekKey, name: Name, minute: Int {
-      state.is_booked(each, name, minute)
+      state.basis().is_booked(each, name, minute)
         == if each == key and people.has(name) and not _rest.has(name) {
           sheet.has(name, minute)
         } else {
-          (old state).is_booked(each, name, minute)
+          (old state).basis().is_booked(each, name, minute)
         }
     }
 
@@ -142,6 +191,8 @@ fn book_draft(edit state: State, key: WeekKey) {
 
 // What the week's booked work comes to under the present terms.
 fn price(state: State, key: WeekKey) -> Lines {
+  claim if succeeds and state.books_closed_entries() { state.basis().comes_to(key, result) }
+
   (project, monday) = key
   var usage = Usage {}
   earliest = days_after(monday, -cap_reach_days)
@@ -153,6 +204,17 @@ fn price(state: State, key: WeekKey) -> Lines {
 }
 
 fn post(edit state: State, key: WeekKey, cause: Cause, corrected: Lines) -> Int {
+  claim state.books.follows(old state.books)
+  claim if succeeds {
+    every each: WeekKey {
+      if each == key {
+        if (old state).basis().comes_to(key, corrected) { state.is_current(key) }
+      } else if (old state).is_current(each) {
+        state.is_current(each)
+      }
+    }
+  }
+
   client = state.project(key.0).client
   currency = state.client(client).currency
   state.books.post(key, client, currency, cause, corrected)

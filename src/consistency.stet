@@ -3,7 +3,7 @@
 part of state
 
 pub spec fn State.is_consistent(self) -> Bool {
-  @has_entries_in_their_weeks() and @books_closed_entries()
+  @has_entries_in_their_weeks() and @books_closed_entries() and @is_up_to_date()
 }
 
 pub proof fn a_new_server_is_consistent() { claim State {}.is_consistent() }
@@ -18,15 +18,33 @@ spec fn are_in_their_weeks(sheets: store.Table<WeekKey, Sheet>) -> Bool {
   }
 }
 
-// Whether the person's timeline gives the minute to this week of this project.
-pub spec fn State.is_booked(self, key: WeekKey, person: Name, minute: Int) -> Bool {
-  @timelines.row((key.1, person)) is some(timeline) and timeline.gives(minute, key.0)
-}
-
 // The timelines have just the minutes of the entries that were last closed or posted.
 pub spec fn State.books_closed_entries(self) -> Bool {
   every key: WeekKey, person: Name, minute: Int {
-    @is_booked(key, person, minute)
+    @basis().is_booked(key, person, minute)
       == (@closed_sheets.row(key) is some(sheet) and sheet.has(person, minute))
+  }
+}
+
+// **The corrected total.** Each closed week's lines are what its booked work comes to under the
+// terms as they are now.
+pub spec fn State.is_up_to_date(self) -> Bool {
+  every key: WeekKey { @is_current(key) }
+}
+
+pub spec fn State.is_current(self, key: WeekKey) -> Bool {
+  lines = @books.corrected.row(key) else return @closed_sheets.row(key) is none
+  @basis().comes_to(key, lines)
+}
+
+pub spec fn State.basis(self) -> Basis {
+  Basis {
+    clients: @clients.contents(),
+    projects: @projects.contents(),
+    firm_holidays: @firm_holidays.contents(),
+    client_holidays: @client_holidays.contents(),
+    overtime_rules: @overtime_rules.contents(),
+    contracts: @contracts.contents(),
+    timelines: @timelines.contents(),
   }
 }

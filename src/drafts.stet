@@ -41,6 +41,8 @@ pub fn adjust(edit state: State, key: WeekKey) -> Text {
 }
 
 pub fn discard(edit state: State, key: WeekKey) -> Text {
+  claim if (old state).is_consistent() { state.is_consistent() }
+
   state.drafts.remove(key)
   "OK {state.stage(key).name}"
 }

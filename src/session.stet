@@ -62,9 +62,7 @@ fn Session.carry_out(self, edit state: State, command: Command, now: Moment) -> 
   claim if succeeds {
     @open_week is some(key)
       and may_use(old state, @user, key.0)
-      and state.has_terms_of(old state)
-      and state.drafts.differs_only_at(old state.drafts, key)
-      and state.closed_sheets.differs_only_at(old state.closed_sheets, key)
+      and state.edits_only(key, old state)
   }
 
   key = @permitted_week(state)

@@ -4,6 +4,7 @@ part consistency
 import time
 import server/saved_state
 import server/store
+import ./basis { are_rules_in_force, Basis, is_contract_in_force }
 import ./books { Books, WeekKey }
 import ./calendar { Calendar, Period }
 import ./cap_audit { CapAudit }
@@ -154,18 +155,29 @@ pub fn State.project(self, name: Name) -> Project {
 pub fn State.client_of(self, project: Name) -> Client { @client(@project(project).client) }
 
 pub fn State.rules_for(self, week: Week) -> Rules {
-  var earlier = @overtime_rules.all().through(week).reversed()
-  latest = earlier.next() else fail Refusal(:no_terms, "there are no overtime rules for {week}")
-  latest.value()
+  claim if succeeds { are_rules_in_force(@overtime_rules.contents(), week, result) }
+
+  // A proof can't follow a walk that's narrowed by a date, and there are few sets of rules.
+  for row in @overtime_rules.all().reversed() {
+    if row.key() <= week { return row.value() }
+  }
+
+  fail Refusal(:no_terms, "there are no overtime rules for {week}")
 }
 
 fn State.contract_for(self, project: Name, period: Period) -> Contract? {
-  var earlier = @contracts.all().under(project).through((project, period)).reversed()
-  (try earlier.next()).value()
+  claim is_contract_in_force(@contracts.contents(), project, period, result)
+
+  for row in @contracts.all().under(project).reversed() {
+    if row.key().1 <= period { return row.value() }
+  }
+
+  none
 }
 
 pub fn State.terms_for(self, key: WeekKey) -> Terms {
   claim if succeeds { result.are_valid() }
+  claim if succeeds { @basis().has_terms(key, result) }
 
   (project, week) = key
   client = @project(project).client
@@ -182,6 +194,13 @@ pub fn State.terms_for(self, key: WeekKey) -> Terms {
 }
 
 // ## Work
+
+// The terms, and every other week's entries, are as they were.
+pub spec fn State.edits_only(self, key: WeekKey, earlier: State) -> Bool {
+  @has_terms_of(earlier)
+    and @drafts.differs_only_at(earlier.drafts, key)
+    and @closed_sheets.differs_only_at(earlier.closed_sheets, key)
+}
 
 pub type Stage = open | closed | adjusting
 
@@ -213,6 +232,7 @@ pub fn State.timeline(self, week: Week, person: Name) -> Timeline {
 
 pub fn State.workers(self, key: WeekKey) -> List<Worker> {
   claim are_valid_workers(result)
+  claim if @books_closed_entries() { @basis().has_workers(key, result) }
 
   (project, monday) = key
   @people_billed(key).map(name => {

@@ -2,14 +2,16 @@
 // adjustment in the same change.
 import time
 import ./access
+import ./basis { still_comes_to }
 import ./books { Cause, WeekKey }
-import ./calendar { firm_dates_around_day }
+import ./calendar { firm_dates_around_day, Period }
 import ./closing
 import ./names { Name }
+import ./pricing { Terms }
 import ./protocol { Setting }
 import ./refusal { Refusal }
 import ./state { Holiday, State }
-import ./week { days_after }
+import ./week { days_after, Week }
 
 // Other leads wait while closed weeks are repriced, so one request may only reach this many.
 const max_repriced_weeks = 2_000
@@ -22,6 +24,13 @@ pub fn set(edit state: State, user: Str, now: Moment, setting: Setting) -> Text 
 
   access.check_admin(user)
   apply(edit state, setting)
+  prove every key: WeekKey {
+    if (old state).is_current(key) and not may_affect(state, setting, key) { state.is_current(key) }
+  } by {
+    if state.books.corrected.row(key) is not none {
+      still_comes_to((old state).basis(), state.basis(), key)
+    }
+  }
 
   (weeks, reason) = reach(state, setting) else return "OK"
   check_quota(state, weeks)
@@ -33,7 +42,41 @@ pub fn set(edit state: State, user: Str, now: Moment, setting: Setting) -> Text 
   if adjusted == 0 { "OK" } else { "OK adjusted {adjusted}" }
 }
 
+// A closed week whose terms the setting might change. `apply` is proved to change no other's, and
+// `reach` to find all of these.
+spec fn may_affect(state: State, setting: Setting, key: WeekKey) -> Bool {
+  (project, monday) = key
+  state.books.corrected.row(key) is not none
+    and state.projects.row(project) is some(row)
+    and match setting {
+      :rules(from, _) => from <= monday and every later: Week {
+        if from < later <= monday { state.overtime_rules.row(later) is none }
+      }
+      :firm_holiday(date, _) => 0 <= date.day_number() - monday.day_number() < 7
+      :client_holiday(client, date, _) =>
+        row.client == client and -2 <= date.day_number() - monday.day_number() <= 7
+      :contract(name, from, _) => name == project
+        and from.first_day().day_number() <= monday.day_number() + 7
+        and every later: Period {
+          if from < later and state.contracts.row((project, later)) is not none {
+            monday.day_number() - 2 <= later.last_day().day_number()
+          }
+        }
+      :client(_, _) | :project(_, _) => false
+    }
+}
+
 fn apply(edit state: State, setting: Setting) {
+  claim if succeeds {
+    every key: WeekKey, terms: Terms {
+      if state.books.corrected.row(key) is not none
+          and not may_affect(state, setting, key)
+          and (old state).basis().has_terms(key, terms) {
+        state.basis().has_terms(key, terms)
+      }
+    }
+  }
+
   match setting {
     :rules(from, rules) => state.overtime_rules.put(from, rules)
     :firm_holiday(date, true) => state.firm_holidays.put(date, Holiday {})
@@ -65,6 +108,12 @@ fn apply(edit state: State, setting: Setting) {
 // An adjustment has to be in the same currency and periods, and to the same client, as its
 // statement.
 fn check_unbilled(state: State, projects: [Name]) {
+  claim if succeeds {
+    every key: WeekKey {
+      if projects.has(key.0) { state.books.corrected.row(key) is none }
+    }
+  }
+
   for project in projects {
     if state.books.corrected.count_under(project) > 0 {
       fail Refusal(
@@ -76,6 +125,10 @@ fn check_unbilled(state: State, projects: [Name]) {
 }
 
 fn projects_of(state: State, client: Name) -> List<Name> {
+  claim every name: Name {
+    result.has(name) == (state.projects.row(name)?.client == some(client))
+  }
+
   state.projects.all().to_list().filter_map(((name, project)) => {
     if project.client == client { some(name) } else { none }
   })
@@ -83,9 +136,13 @@ fn projects_of(state: State, client: Name) -> List<Name> {
 
 // The closed weeks that a setting may affect, in order, and the reason to give their adjustments.
 fn reach(state: State, setting: Setting) -> (List<WeekKey>, Text)? {
+  claim every key: WeekKey {
+    if may_affect(state, setting, key) { result is some((weeks, _)) and weeks.has(key) }
+  }
+
   match setting {
     :rules(from, _) => {
-      next = state.overtime_rules.all().after(from).limit(1).keys().first()
+      next = state.overtime_rules.all().keys().first_where(monday => monday > from)
       last = next.map(monday => days_after(monday, -1)) else week.last_date
       (closed_weeks(state, state.projects.all().keys(), from, last), "overtime rules from {from}")
     }
@@ -96,7 +153,7 @@ fn reach(state: State, setting: Setting) -> (List<WeekKey>, Text)? {
       (closed_weeks(state, projects_of(state, client), first, last), "client holiday {date}")
     }
     :contract(project, from, _) => {
-      next = state.contracts.all().under(project).after((project, from)).limit(1).keys().first()
+      next = state.contracts.all().under(project).keys().first_where(key => key.1 > from)
       first = firm_dates_around_day(from.first_day()).0
       last = next.map(key => firm_dates_around_day(key.1.last_day()).1) else week.last_date
       (closed_weeks(state, [project], first, last), "contract from {from}")
@@ -112,6 +169,14 @@ fn closed_weeks(
   first: time.Date,
   last: time.Date,
 ) -> List<WeekKey> {
+  claim every key: WeekKey {
+    if state.books.corrected.row(key) is not none
+        and projects.has(key.0)
+        and first.day_number() - 6 <= key.1.day_number() <= last.day_number() {
+      result.has(key)
+    }
+  }
+
   projects.flat_map(project => state.books.closed_weeks(project, first.monday(), last))
 }
 

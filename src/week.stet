@@ -41,6 +41,12 @@ pub fn week_span(week: Week) -> Span {
 
 pub fn dates_in(week: Week) -> List<time.Date> { week.through(days_after(week, 6)) }
 
+pub fn mondays(first: time.Date, last: time.Date) -> List<Week> {
+  claim every monday: Week { result.has(monday) == (first <= monday <= last) }
+
+  first.through(last).filter_map(date => Week.of(date))
+}
+
 // As in 2027-01-04T09:00.
 pub fn show_minute(minute: Minute) -> Text {
   clock = minute % minutes_per_day

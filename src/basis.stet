@@ -34,6 +34,15 @@ pub spec fn Basis.comes_to(self, key: WeekKey, lines: Lines) -> Bool {
   }
 }
 
+// Whether the minute counts toward one of the lines that the week comes to.
+pub spec fn Basis.bills(self, key: WeekKey, person: Name, minute: Int) -> Bool {
+  any terms: Terms, worker: Worker {
+    @has_worker(key, worker)
+      and terms.label_of(worker, minute) is some(label)
+      and label.person == person
+  }
+}
+
 // These are the terms that are in force for the week.
 pub spec fn Basis.has_terms(self, key: WeekKey, terms: Terms) -> Bool {
   opaque

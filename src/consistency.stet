@@ -48,3 +48,50 @@ pub spec fn State.basis(self) -> Basis {
     timelines: @timelines.contents(),
   }
 }
+
+// **Billing once.** A line counts the minutes that `label_of` gives its label, so within a week a
+// minute is on one line. This says that it can't also count in another week or project.
+pub proof fn no_minute_is_billed_twice(
+  state: State,
+  person: Name,
+  minute: Int,
+  one: WeekKey,
+  other: WeekKey,
+) {
+  require state.is_consistent()
+  require state.basis().bills(one, person, minute), state.basis().bills(other, person, minute)
+  claim one == other
+
+  prove state.basis().is_booked(one, person, minute)
+    and state.basis().is_booked(other, person, minute)
+  prove week_span(one.1).has(minute) and week_span(other.1).has(minute)
+  prove one.1 == other.1
+}
+
+// No client pays for time that wasn't entered: a line has no more minutes than its person's closed
+// entries cover on its day.
+pub proof fn lines_come_from_entries(state: State, key: WeekKey, lines: Lines, label: Label) {
+  require state.is_consistent(), identical(state.books.corrected.row(key), some(lines))
+  require lines.charges.has(label)
+  claim lines.minutes_like(label) <= state.minutes_entered(key, label.person, label.worked_on)
+
+  prove state.is_current(key)
+  prove every terms: Terms, worker: Worker {
+    if terms.week == key.1 and state.basis().has_worker(key, worker) {
+      terms.minutes_for(
+        worker,
+        Label { ..label, is_over_cap: false },
+        week_span(key.1).start,
+        week_span(key.1).end,
+      ) <= state.minutes_entered(key, label.person, label.worked_on)
+    }
+  }
+}
+
+pub spec fn State.minutes_entered(self, key: WeekKey, person: Name, date: time.Date) -> Int {
+  range_list(week_span(key.1).start, week_span(key.1).end).count(minute => {
+    minute / minutes_per_day == date.day_number()
+      and @closed_sheets.row(key) is some(sheet)
+      and sheet.has(person, minute)
+  })
+}

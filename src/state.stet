@@ -9,14 +9,14 @@ import ./books { Books, WeekKey }
 import ./calendar { Calendar, Period }
 import ./cap_audit { CapAudit }
 import ./contract { Contract }
-import ./lines { Lines }
+import ./lines { Label, Lines }
 import ./names { Currency, Name }
 import ./overtime { Rules }
 import ./pricing { are_valid_workers, BillingDay, Terms, Worker }
 import ./refusal { Refusal }
 import ./sheet { Sheet }
 import ./timeline { Timeline }
-import ./week { dates_in, Week, week_span }
+import ./week { dates_in, minutes_per_day, Week, week_span }
 
 pub data Client { calendar: Calendar, currency: Currency }
 pub data Project { client: Name, lead: Name }

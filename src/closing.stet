@@ -1,13 +1,16 @@
 // Turns a draft into billed work, and keeps every closed week's total right as others change.
+part splitting
+
 import ./basis { order_of_lines_is_ignored, others_work_is_ignored }
-import ./books { Cause, WeekKey }
+import ./books { Books, Cause, WeekKey }
 import ./drafts
 import ./lines { Lines }
 import ./names { Name }
 import ./pricing { Usage }
 import ./refusal { Refusal }
-import ./sheet { Timecard }
+import ./sheet { Sheet, Timecard }
 import ./state { State }
+import ./timeline { same_bookings_same_work }
 import ./week { days_after, Week }
 
 // A billing period has at most 31 days, so two weeks that share one are at most five weeks apart.
@@ -39,8 +42,7 @@ pub fn preview(state: State, key: WeekKey) -> Lines {
   var trial = copy state
 
   // allow(lost-edit): a preview is a dry run
-  book_draft(edit trial, key)
-  state.books.still_to_post(key, price(trial, key))
+  state.books.still_to_post(key, book_and_price(edit trial, key))
 }
 
 // Returns the posting's number and its amount.
@@ -50,7 +52,7 @@ fn bill_draft(edit state: State, key: WeekKey, cause: Cause) -> (Int, Int) {
   claim if succeeds and (old state).is_consistent() { state.is_consistent() }
 
   people = people_affected(state, key)
-  book_draft(edit state, key)
+  lines = book_and_price(edit state, key)
 
   // Only a week that has one of these people's minutes can have gone out of date.
   prove every other: WeekKey {
@@ -64,7 +66,6 @@ fn bill_draft(edit state: State, key: WeekKey, cause: Cause) -> (Int, Int) {
     others_work_is_ignored((old state).basis(), state.basis(), other)
   }
 
-  lines = price(state, key)
   amount = state.books.still_to_post(key, lines).amount()
   number = post(edit state, key, cause, lines)
 
@@ -146,6 +147,12 @@ pub spec fn has_repriced(before: State, after: State, weeks: [WeekKey]) -> Bool 
   }
 }
 
+// What the week comes to with its draft in place of its closed entries.
+fn book_and_price(edit state: State, key: WeekKey) -> Lines {
+  book_draft(edit state, key)
+  price(state, key)
+}
+
 // Puts the draft's work in its people's timelines, in place of what the week had there.
 fn book_draft(edit state: State, key: WeekKey) {
   claim if succeeds and (old state).has_entries_in_their_weeks() {
@@ -154,6 +161,20 @@ fn book_draft(edit state: State, key: WeekKey) {
 
   claim if succeeds and (old state).books_closed_entries() { state.books_closed_entries() }
   claim state.edits_only(key, old state)
+  claim if succeeds and (old state).drafts.row(key) is some(draft) {
+    identical(state.closed_sheets.row(key), some(draft))
+      and every each: WeekKey, person: Name, minute: Int {
+        if draft.cards.has(person) {
+          state.basis().is_booked(each, person, minute)
+            == if each == key {
+              draft.has(person, minute)
+            } else {
+              (old state).basis().is_booked(each, person, minute)
+            }
+        }
+      }
+  }
+
   claim if succeeds {
     every monday: Week, person: Name {
       (monday == key.1 and is_affected(old state, key, person))
@@ -193,14 +214,18 @@ fn book_draft(edit state: State, key: WeekKey) {
 fn price(state: State, key: WeekKey) -> Lines {
   claim if succeeds and state.books_closed_entries() { state.basis().comes_to(key, result) }
 
+  pricing.price(state.terms_for(key), state.workers(key), usage_before(state.books, key))
+}
+
+fn usage_before(books: Books, key: WeekKey) -> Usage {
   (project, monday) = key
   var usage = Usage {}
   earliest = days_after(monday, -cap_reach_days)
-  for row in state.books.corrected.all().from((project, earliest)).before(key) {
+  for row in books.corrected.all().from((project, earliest)).before(key) {
     for label, charge in row.value().charges { usage.add(label, charge.minutes) }
   }
 
-  pricing.price(state.terms_for(key), state.workers(key), usage)
+  usage
 }
 
 fn post(edit state: State, key: WeekKey, cause: Cause, corrected: Lines) -> Int {

@@ -172,7 +172,7 @@ pub proof fn same_minutes_make_the_same_set(one_way: [Span], another: [Span]) {
   }
 }
 
-proof fn canonical_form_is_unique(a: [Span], b: [Span]) {
+pub proof fn canonical_form_is_unique(a: [Span], b: [Span]) {
   require is_canonical(a), is_canonical(b)
   require every minute: Int { covers(a, minute) == covers(b, minute) }
   claim a == b

@@ -234,9 +234,11 @@ pub fn State.workers(self, key: WeekKey) -> List<Worker> {
   claim are_valid_workers(result)
   claim if @books_closed_entries() { @basis().has_workers(key, result) }
 
+  @people_billed(key).map(name => @worker(key, name))
+}
+
+pub fn State.worker(self, key: WeekKey, name: Name) -> Worker {
   (project, monday) = key
-  @people_billed(key).map(name => {
-    timeline = @timeline(monday, name)
-    Worker { name, on_project: timeline.work_on(project), overall: timeline.all_work() }
-  })
+  timeline = @timeline(monday, name)
+  Worker { name, on_project: timeline.work_on(project), overall: timeline.all_work() }
 }

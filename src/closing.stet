@@ -1,8 +1,10 @@
 // Turns a draft into billed work, and keeps every closed week's total right as others change.
 part splitting
 
+import time
 import ./basis { order_of_lines_is_ignored, others_work_is_ignored }
 import ./books { Books, Cause, WeekKey }
+import ./calendar { Calendar, Period }
 import ./drafts
 import ./lines { Lines }
 import ./names { Name }
@@ -14,7 +16,7 @@ import ./timeline { same_bookings_same_work }
 import ./week { days_after, Week }
 
 // A billing period has at most 31 days, so two weeks that share one are at most five weeks apart.
-const cap_reach_days = 5 * 7
+const cap_reach_weeks = 5
 
 // A lead can't post to a week that has this many adjustments.
 const max_adjustments = 1_000
@@ -104,11 +106,22 @@ fn dependent_weeks(state: State, key: WeekKey, people: Set<Name>) -> List<WeekKe
     if other != key and shares_people(state, key, people, other) { result.has(other) }
   }
 
+  claim every later: Week {
+    is_within_reach = 0 < later.day_number() - key.1.day_number() <= 7 * cap_reach_weeks
+    if is_within_reach and state.books.corrected.row((key.0, later)) is not none {
+      result.has((key.0, later))
+    }
+  }
+
   (project, monday) = key
-  later =
-    state.books.closed_weeks(project, days_after(monday, 7), days_after(monday, cap_reach_days))
+  later = state.books.closed_weeks(
+    project,
+    days_after(monday, 7),
+    days_after(monday, 7 * cap_reach_weeks),
+  )
   var found = Set.of(later)
   for person in people {
+    invariant every each in later { found.has(each) }
     invariant every name: Name, other: Name, minute: Int {
       if people.has(name)
           and not _rest.has(name)
@@ -217,15 +230,55 @@ fn price(state: State, key: WeekKey) -> Lines {
   pricing.price(state.terms_for(key), state.workers(key), usage_before(state.books, key))
 }
 
+// What the project's earlier weeks have used of their caps.
 fn usage_before(books: Books, key: WeekKey) -> Usage {
+  claim is_usage_of(result, books, key, cap_reach_weeks)
+
   (project, monday) = key
   var usage = Usage {}
-  earliest = days_after(monday, -cap_reach_days)
-  for row in books.corrected.all().from((project, earliest)).before(key) {
-    for label, charge in row.value().charges { usage.add(label, charge.minutes) }
+  for done in 0..cap_reach_weeks {
+    invariant is_usage_of(usage, books, key, done)
+
+    earlier = Week.of(days_after(monday, -7 * (done + 1))) else continue
+    if books.corrected.get((project, earlier)) is some(lines) { usage.add_all(lines) }
   }
 
   usage
+}
+
+// The usage is just what the project is charged for in this many weeks before `key`.
+spec fn is_usage_of(usage: Usage, books: Books, key: WeekKey, weeks: Int) -> Bool {
+  has_periods = every period: Period {
+    usage.in_period(period)
+      == range_list(0, weeks).sum(n => lines_before(books, key, n + 1).charged_in(period))
+  }
+
+  has_periods and every person: Name, date: time.Date {
+    usage.on_day(person, date)
+      == range_list(0, weeks).sum(n => lines_before(books, key, n + 1).charged_on(person, date))
+  }
+}
+
+spec fn lines_before(books: Books, key: WeekKey, weeks: Int) -> Lines {
+  monday = Week.of(time.date_of_epoch_day(key.1.day_number() - 7 * weeks)) else return Lines {}
+  books.corrected.row((key.0, monday)) else Lines {}
+}
+
+// **Caps.** That's far enough back: two weeks with a day in one period are within reach.
+pub proof fn a_period_is_within_reach(calendar: Calendar, earlier: Week, later: Week) {
+  claim every one in calendar.days_in(earlier) {
+    every other in calendar.days_in(later) {
+      if one.period == other.period {
+        later.day_number() - earlier.day_number() <= 7 * cap_reach_weeks
+      }
+    }
+  }
+
+  prove every one: time.Date, other: time.Date, period: Period {
+    if calendar.is_in_period(one, period) and calendar.is_in_period(other, period) {
+      other.day_number() - one.day_number() < 31
+    }
+  }
 }
 
 fn post(edit state: State, key: WeekKey, cause: Cause, corrected: Lines) -> Int {

@@ -51,17 +51,21 @@ pub spec fn Lines.minutes_like(self, label: Label) -> Int {
 
 // The minutes that count against a period's cap.
 pub spec fn Lines.charged_in(self, period: Period) -> Int {
-  @charges.entry_list().sum(line => {
-    if line.key.period == period and not line.key.is_over_cap { line.value.minutes } else { 0 }
-  })
+  @charges.entry_list().sum(line => minutes_in(line, period))
+}
+
+pub spec fn minutes_in(line: MapEntry<Label, Charge>, period: Period) -> Int {
+  if line.key.period == period and not line.key.is_over_cap { line.value.minutes } else { 0 }
 }
 
 // The minutes that count against a person's cap on one of the client's days.
 pub spec fn Lines.charged_on(self, person: Name, date: time.Date) -> Int {
-  @charges.entry_list().sum(line => {
-    is_theirs = line.key.person == person and line.key.billed_on == date
-    if is_theirs and not line.key.is_over_cap { line.value.minutes } else { 0 }
-  })
+  @charges.entry_list().sum(line => minutes_on(line, person, date))
+}
+
+pub spec fn minutes_on(line: MapEntry<Label, Charge>, person: Name, date: time.Date) -> Int {
+  is_theirs = line.key.person == person and line.key.billed_on == date
+  if is_theirs and not line.key.is_over_cap { line.value.minutes } else { 0 }
 }
 
 pub fn Lines.amount(self) -> Int {

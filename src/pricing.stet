@@ -5,7 +5,7 @@ part proofs/pricing
 import time
 import ./calendar { ClientDay, fill_week, Period }
 import ./contract { billable, Contract, share_allowance, Stint }
-import ./lines { Label, Lines }
+import ./lines { Label, Lines, minutes_in, minutes_on }
 import ./minutes { Allowance, counts_each_minute_once, Minute, MinuteSet }
 import ./names { Name }
 import ./overtime { Band, Rules }
@@ -33,6 +33,24 @@ pub fn Usage.add(edit self, label: Label, minutes: Int) {
   if label.is_over_cap { return }
   @by_period.get_or_insert(label.period, 0) += minutes
   @by_day.get_or_insert((label.person, label.billed_on), 0) += minutes
+}
+
+pub fn Usage.add_all(edit self, lines: Lines) {
+  claim usage_follows(old self, Lines {}, self, lines)
+
+  for label, charge in lines.charges {
+    invariant every period: Period {
+      @in_period(period) + _rest.entry_list().sum(line => minutes_in(line, period))
+        == (old self).in_period(period) + lines.charged_in(period)
+    }
+
+    invariant every person: Name, date: time.Date {
+      @on_day(person, date) + _rest.entry_list().sum(line => minutes_on(line, person, date))
+        == (old self).on_day(person, date) + lines.charged_on(person, date)
+    }
+
+    @add(label, charge.minutes)
+  }
 }
 
 // **A minute's line,** as README.md defines it, before any cap. It has none if it wasn't worked on

@@ -106,7 +106,7 @@ spec fn charged(counts: Map<Label, Int>) -> Int {
 }
 
 // The usage has grown by just what the lines have.
-spec fn usage_follows(before: Usage, lines_before: Lines, after: Usage, lines: Lines) -> Bool {
+pub spec fn usage_follows(before: Usage, lines_before: Lines, after: Usage, lines: Lines) -> Bool {
   follows_periods = every period: Period {
     after.in_period(period) - before.in_period(period)
       == lines.charged_in(period) - lines_before.charged_in(period)

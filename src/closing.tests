@@ -10,6 +10,7 @@ import ./model { LineKey, Model }
 import ./model_sheet { each_minute, ModelSheet, PersonMinute }
 import ./overtime { Rules }
 import ./protocol { Edit, Setting }
+import ./queries
 import ./refusal { Code }
 import ./samples { clock, date, vietnam }
 import ./state { Client, Project }
@@ -305,6 +306,18 @@ fn World.posted(self) -> Map<LineKey, (Int, Int)> {
   sums
 }
 
+// No proof reaches as far as a reply, so this reads each invoice's total from one.
+fn World.check_invoices(self) {
+  var totals = Map<(Text, time.YearMonth), Int>()
+  for (project, _, label), (_, amount) in @model.lines() {
+    totals.get_or_insert((project, label.period), 0) += amount
+  }
+
+  for (project, period), total in totals {
+    expect queries.about_project(@state, project, :invoice(period)).ends_with("\nOK {total} USD")
+  }
+}
+
 test "statements plus adjustments are what the model bills for all the work, from scratch" (
   seed: u64,
 ) {
@@ -314,4 +327,6 @@ test "statements plus adjustments are what the model bills for all the work, fro
     world.step()
     expect world.posted() == world.model.lines()
   }
+
+  world.check_invoices()
 }

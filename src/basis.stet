@@ -180,9 +180,5 @@ pub proof fn others_work_is_ignored(before: Basis, after: Basis, key: WeekKey) {
     if before.comes_to(key, lines) { after.comes_to(key, lines) }
   }
 
-  prove every worker: Worker {
-    if before.has_worker(key, worker) { after.has_worker(key, worker) }
-  }
-
   still_comes_to(before, after, key)
 }

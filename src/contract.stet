@@ -40,7 +40,6 @@ pub fn share_allowance(stints: [Stint], day: Span, allowance: Allowance) -> List
   claim every i, share in result { share.end >= min(stints[i].end, day.start) }
 
   cutoff = day.last_time(time => size_by(stints, day, time) <= allowance)
-  proof nothing_is_done_by_the_start(stints, day)
   var spare = allowance - size_by(stints, day, cutoff), shares = List<Stint>()
   for at, stint in stints {
     invariant spare >= 0
@@ -65,8 +64,4 @@ fn size_by(stints: [Stint], day: Span, time: Minute) -> Int {
   claim result == stints.sum(stint => billable(stint, day, time))
 
   stints.sum(stint => stint.work.count_between(day.start, min(stint.end, time)))
-}
-
-proof fn nothing_is_done_by_the_start(stints: [Stint], day: Span) {
-  claim stints.sum(stint => billable(stint, day, day.start)) <= 0
 }

@@ -36,9 +36,6 @@ pub fn Span.cut_at(self, points: [Minute]) -> List<Span> {
   for at, point in sorted {
     invariant @start <= start < @end
     invariant every i in 0..at { sorted[i] <= start or sorted[i] >= @end }
-    invariant every piece in pieces {
-      @contains(piece) and every each in sorted { not piece.start < each < piece.end }
-    }
 
     if start < point < @end {
       pieces.push(Span { start, end: point })

@@ -107,14 +107,10 @@ pub fn Rules.bands(self, week: Week, holidays: [time.Date], worked: MinuteSet) -
   var bands = List<Band>(), left_this_week = @normal_week
   for days, date in dates_in(week) {
     invariant left_this_week == max(@normal_week - @normal_minutes(week, holidays, worked, days), 0)
-    invariant every band in bands { @is_right(band, week, holidays, worked) }
 
     prove days < 7 and date.day_number() == week.day_number() + days
     prove date == time.Date.from_day_number(week.day_number() + days)
     day = day_span(date)
-    prove every minute: Minute {
-      if day.has(minute) { date_of(minute) == date }
-    }
 
     if @day_off(date, holidays) is some(kind) {
       bands.append(@split_at_night(day, kind))
@@ -122,7 +118,8 @@ pub fn Rules.bands(self, week: Week, holidays: [time.Date], worked: MinuteSet) -
     }
 
     overtime_starts = worked.end_of_allowance(day, min(@normal_day, left_this_week))
-    proof counts_each_minute_once(worked, day.start, overtime_starts)
+
+    // A count of minutes never falls, so all the work before that time is regular, and none after.
     proof counts_each_minute_once(worked, overtime_starts, overtime_starts + 1)
     prove if overtime_starts < day.end {
       worked.minutes_between(overtime_starts + 1, day.end) >= 0

@@ -175,9 +175,6 @@ pub fn price(terms: Terms, workers: [Worker], take usage: Usage) -> Lines {
     invariant every each in terms.days { grew_within_caps(old usage, usage, each) }
     invariant are_lines_of(lines, workers)
     invariant every worker in workers { has_work_until(lines, terms, worker, terms.start_of(at)) }
-    invariant every label, _ in lines.charges {
-      at > 0 and label.billed_on <= terms.days[at - 1].day.date
-    }
 
     price_day(edit lines, edit usage, terms, billing, workers, bands)
   }

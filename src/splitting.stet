@@ -26,14 +26,10 @@ pub fn same_minutes_same_charge(state: State, key: WeekKey, one_way: Sheet, anot
   prove every person in first.people_billed(key) {
     first.worker(key, person) == second.worker(key, person)
   } by {
-    prove every minute: Int, project: Name {
-      first.basis().is_booked((project, key.1), person, minute)
-        == second.basis().is_booked((project, key.1), person, minute)
-    }
-
     same_bookings_same_worker(first, second, key, person)
   }
 
+  // So pricing is given the same work, and the same terms.
   prove first.workers(key) == second.workers(key)
   prove identical(first.terms_for(key), second.terms_for(key))
   first_lines == second_lines

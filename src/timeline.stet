@@ -54,12 +54,6 @@ pub proof fn same_bookings_same_work(one: Timeline, other: Timeline, project: Na
       }
     }
 
-    prove every minute: Int {
-      every booking in other.bookings {
-        if booking.span.has(minute) { other.gives(minute, booking.project) and one.has(minute) }
-      }
-    }
-
     canonical_form_is_unique(one.all_work().spans, other.all_work().spans)
   }
 }

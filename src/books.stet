@@ -1,7 +1,7 @@
 // The statements and adjustments. Other modules can add to them only through `post`.
 import time
 import server/store
-import ./lines { difference, Lines, total }
+import ./lines { difference, Label, Lines, total }
 import ./names { Currency, Name, Note }
 import ./week { mondays, Week }
 
@@ -88,7 +88,7 @@ pub fn Books.post(
 
 // **The books.** This is all that any change may do to them.
 pub spec fn Books.follows(self, earlier: Books) -> Bool {
-  @keeps_postings_of(earlier) and @adds_up_like(earlier)
+  @keeps_postings_of(earlier) and @adds_up_like(earlier) and @adds_up_by_line_like(earlier)
 }
 
 // Every earlier posting is still there, unchanged.
@@ -108,4 +108,30 @@ pub spec fn Books.adds_up_like(self, earlier: Books) -> Bool {
 pub spec fn Books.unposted(self, key: WeekKey) -> Int {
   corrected = if @corrected.row(key) is some(lines) { total(lines) } else { 0 }
   corrected - @postings.sum(posting => if posting.week == key { total(posting.lines) } else { 0 })
+}
+
+// So have the minutes and the amount of each of its lines.
+pub spec fn Books.adds_up_by_line_like(self, earlier: Books) -> Bool {
+  every key: WeekKey, label: Label {
+    @unposted_minutes(key, label) == earlier.unposted_minutes(key, label)
+      and @unposted_amount(key, label) == earlier.unposted_amount(key, label)
+  }
+}
+
+pub spec fn Books.unposted_minutes(self, key: WeekKey, label: Label) -> Int {
+  corrected = if @corrected.row(key) is some(lines) { lines.charge(label).minutes } else { 0 }
+  corrected - @postings.sum(posting => if posting.week == key {
+    posting.lines.charge(label).minutes
+  } else {
+    0
+  })
+}
+
+pub spec fn Books.unposted_amount(self, key: WeekKey, label: Label) -> Int {
+  corrected = if @corrected.row(key) is some(lines) { lines.charge(label).amount } else { 0 }
+  corrected - @postings.sum(posting => if posting.week == key {
+    posting.lines.charge(label).amount
+  } else {
+    0
+  })
 }

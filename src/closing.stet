@@ -8,7 +8,7 @@ import ./calendar { Calendar, Period }
 import ./drafts
 import ./lines { Lines }
 import ./names { Name }
-import ./pricing { Usage }
+import ./pricing { keep_caps, Terms, Usage }
 import ./refusal { Refusal }
 import ./sheet { Sheet, Timecard }
 import ./state { State }
@@ -226,6 +226,15 @@ fn book_draft(edit state: State, key: WeekKey) {
 // What the week's booked work comes to under the present terms.
 fn price(state: State, key: WeekKey) -> Lines {
   claim if succeeds and state.books_closed_entries() { state.basis().comes_to(key, result) }
+
+  // **Caps.** The lines fit in what the earlier weeks have left of the caps that are in force.
+  claim if succeeds {
+    any terms: Terms, usage: Usage {
+      state.basis().has_terms(key, terms)
+        and is_usage_of(usage, state.books, key, cap_reach_weeks)
+        and every billing in terms.days { keep_caps(result, billing, usage) }
+    }
+  }
 
   pricing.price(state.terms_for(key), state.workers(key), usage_before(state.books, key))
 }

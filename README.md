@@ -117,20 +117,30 @@ A refused request changes nothing. After `ERR unsure` or no reply, a change may 
 If a change to another week or to the terms alters what a closed week comes to, that week gets an adjustment in the same save. NOTES.md has the finer rules and the quotas.
 
 ## What's proved, checked and tested
-**Proved**
-- A person's record of closed work in a week never has a minute twice, for one project or for two, because each booking is checked and a clash is refused. One that's accepted gives the project just those minutes, and leaves the other projects theirs. That no other booking is refused is only tested.
-- However the same minutes are cut into entries, they make the same set of minutes, and SPLIT leaves everyone's set as it was. Pricing is given those sets, and no entries.
-- No command changes or removes a statement or an adjustment.
-- Every command moves a week's corrected total by exactly what it posts to that week, so the statement and its adjustments add up to it. What was billed plus the difference lines is the corrected amount and minutes, line by line.
-- Dividing a person's minutes in one client day among lines keeps their number. The amount worked out for a line is exact to the nearest unit, or nothing if it's over a cap. Choosing each minute's line, rate and percentage is only tested.
-- Where a cap cuts a day's work off, no more minutes come before the cut than were left of the cap. Working out what's left, and marking the later minutes as over the cap, are only tested.
+**Proved.** The rules about saved data hold of a new server, and every command keeps them. The proofs take the store's word for its tables, and speak of requests that succeed. That a valid request is accepted is only tested.
+- **No minute is billed twice.** Entries stay inside their week, and a closed week's lines count just the minutes of its closed entries, each on one line. No other week or project counts the same minute of that person's. That rests on a check of each booking, which refuses a clash.
+- **Splitting changes no charge.** Two drafts of a week that give each person the same minutes come to the same lines and amounts, and SPLIT leaves everyone's minutes as they were. That splitting doesn't get a draft refused, or change the knock-on adjustments to other weeks, is only tested.
+- **No command changes or removes a statement or an adjustment.**
+- **A statement and its adjustments add up to the corrected total,** and to the minutes and the amount of each corrected line.
+- **The corrected total is up to date, apart from caps.** After every command, each minute of every closed week is on the line that steps 1, 2 and 4 above give it, under all the closed work and the terms now in force. That covers its kind, night, holiday, period, rate and percentage, and the line's rounding. The minute at which a client's day begins in its time zone is only tested.
+- **Caps, when a week is priced.** It's charged for no more minutes than the project's earlier weeks left of each period's cap, and of each person's on each client day. That all the weeks still fit together afterward is checked at every save. Which minutes of a week are the ones over a cap is only tested.
+- **Access.** Only the admin sets the terms. Only a project's lead or the admin gets a command on its weeks carried out, or a query or a report about it answered. Such a command changes no terms, and no other week's entries. Signing in, and OPEN's own check, are only tested.
 
-**Checked at every save,** which is refused if it fails: the two rules on statements and totals again, and that a week's lines have as many of each person's minutes as are booked to it.
+**Checked at every save,** which is refused if it fails:
+- In each billing period whose lines or contract changed, the weeks together are charged for exactly as many minutes as the caps allow, earliest week first. Nobody is over a day's cap, even on a client's day that falls in two weeks.
+- A week's lines have as many of each person's minutes as are booked to it.
+- No statement or adjustment has changed, and they add up to the corrected total.
 
-**Only tested:** that the corrected total is the right one, which takes in overtime, the clients' calendars, caps across weeks, and finding every closed week that a change affects. Those are compared with a plain minute-by-minute model on random histories. Also only tested are finding overlaps and gaps, the protocol and its replies, who may do what, leads who act at once, crashes and the quotas.
+**Checked whenever a week is priced:** the client's days fill the week, with no hole or overlap.
+
+**Only tested**
+- Random histories of edits, gaps, closes, corrections and changes of terms are compared with a plain minute-by-minute model, down to each invoice's total. They're drawn around both clock changes, a skipped day, short months and a year's end, and one client has two projects.
+- Another project's rates, caps, amounts, notes and drafts change no reply to a lead. The test runs a history twice with different secrets, and compares the replies to every kind of request, including refusals. It doesn't compare how long they take, or the postings' times. NOTES.md says what a lead does learn.
+- Reading requests and writing replies, leads who act at once, crashes and the quotas.
 
 ## The code
 - **main, talk, session and access** start the server, read requests and say who may make them. **protocol, bodies and words** parse them.
 - **terms, drafts, closing and queries** carry them out, on the tables in **state** and **books**.
 - **pricing** divides a week by **overtime, calendar and contract** into **lines**.
 - **sheet and issues** hold and check the entries, **timeline** holds a person's closed work, and **minutes and week** count time.
+- **cap_audit** checks the caps at a save. **consistency, basis, splitting and proofs/** are only for the proofs.

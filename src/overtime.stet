@@ -121,11 +121,7 @@ pub fn Rules.bands(self, week: Week, holidays: [time.Date], worked: MinuteSet) -
 
     // A count of minutes never falls, so all the work before that time is regular, and none after.
     proof counts_each_minute_once(worked, overtime_starts, overtime_starts + 1)
-    prove if overtime_starts < day.end {
-      worked.minutes_between(overtime_starts + 1, day.end) >= 0
-    } by {
-      counts_each_minute_once(worked, overtime_starts + 1, day.end)
-    }
+    prove if overtime_starts < day.end { worked.minutes_between(overtime_starts + 1, day.end) >= 0 }
 
     prove every minute: Minute {
       if day.has(minute) and worked.has(minute) {

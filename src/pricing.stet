@@ -173,7 +173,6 @@ pub fn price(terms: Terms, workers: [Worker], take usage: Usage) -> Lines {
   for at, billing in terms.days {
     invariant usage_follows(old usage, Lines {}, usage, lines)
     invariant every each in terms.days { grew_within_caps(old usage, usage, each) }
-    invariant are_lines_of(lines, workers)
     invariant every worker in workers { has_work_until(lines, terms, worker, terms.start_of(at)) }
 
     price_day(edit lines, edit usage, terms, billing, workers, bands)

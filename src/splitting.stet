@@ -29,8 +29,10 @@ pub fn same_minutes_same_charge(state: State, key: WeekKey, one_way: Sheet, anot
     same_bookings_same_worker(first, second, key, person)
   }
 
-  // So pricing is given the same work, and the same terms.
+  // So pricing is given the same work.
   prove first.workers(key) == second.workers(key)
+
+  // Neither draft has touched the terms.
   prove identical(first.terms_for(key), second.terms_for(key))
   first_lines == second_lines
 }

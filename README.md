@@ -117,7 +117,7 @@ A refused request changes nothing. After `ERR unsure` or no reply, a change may 
 If a change to another week or to the terms alters what a closed week comes to, that week gets an adjustment in the same save. NOTES.md has the finer rules and the quotas.
 
 ## What's proved, checked and tested
-**Proved.** The rules about saved data hold of a new server, and every command keeps them. The proofs take the store's word for its tables, and speak of requests that succeed. That a valid request is accepted is only tested.
+**Proved.** The rules about saved data hold of a new server, and every command keeps them. The proofs take the store's word for its tables, and speak of requests that succeed. That a valid request is accepted is only tested, and so is the conversion between the firm's dates and minutes, which the claims share with the code.
 - **No minute is billed twice.** Entries stay inside their week, and a closed week's lines count just the minutes of its closed entries, each on one line. No other week or project counts the same minute of that person's. That rests on a check of each booking, which refuses a clash.
 - **Splitting changes no charge.** Two drafts of a week that give each person the same minutes come to the same lines and amounts, and SPLIT leaves everyone's minutes as they were. That splitting doesn't get a draft refused, or change the knock-on adjustments to other weeks, is only tested.
 - **No command changes or removes a statement or an adjustment.**

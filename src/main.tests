@@ -423,6 +423,23 @@ test "closing another project's morning makes an afternoon that's already billed
   })
 }
 
+test "however often another project is corrected, a lead can still correct their own week" {
+  set_time_limit(120s)
+  with_projects(() => {
+    expect close_week("hoa", [lan(4, 14, 18)]) == "OK closed 24000 USD"
+    expect close_week("tuan", [lan(4, 7, 13)]) == "OK closed 36000 JPY"
+    for id in 1..=500 {
+      expect last_line(send("tuan", "ADJUST\nDROP {id}\nPOST ill")).starts_with("OK adjustment")
+      expect last_line(send("tuan", "ADJUST\nSUBMIT\n{lan(4, 7, 13)}\n.\nPOST well"))
+        == "OK adjustment {2 * id} 36000 JPY"
+    }
+
+    expect last_line(send("tuan", "ADJUST\nPOST again")).starts_with("ERR full")
+
+    expect last_line(send("hoa", "ADJUST\nDROP 1\nPOST ill")) == "OK adjustment 1002 -30000 USD"
+  })
+}
+
 // In New York, August 2027 begins on a Sunday, so it reaches into six of the firm's weeks.
 test "a cap is shared by weeks that are five apart, whichever is closed first" {
   with_projects(() => {

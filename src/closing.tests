@@ -30,6 +30,7 @@ type World {
 const clients: List<Text> = ["acme", "sakura"]
 const projects: List<Text> = ["app", "shop", "web"]
 const people: List<Text> = ["an", "lan"]
+const users: List<Text> = ["admin", "hoa", "tuan"]
 
 // Dates that a client's calendar could go wrong on, each with a zone in which it could.
 const landmarks: List<(Text, Text)> = [
@@ -329,4 +330,32 @@ test "statements plus adjustments are what the model bills for all the work, fro
   }
 
   world.check_invoices()
+}
+
+test "a POST is refused just when its own user has caused 1,000 of that week's adjustments" (
+  seed: u64,
+) {
+  set_time_limit(120s)
+  var world = World(seed)
+  monday = world.monday()
+  for project in ["app", "web"] {
+    key: WeekKey = (project, monday)
+    _ = close(edit world.state, key, world.one_of(users), Moment.epoch())
+
+    // These stand for POSTs, knock-on adjustments and changes of terms alike.
+    caused = Map.of(users, user => (user, world.one_of([0, 0, 1, 999, 1_000])))
+    for user, count in caused {
+      cause = Cause { user, at: Moment.epoch(), reason: "earlier" }
+      for _ in 0..count { _ = post(edit world.state, key, cause, Lines {}) }
+    }
+
+    for user, count in caused {
+      _ = drafts.adjust(edit world.state, key)
+      cause = Cause { user, at: Moment.epoch(), reason: "corrected" }
+      world.request(
+        if count < 1_000 { none } else { :full },
+        state => post_adjustment(edit state, key, cause),
+      )
+    }
+  }
 }

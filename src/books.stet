@@ -57,6 +57,17 @@ pub fn Books.line_count(self, key: WeekKey) -> Int {
   @corrected.read(key, lines => lines.charges.size) else 0
 }
 
+pub fn Books.count_adjustments_by(self, user: Str, key: WeekKey) -> Int {
+  var count = 0
+  for number in 1..@postings.count_under(key) {
+    if @postings.read((key.0, key.1, number), posting => posting.cause.user == user) == true {
+      count += 1
+    }
+  }
+
+  count
+}
+
 // What would have to be posted for the week to come to `corrected`.
 pub fn Books.still_to_post(self, key: WeekKey, corrected: Lines) -> Lines {
   difference(@corrected.get(key) else Lines {}, corrected)

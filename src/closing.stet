@@ -18,7 +18,8 @@ import ./week { days_after, Week }
 // A billing period has at most 31 days, so two weeks that share one are at most five weeks apart.
 const cap_reach_weeks = 5
 
-// A lead can't post to a week that has this many adjustments.
+// A user can't post to a week once they've caused this many of its adjustments. Each user has their
+// own count, or another project's lead could use it up with knock-on adjustments.
 const max_adjustments = 1_000
 
 // Freezes the week's statement, and returns the reply.
@@ -31,11 +32,11 @@ pub fn close(edit state: State, key: WeekKey, user: Str, now: Moment) -> Text {
 // Posts the difference that the draft makes, and ends adjustment mode. Returns the reply.
 pub fn post_adjustment(edit state: State, key: WeekKey, cause: Cause) -> Text {
   if state.stage(key) is not :adjusting { fail Refusal(:not_adjusting, "ADJUST the week first") }
-  (number, amount) = bill_draft(edit state, key, cause)
-  if number > max_adjustments {
-    fail Refusal(:full, "the week already has {max_adjustments} adjustments")
+  if state.books.count_adjustments_by(cause.user, key) >= max_adjustments {
+    fail Refusal(:full, "you've already adjusted this week {max_adjustments} times")
   }
 
+  (number, amount) = bill_draft(edit state, key, cause)
   "OK adjustment {number} {amount} {state.client_of(key.0).currency}"
 }
 

@@ -121,6 +121,30 @@ def most_people_for_a_whole_period(admin):
     assert sum(int(line.split("=")[1]) for line in postings[:-1]) == int(postings[-1].split()[1])
 
 
+def smallest_changes_in_a_large_firm(admin):
+    """Nine teams of 1,000 work long days. Each change reaches over 200,000 lines, and can't be divided."""
+
+    def rates(team, rate):
+        return [f"rate t{team}p{i} {rate}" for i in range(1_000)]
+
+    def close(team, week):
+        admin.expect(f"OPEN team{team} {monday(week)}", "OK open")
+        days = [(i // 6, i % 6 * 1440) for i in range(6_000)]
+        admin.expect("SUBMIT", "OK", [f"t{team}p{p} {at(day + 480, week)} {at(day + 1380, week)}" for p, day in days])
+        admin.expect("CLOSE", "OK closed")
+
+    for team in range(9):
+        admin.add_project(f"team{team}", rates(team, 6000))
+        close(team, 7)
+    for week in [0, 1, 2, 3, 4, 5, 6, 8]:
+        close(0, week)
+
+    admin.expect("CONTRACT team0 2027-01", "ERR full", rates(0, 7000))
+    admin.expect("CONTRACT team0 2027-02", "OK adjusted 5", rates(0, 7000))
+    admin.expect("CONTRACT team0 2027-01", "OK adjusted 5", rates(0, 7000))
+    admin.expect(f"HOLIDAY {monday(7)} yes", "OK adjusted 9")
+
+
 def most_weeks_and_adjustments(admin):
     admin.add_project("long", [f"rate p{i} 6000" for i in range(10)])
     for week in range(10, 2_011):
@@ -153,6 +177,7 @@ try:
     many_leads_close_the_same_hour(admin)
     most_entries_for_one_person(admin)
     most_people_for_a_whole_period(admin)
+    smallest_changes_in_a_large_firm(admin)
     most_weeks_and_adjustments(admin)
 
     admin.expect(f"OPEN big {monday(1)}", "OK closed")

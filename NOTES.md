@@ -40,4 +40,4 @@
 - Dates are from 2000 to 2099, a rate is at most 1,000,000,000, and a percentage at most 1,000.
 - A line is at most 512 bytes, and a body 10,000 lines. A project's week holds 10,000 entries and breaks, for 1,000 people. A project may have 100 weeks in progress.
 - A user can't POST to a week once they've caused 1,000 of its adjustments, directly or not. Other users still can.
-- One change of terms may reach 2,000 closed weeks, with 200,000 lines. To go further back, set the same terms from a later date first.
+- One change of terms may reach 2,000 closed weeks, with 200,000 lines. To go further back, set the same terms from a later date first. A holiday, one week's rules and one period's contract can't be divided, so they have no such limit.

@@ -13,7 +13,8 @@ import ./refusal { Refusal }
 import ./state { Holiday, State }
 import ./week { days_after, Week }
 
-// Other leads wait while closed weeks are repriced, so one request may only reach this many.
+// Other leads wait while closed weeks are repriced, so a setting that could be made in stages may
+// only reach this many.
 const max_repriced_weeks = 2_000
 const max_repriced_lines = 200_000
 
@@ -33,7 +34,7 @@ pub fn set(edit state: State, user: Str, now: Moment, setting: Setting) -> Text 
   }
 
   (weeks, reason) = reach(state, setting) else return "OK"
-  check_quota(state, weeks)
+  if can_be_divided(state, setting) { check_quota(state, weeks) }
   postings_before = state.books.postings.size()
 
   // allow(slow-guard): the reason is one short line
@@ -178,6 +179,17 @@ fn closed_weeks(
   }
 
   projects.flat_map(project => state.books.closed_weeks(project, first.monday(), last))
+}
+
+// Whether it holds for more than one week or period, so that a later part could be set first.
+fn can_be_divided(state: State, setting: Setting) -> Bool {
+  match setting {
+    :rules(from, _) =>
+      Week.of(days_after(from, 7)) is some(next) and not state.overtime_rules.has(next)
+    :contract(project, from, _) =>
+      from.plus_months(1) is some(next) and not state.contracts.has((project, next))
+    :firm_holiday(_, _) | :client_holiday(_, _, _) | :client(_, _) | :project(_, _) => false
+  }
 }
 
 fn check_quota(state: State, weeks: [WeekKey]) {

@@ -5,7 +5,7 @@ import ./samples { clock, date, label, vietnam }
 import ./state { Client, Project }
 
 fn set_as_admin(edit state: State, setting: Setting) {
-  _ = set(edit state, "admin", Moment.epoch(), setting)
+  expect set(edit state, "admin", Moment.epoch(), setting).starts_with("OK")
 }
 
 // One client's projects have each closed this week. Its lines are only there to be counted.

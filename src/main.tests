@@ -57,6 +57,17 @@ test "a lead may pause or send a blank line, but a stranger isn't waited for" {
   })
 }
 
+test "a stranger can't get more than a minute by sending a byte at a time" {
+  with_server(() => {
+    for byte in ["L", "O"] {
+      expect not write_bytes("stranger", byte, 1s).is_closed()
+      wait(40s, jumps: 4)
+    }
+
+    expect write_bytes("stranger", "", 1s).is_closed()
+  })
+}
+
 test "a lead can't set the terms" {
   with_server(() => {
     expect send("hoa", acme) == "ERR forbidden only the admin sets the terms"

@@ -36,7 +36,7 @@
 - Drafts and adjustment mode are saved, and shared by the lead's and the admin's connections. A refused OPEN leaves the connection with no week open.
 - ISSUES gives each entry at most one overlap in its own sheet and one with another project, so resolving those may show more.
 - A person's breaks are dropped with their last entry. Work that's submitted during a break is billed.
-- Commands may be in either case, and blank lines are skipped. A caller has a minute to sign in, and may then be silent for 30.
+- Commands may be in either case, and blank lines after LOGIN are skipped. A caller has a minute to sign in, and may then be silent for 30. A request and its body have 10 minutes to arrive.
 - Dates are from 2000 to 2099, a rate is at most 1,000,000,000, and a percentage at most 1,000.
 - A line is at most 512 bytes, and a body 10,000 lines. A project's week holds 10,000 entries and breaks, for 1,000 people. A project may have 100 weeks in progress.
 - A user can't POST to a week once they've caused 1,000 of its adjustments, directly or not. Other users still can.

@@ -2,6 +2,7 @@
 // what's on disk.
 import error
 import net
+import tasks
 import server/auth_throttle
 import server/config
 import server/listener
@@ -12,10 +13,10 @@ import ./session { Reply, Session }
 
 const max_line_size = 512
 const max_body_lines = 10_000
-const signed_in_idle_timeout = 30m
+const time_to_sign_in = 1m
 
 pub const options: listener.Options = listener.Options {
-  idle_timeout: 1m,  // until the client has signed in
+  idle_timeout: 30m,
   request_read_timeout: 10m,
   shutdown_timeout: 10s,
   files_per_connection: 0,
@@ -23,13 +24,12 @@ pub const options: listener.Options = listener.Options {
 
 pub fn handle_connection(edit connection: listener.Connection, tokens: config.Tokens) {
   connection.mark_idle()
-  first_line = connection.read_line(max_line_size)
+  first_line = tasks.limit_waits(time_to_sign_in, () => connection.read_line(max_line_size))
   user = sign_in(connection.socket, first_line, tokens) catch refusal {
     return connection.send("{refusal.reply()}\n")
   }
 
   connection.send("OK {user}\n")
-  connection.idle_timeout = signed_in_idle_timeout
   var session = Session { user }
   loop {
     connection.mark_idle()  // A shutdown doesn't wait for a connection that is between requests.

@@ -169,6 +169,22 @@ def most_weeks_and_adjustments(admin):
         admin.expect("ADJUST", "OK adjusting" if week < 109 else "ERR full")
 
 
+def megabytes_on_disk():
+    return sum(os.path.getsize(f"{folder}/{name}") for folder, _, names in os.walk("data") for name in names) >> 20
+
+
+def small_requests_about_a_large_week(admin):
+    """This follows a start, so that the store doesn't rewrite its log meanwhile."""
+    admin.expect("ADJUST", "OK adjusting")
+    began, before = time.monotonic(), megabytes_on_disk()
+    entry = 0
+    while time.monotonic() - began < 3:
+        entry += 1
+        admin.expect(f"DROP {entry}", "OK")
+    grown, seconds = megabytes_on_disk() - before, time.monotonic() - began
+    assert grown < 150 + 25 * seconds, f"the data grew by {grown} MB in {seconds:.1f} s"
+
+
 server = start_server()
 try:
     admin = Connection()
@@ -188,6 +204,7 @@ try:
     admin = Connection()
     admin.expect(f"OPEN big {monday(1)}", "OK closed")
     assert saved == [admin.ask(request) for request in ["STATEMENT", "ADJUSTMENTS"]]
+    small_requests_about_a_large_week(admin)
 
     server.terminate()
     assert server.wait(30) == 0

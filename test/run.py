@@ -173,16 +173,23 @@ def megabytes_on_disk():
     return sum(os.path.getsize(f"{folder}/{name}") for folder, _, names in os.walk("data") for name in names) >> 20
 
 
-def small_requests_about_a_large_week(admin):
+def small_requests_about_a_large_week():
     """This follows a start, so that the store doesn't rewrite its log meanwhile."""
-    admin.expect("ADJUST", "OK adjusting")
-    began, before = time.monotonic(), megabytes_on_disk()
-    entry = 0
-    while time.monotonic() - began < 3:
-        entry += 1
-        admin.expect(f"DROP {entry}", "OK")
-    grown, seconds = megabytes_on_disk() - before, time.monotonic() - began
-    assert grown < 150 + 25 * seconds, f"the data grew by {grown} MB in {seconds:.1f} s"
+    numbers = iter(range(1, 10_000))
+    for allowance, requests in [
+        (150, ["ADJUST", "DROP {}"]),  # This uses up what a user may save at once.
+        (50, [f"BREAK {999:064} {at(0, 1)} {at(1, 1)}"]),
+        (50, ["DISCARD", "ADJUST"]),
+        (50, ["DISCARD", "ADJUST", "POST again"]),
+    ]:
+        began, before = time.monotonic(), megabytes_on_disk()
+        while time.monotonic() - began < 2:
+            lead = Connection()
+            lead.expect(f"OPEN big {monday(1)}", "OK")
+            for request in requests:
+                lead.expect(request.format(next(numbers)), "OK")
+        grown, seconds = megabytes_on_disk() - before, time.monotonic() - began
+        assert grown < allowance + 25 * seconds, f"{requests} saved {grown} MB in {seconds:.1f} s"
 
 
 server = start_server()
@@ -204,7 +211,7 @@ try:
     admin = Connection()
     admin.expect(f"OPEN big {monday(1)}", "OK closed")
     assert saved == [admin.ask(request) for request in ["STATEMENT", "ADJUSTMENTS"]]
-    small_requests_about_a_large_week(admin)
+    small_requests_about_a_large_week()
 
     server.terminate()
     assert server.wait(30) == 0

@@ -39,5 +39,6 @@
 - Commands may be in either case, and blank lines after LOGIN are skipped. A caller has a minute to sign in, and may then be silent for 30. A request and its body have 10 minutes to arrive.
 - Dates are from 2000 to 2099, a rate is at most 1,000,000,000, and a percentage at most 1,000.
 - A line is at most 512 bytes, and a body 10,000 lines. A project's week holds 10,000 entries and breaks, for 1,000 people. A project may have 100 weeks in progress.
+- Each command saves its whole week again. A user may save about 10 MB a second, after the first 50, and their commands wait when they're ahead of that. That's two edits a second on the largest week.
 - A user can't POST to a week once they've caused 1,000 of its adjustments, directly or not. Other users still can.
 - One change of terms may reach 2,000 closed weeks, with 200,000 lines. To go further back, set the same terms from a later date first. A holiday, one week's rules and one period's contract can't be divided, so they have no such limit.

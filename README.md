@@ -139,7 +139,7 @@ If a change to another week or to the terms alters what a closed week comes to, 
 - Reading requests and writing replies, leads who act at once, crashes and the quotas.
 
 ## The code
-- **main, talk, session and access** start the server, read requests and say who may make them. **protocol, bodies and words** parse them.
+- **main, talk, session and access** start the server, read requests and say who may make them. **pace** limits how fast a user writes to the disk. **protocol, bodies and words** parse them.
 - **terms, drafts, closing and queries** carry them out, on the tables in **state** and **books**.
 - **pricing** divides a week by **overtime, calendar and contract** into **lines**.
 - **sheet and issues** hold and check the entries, **timeline** holds a person's closed work, and **minutes and week** count time.

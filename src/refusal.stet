@@ -14,7 +14,7 @@ pub type Code =
   | closed         // The week is closed, so that can't be changed.
   | not_closed     // The week has no statement yet.
   | not_adjusting  // The week isn't in adjustment mode.
-  | busy           // The server has no time for a query.
+  | busy           // The server has no time for the request.
 
 // The client gets "ERR", the code and the explanation.
 pub data Refusal { code: Code, explanation: Text }

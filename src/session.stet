@@ -7,6 +7,7 @@ import ./bodies { Body }
 import ./books { Cause, WeekKey }
 import ./closing
 import ./drafts
+import ./pace
 import ./protocol { Command }
 import ./queries
 import ./refusal { Refusal }
@@ -38,8 +39,10 @@ pub fn Session.respond(edit self, line: [u8], body: Body) -> Reply {
       @open_week = key
       "OK {state.stage(key).name}"
     }
-    :command(command) =>
+    :command(command) => {
+      pace.wait_to_save(@user, @bytes_resaved(command))
       database.change(rules.no_caller(), (state, tx) => @carry_out(edit state, command, tx.now))
+    }
     :query(query) => {
       state = database.state()
       key = @permitted_week(state)
@@ -74,6 +77,11 @@ fn Session.carry_out(self, edit state: State, command: Command, now: Moment) -> 
     :post(reason) =>
       closing.post_adjustment(edit state, key, Cause { user: @user, at: now, reason })
   }
+}
+
+fn Session.bytes_resaved(self, command: Command) -> Int {
+  state = database.state()
+  pace.bytes_resaved(state, @permitted_week(state), command)
 }
 
 // The project may have been given to another lead since its week was opened.

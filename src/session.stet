@@ -25,6 +25,13 @@ pub fn Session.respond(edit self, line: [u8], body: Body) -> Reply {
   claim before terms.set(_, user, _, _) { user == old @user }
   claim @user == old @user
 
+  // The same goes for each command, whether or not it comes through `carry_out`.
+  claim before drafts.edit_draft(state, key, _) { may_use(state, old @user, key.0) }
+  claim before drafts.discard(state, key) { may_use(state, old @user, key.0) }
+  claim before drafts.adjust(state, key) { may_use(state, old @user, key.0) }
+  claim before closing.close(state, key, _, _) { may_use(state, old @user, key.0) }
+  claim before closing.post_adjustment(state, key, _) { may_use(state, old @user, key.0) }
+
   // If an OPEN is refused, the requests that were sent after it mustn't reach another week.
   if protocol.verb_of(line) is some(:open) { @open_week = none }
 

@@ -121,6 +121,7 @@ If a change to another week or to the terms alters what a closed week comes to, 
 - **No minute is billed twice.** Entries stay inside their week, and a closed week's lines count just the minutes of its closed entries, each on one line. No other week or project counts the same minute of that person's. That rests on a check of each booking, which refuses a clash.
 - **Splitting changes no charge.** Two drafts of a week that give each person the same minutes come to the same lines and amounts, and SPLIT leaves everyone's minutes as they were. That splitting doesn't get a draft refused, or change the knock-on adjustments to other weeks, is only tested.
 - **No command changes or removes a statement or an adjustment.**
+- **No change of terms gives a closed week another client, calendar or currency.**
 - **A statement and its adjustments add up to the corrected total,** and to the minutes and the amount of each corrected line.
 - **The corrected total is up to date, apart from caps.** After every command, each minute of every closed week is on the line that steps 1, 2 and 4 above give it, under all the closed work and the terms now in force. That covers its kind, night, holiday, period, rate and percentage, and the line's rounding. The minute at which a client's day begins in its time zone is only tested.
 - **Caps, when a week is priced.** It's charged for no more minutes than the project's earlier weeks left of each period's cap, and of each person's on each client day. That all the weeks still fit together afterward is checked at every save. Which minutes of a week are the ones over a cap is only tested.

@@ -23,6 +23,17 @@ pub fn set(edit state: State, user: Str, now: Moment, setting: Setting) -> Text 
   claim if succeeds { user == "admin" }
   claim if succeeds and (old state).is_consistent() { state.is_consistent() }
 
+  // A closed week keeps its client, calendar and currency, so its adjustments can be added to it.
+  claim if succeeds {
+    every key: WeekKey {
+      if (old state).books.corrected.row(key) is not none
+          and (old state).projects.row(key.0) is some(project) {
+        state.projects.row(key.0)?.client == some(project.client)
+          and state.clients.row(project.client) == (old state).clients.row(project.client)
+      }
+    }
+  }
+
   access.check_admin(user)
   apply(edit state, setting)
   prove every key: WeekKey {

@@ -5,6 +5,10 @@
 - **What is "the corrected total"?** What the week comes to under all the closed work and terms as they stand now. So closing or correcting one week can add an adjustment to another, and the order of closing never changes what a client pays.
 - **What happens to hours over a cap?** They're shown on the statement and charged nothing. They aren't carried into the next period.
 - **What is a gap?** An unexplained stretch between two of a person's entries on one day, longer than the longest break. A day with no entries isn't one.
+- **May a week be closed before it has begun?** It may now. So a mistyped year fixes the client's calendar and currency for good, and a lead who closes 2,001 empty weeks makes the admin set every later RULES in two stages. The alternative is to refuse CLOSE until the week's Monday.
+- **May a lead look up anyone's closed hours?** They can now, by putting that person in a draft and reading ISSUES. The alternative is to accept entries only for people who have a rate on the project, so the contract would always have to come first.
+- **How much may one project store?** There's no total now, and everything is kept in memory. The largest week takes about 5 MB as a draft, so one lead can fill the memory, and then nobody can save until drafts are discarded or the server gets more. The alternative is a quota for each project, which would one day stop a long one from closing weeks.
+- **Should an upgrade reprice closed weeks?** If a new build's time zone database moves a client's clocks in a week that's already closed, nothing is posted then. The difference goes into that week's next adjustment. The alternative is to reprice every closed week at the first start.
 
 ## Rules that must always hold
 1. No minute of one person's work is billed twice, whether to one client or to two.

@@ -81,7 +81,7 @@ Then Hoa closes a week and corrects it. Lan's Monday morning is still January in
 ## The protocol
 A request is one line of UTF-8. RULES, CONTRACT and SUBMIT are followed by a body, which ends with a line that has just a dot. A reply is any number of lines that begin with `* `, and then `OK …` or `ERR code explanation`. src/refusal.stet explains the codes.
 
-Times are whole minutes on the firm's clock (UTC+7), and a week is named by its Monday. Rates are per hour. Rates and amounts are in the currency's smallest unit, such as cents. Names are up to 64 of `a-z 0-9 - _ .`.
+Times are whole minutes on the firm's clock (UTC+7), and a week is named by its Monday. Rates are per hour. Rates and amounts are in the currency's smallest unit, such as cents. Names are up to 64 of `a-z 0-9 - _ .`. A note or a reason can't have tabs or other control characters.
 
 | Command | What it does |
 |-|-|
@@ -123,7 +123,7 @@ If a change to another week or to the terms alters what a closed week comes to, 
 - **No command changes or removes a statement or an adjustment.**
 - **No change of terms gives a closed week another client, calendar or currency.**
 - **A statement and its adjustments add up to the corrected total,** and to the minutes and the amount of each corrected line.
-- **The corrected total is up to date, apart from caps.** After every command, each minute of every closed week is on the line that steps 1, 2 and 4 above give it, under all the closed work and the terms now in force. That covers its kind, night, holiday, period, rate and percentage, and the line's rounding. The minute at which a client's day begins in its time zone is only tested.
+- **The corrected total is up to date, apart from caps.** After every command, each minute of every closed week is on the line that steps 1, 2 and 4 above give it, under all the closed work and the terms now in force. That covers its kind, night, holiday, period, rate and percentage, and the line's rounding. The minute at which a client's day begins in its time zone is only tested. The proof takes the time zone database, which is built in, as fixed: if a new build moves a zone's clocks, a closed week follows only when it's next repriced.
 - **Caps, when a week is priced.** It's charged for no more minutes than the project's earlier weeks left of each period's cap, and of each person's on each client day. That all the weeks still fit together afterward is checked at every save. Which minutes of a week are the ones over a cap is only tested.
 - **Access.** Only the admin sets the terms. Only a project's lead or the admin gets a command on its weeks carried out, or a query or a report about it answered. Such a command changes no terms, and no other week's entries. Signing in, and OPEN's own check, are only tested.
 
@@ -137,7 +137,7 @@ If a change to another week or to the terms alters what a closed week comes to, 
 **Only tested**
 - Random histories of edits, gaps, closes, corrections and changes of terms are compared with a plain minute-by-minute model, down to each invoice's total. They're drawn around both clock changes, a skipped day, short months and a year's end, and one client has two projects.
 - Another project's rates, caps, amounts, notes and drafts change no reply to a lead. The test runs a history twice with different secrets, and compares the replies to every kind of request, including refusals. It doesn't compare how long they take, or the postings' times. NOTES.md says what a lead does learn.
-- Reading requests and writing replies, leads who act at once, crashes and the quotas.
+- Reading requests and writing replies, leads who act at once, crashes, the quotas and the pace of saving.
 
 ## The code
 - **main, talk, session and access** start the server, read requests and say who may make them. **pace** limits how fast a user writes to the disk. **protocol, bodies and words** parse them.

@@ -106,7 +106,7 @@ Times are whole minutes on the firm's clock (UTC+7), and a week is named by its 
 | `ADJUSTMENTS` | Lists the statement and its adjustments, with the corrected total. |
 | `WEEKS project`, `INVOICE project period` | Lists a project's weeks, or its charges in one billing period. They need no OPEN. |
 
-A refused request changes nothing. After `ERR unsure` or no reply, a change may or may not have been saved, so look before you send it again. The server closes the connection after `ERR` with `login`, `unknown`, `too-long`, `not-saved` or `unsure`.
+A refused request changes nothing. After `ERR unsure` or no reply, a change may have been saved or may be about to be, so wait a few seconds and look before you send it again. The server closes the connection after `ERR` with `login`, `unknown`, `too-long`, `not-saved` or `unsure`.
 
 ## How a minute is charged
 1. **By the firm's calendar,** it's `holiday` or `rest-day` work on those days. Otherwise it's `regular` until the person has worked a normal day, or a normal week of regular minutes, on all projects together. After that it's `overtime`. Any of them may be at `night`.

@@ -465,13 +465,15 @@ test "a cap is shared by weeks that are five apart, whichever is closed first" {
   })
 }
 
-// This runs many times, with a crash, a power loss or a bad disk at each write in turn.
-test "whatever fails, a close and the adjustment that follows from it are saved together" {
+// `close` sends Tuan's CLOSE under some faults, and returns the reply.
+fn check_saved_together(close: fn() -> Text) {
   with_projects(() => {
     expect close_week("hoa", [lan(4, 14, 18)]) == "OK closed 24000 USD"
     expect submit("tuan", [lan(4, 7, 13)]) == "OK entries 1 to 1"
-    reply = simulate(() => send("tuan", "CLOSE"))
+    reply = close()
 
+    // A save that wasn't confirmed may still be under way, and mustn't land between the two reads.
+    if not reply.starts_with("OK") { wait(10s, jumps: 10) }
     sign_in("later", "admin")
     stage = send("later", "OPEN app 2027-01-04")
     expect send("later", "OPEN web 2027-01-04") == "OK closed"
@@ -479,6 +481,20 @@ test "whatever fails, a close and the adjustment that follows from it are saved 
     if reply.starts_with("OK") { expect stage == "OK closed" }
     expect (stage, total) is ("OK closed", "OK 30000 USD") | ("OK open", "OK 24000 USD")
   })
+}
+
+// This runs many times, with a crash, a power loss or a bad disk at each write in turn.
+test "whatever fails, a close and the adjustment that follows from it are saved together" {
+  check_saved_together(() => simulate(() => send("tuan", "CLOSE")))
+}
+
+test "they're saved together when the connection is reset during a slow flush" {
+  check_saved_together(
+    () => simulate(
+      replay: "random_fault(step, 1), random_fault(step, 2), random_fault(step, 6), order(3888619136), dice(522600781572)",
+      () => send("tuan", "CLOSE"),
+    )
+  )
 }
 
 // ## Terms that change after closing

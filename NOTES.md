@@ -1,14 +1,7 @@
 # Notes
 
 ## Open questions about the spec
-- **Whose overtime is it when a person works for two clients?** The hours count together, in the order they were worked, so the client who got the end of the day pays the overtime.
-- **What is "the corrected total"?** What the week comes to under all the closed work and terms as they stand now. So closing or correcting one week can add an adjustment to another, and the order of closing never changes what a client pays.
-- **What happens to hours over a cap?** They're shown on the statement and charged nothing. They aren't carried into the next period.
-- **What is a gap?** An unexplained stretch between two of a person's entries on one day, longer than the longest break. A day with no entries isn't one.
-- **May a week be closed before it has begun?** It may now. So a mistyped year fixes the client's calendar and currency for good, and a lead who closes 2,001 empty weeks makes the admin set every later RULES in two stages. The alternative is to refuse CLOSE until the week's Monday.
-- **May a lead look up anyone's closed hours?** They can now, by putting that person in a draft and reading ISSUES. The alternative is to accept entries only for people who have a rate on the project, so the contract would always have to come first.
-- **How much may one project store?** There's no total now, and everything is kept in memory. The largest week takes about 5 MB as a draft, so one lead can fill the memory, and then nobody can save until drafts are discarded or the server gets more. The alternative is a quota for each project, which would one day stop a long one from closing weeks.
-- **Should an upgrade reprice closed weeks?** If a new build's time zone database moves a client's clocks in a week that's already closed, nothing is posted then. The difference goes into that week's next adjustment. The alternative is to reprice every closed week at the first start.
+None.
 
 ## Rules that must always hold
 1. No minute of one person's work is billed twice, whether to one client or to two.
@@ -18,11 +11,18 @@
 5. Every minute of a closed week is on one of its lines, and no client is charged for more hours than its caps allow.
 6. What the server has confirmed survives a crash, and a request that it refuses changes nothing.
 7. Only a project's lead and the admin can see or change its weeks, and only the admin sets the terms.
-8. No reply to a lead depends on the rates, caps, amounts, notes or drafts of a project that they don't lead.
+8. No reply to a lead depends on the rates, caps, amounts, notes, drafts or invoices of a project that they don't lead.
+9. Every line is on exactly one invoice that isn't void, or is unbilled. So billed plus unbilled is exactly the sum of the project's corrected totals.
+10. An issued invoice never changes, except for being marked void. A project's invoice numbers have no holes or repeats, even after a crash or simultaneous requests.
+11. Only the admin issues or voids invoices.
 
 ## Other rules
+- A person's hours for all clients count together toward overtime, in the order they were worked. So the client who got the end of the day pays for it.
+- A week's corrected total is what it comes to under all the closed work and terms as they stand now. So the order of closing never changes what a client pays.
+- Hours over a cap are shown on the statement and charged nothing. They aren't carried into the next period.
+- A gap is an unexplained stretch between two of a person's entries on one day, longer than the longest break. A day with no entries isn't one.
 - A lead does learn this much of a project that they don't lead, as exceptions to rule 7:
-  - An overlap names that project and the time that overlaps. A lead can put anyone in a draft, so they can find anyone's closed hours this way.
+  - An overlap names that project and the time that overlaps. A lead can put anyone in a draft, so they may look up anyone's closed hours this way.
   - A knock-on adjustment names that project, its week, and who closed or corrected it and when.
   - A shared person's closed hours there affect the lead's gaps and overtime.
   - It exists, since it gets `ERR forbidden` and a project that doesn't gets `ERR missing`.
@@ -36,13 +36,17 @@
 - If the client's clocks show its day's start twice, the day begins at the first. If they skip it, it begins when it would have on the old clock.
 - A client's calendar and currency, and a project's client, are fixed once a week of theirs is closed. To change them, make a new client or project.
 - A change of terms is refused if it would leave closed work without a rate. If it adjusts closed weeks, the reply is `OK adjusted` and their number.
-- A week may be closed when it's empty, or before it has ended. A POST always makes an adjustment, even one with no lines.
+- An upgrade reprices nothing. If its time zone database moves a client's clocks in a closed week, the difference goes into that week's next adjustment.
+- A week may be closed when it's empty, or before it has begun. A POST always makes an adjustment, even one with no lines.
+- BILL waits only for the weeks of the period that it names. It takes an earlier period's posted lines even if that period has a week that's open or being adjusted. If WEEKS lists nothing, no week holds it up.
+- A statement or an adjustment with no lines is on no invoice. Lines that cancel out still make an invoice, which may have no `charge` row.
+- BILL and VOID from a lead are `ERR forbidden`, even if there's no such project or invoice. A project's new lead sees all of its invoices, with the reasons for voiding them.
 - Drafts and adjustment mode are saved, and shared by the lead's and the admin's connections. A refused OPEN leaves the connection with no week open.
 - ISSUES gives each entry at most one overlap in its own sheet and one with another project, so resolving those may show more.
 - A person's breaks are dropped with their last entry. Work that's submitted during a break is billed.
 - Commands may be in either case, and blank lines after LOGIN are skipped. A caller has a minute to sign in, and may then be silent for 30. A request and its body have 10 minutes to arrive.
 - Dates are from 2000 to 2099, a rate is at most 1,000,000,000, and a percentage at most 1,000.
-- A line is at most 512 bytes, and a body 10,000 lines. A project's week holds 10,000 entries and breaks, for 1,000 people. A project may have 100 weeks in progress.
-- Each command saves its whole week again. A user may save about 10 MB a second, after the first 50, and their commands wait when they're ahead of that. That's two edits a second on the largest week.
+- A line is at most 512 bytes, and a body 10,000 lines. A project's week holds 10,000 entries and breaks, for 1,000 people. A project may have 100 weeks in progress. It has no storage total, and no limit on its invoices.
+- Each command on a week saves the whole week again. A user may save about 10 MB a second, after the first 50, and their commands wait when they're ahead of that. That's two edits a second on the largest week.
 - A user can't POST to a week once they've caused 1,000 of its adjustments, directly or not. Other users still can.
 - One change of terms may reach 2,000 closed weeks, with 200,000 lines. To go further back, set the same terms from a later date first. A holiday, one week's rules and one period's contract can't be divided, so they have no such limit.

@@ -133,7 +133,8 @@ pub fn Lines.shown(self) -> List<Text> {
   })
 }
 
-fn Label.tags(self) -> Text {
+// The kind with its marks, as in "overtime,night".
+pub fn Label.tags(self) -> Text {
   var tags = @kind.name.replace("_", "-")
   if @is_night { tags.add(",night") }
   if @is_client_holiday { tags.add(",client-holiday") }

@@ -610,6 +610,105 @@ test "requests at the ends of their ranges are answered" {
   })
 }
 
+// ## Numbered invoices
+
+fn send_all(connection: Str, requests: [Str]) {
+  for request in requests {
+    expect last_line(send(connection, request)).starts_with("OK")
+  }
+}
+
+// The session in README.md, which leaves Hoa with the week of 1 February open.
+fn with_readme_session(scenario: fn()) {
+  with_server(() => {
+    send_all("admin", [
+      "RULES 2027-01-04\n{vietnam_text}\n.",
+      acme,
+      "PROJECT web acme hoa",
+      "CONTRACT web 2027-01\nrate lan 3000\nperiod-cap 160:00\n.",
+    ])
+    expect send("hoa", "OPEN web 2027-02-01") == "OK open"
+    expect submit("hoa", [
+      "lan 2027-02-01T08:00 2027-02-01T12:00 login page",
+      "lan 2027-02-01T11:30 2027-02-01T12:00 stand-up",
+      "lan 2027-02-01T14:00 2027-02-01T20:00 release",
+    ]) == "OK entries 1 to 3"
+    send_all("hoa", [
+      "CUT 1 2027-02-01T11:30 2027-02-01T12:00",
+      "BREAK lan 2027-02-01T12:00 2027-02-01T14:00",
+      "CLOSE",
+      "ADJUST",
+      "CUT 3 2027-02-01T19:00 2027-02-01T20:00",
+      "POST Lan left at seven",
+    ])
+    scenario()
+  })
+}
+
+// The morning of 1 March is still February in New York.
+fn february_waits_for_its_weeks() {
+  expect send("hoa", "UNBILLED web 2027-02") == """
+    * waiting 2027-02-08 open
+    * waiting 2027-02-15 open
+    * waiting 2027-02-22 open
+    * waiting 2027-03-01 open
+    * statement 2027-02-01 amount=33000
+    * adjustment 1 2027-02-01 amount=-4500
+    * charge lan regular period=2027-01 minutes=240 rate=3000 percent=100 amount=12000
+    * charge lan overtime period=2027-02 minutes=60 rate=3000 percent=150 amount=4500
+    * charge lan regular period=2027-02 minutes=240 rate=3000 percent=100 amount=12000
+    OK 28500 USD
+    """
+}
+
+test "two months are billed, and late corrections are carried forward" {
+  with_readme_session(() => { february_waits_for_its_weeks() })
+}
+
+test "weeks hold up a period only from the earliest that WEEKS lists, which may be a draft" {
+  with_projects(() => {
+    expect send("hoa", "UNBILLED web 2027-01") == "OK 0 USD"
+    send_all("hoa", ["OPEN web 2027-01-25", "CLOSE", "OPEN web 2027-01-11"])
+    expect send("hoa", "UNBILLED web 2027-01") == "* waiting 2027-02-01 open\nOK 0 USD"
+
+    expect submit("hoa", [lan(11, 8, 9)]) == "OK entries 1 to 1"
+    expect send("hoa", "UNBILLED web 2027-01") == """
+      * waiting 2027-01-11 open
+      * waiting 2027-01-18 open
+      * waiting 2027-02-01 open
+      OK 0 USD
+      """
+    for period in ["1999-01", "2026-12", "2100-12"] {
+      expect send("hoa", "UNBILLED web {period}") == "OK 0 USD"
+    }
+  })
+}
+
+test "charges are sorted by person and then by kind, as text, and free ones are shown" {
+  with_projects(() => {
+    send_all("admin", [
+      "RULES 2027-01-04\n{vietnam_text.replace("regular 100", "regular 90")}\n.",
+      "CONTRACT web 2027-01\nrate lan 600\nrate minh 60\nholiday-extra 10\nperiod-cap 6:00\n.",
+      "HOLIDAY acme 2027-01-04 yes",
+      "HOLIDAY 2027-01-07 yes",
+    ])
+    hours = [(4, 14), (5, 14), (6, 22), (7, 14), (8, 14), (10, 14)].map(
+      ((day, hour)) => lan(day, hour, hour + 1)
+    )
+    expect close_week("hoa", hours + [lan(4, 8, 9).replace("lan", "minh")]) == "OK closed 4314 USD"
+    expect send("hoa", "UNBILLED web 2027-01").ends_with("""
+      * statement 2027-01-04 amount=4314
+      * charge lan holiday period=2027-01 minutes=60 rate=600 percent=300 amount=1800
+      * charge lan regular period=2027-01 minutes=120 rate=600 percent=90 amount=1080
+      * charge lan regular,client-holiday period=2027-01 minutes=60 rate=600 percent=100 amount=600
+      * charge lan regular,night period=2027-01 minutes=60 rate=600 percent=130 amount=780
+      * charge lan rest-day,over-cap period=2027-01 minutes=60 rate=600 percent=200 amount=0
+      * charge minh regular period=2027-01 minutes=60 rate=60 percent=90 amount=54
+      OK 4314 USD
+      """)
+  })
+}
+
 // ## Who may see and change what
 
 // A well-formed request about a project, with the week of 4 January. A new verb has to be added
@@ -631,6 +730,7 @@ fn sample_request(verb: Verb, project: Str) -> Text {
     :adjustment => "ADJUSTMENT 1"
     :weeks => "WEEKS {project}"
     :invoice => "INVOICE {project} 2027-01"
+    :unbilled => "UNBILLED {project} 2027-01"
     :discard | :entries | :issues | :preview | :close | :statement | :adjust | :adjustments
       | :quit => verb.name
   }
@@ -721,7 +821,7 @@ fn seen_by_hoa(seed: u64, seed_of_secrets: u64) -> List<Text> {
 
       var requests =
         Verb.all.filter(verb => verb is not :quit).map(verb => sample_request(verb, "web"))
-      for verb in [Verb.weeks, :invoice, :project, :contract] {
+      for verb in [Verb.weeks, :invoice, :unbilled, :project, :contract] {
         requests.push(sample_request(verb, "app"))
       }
 

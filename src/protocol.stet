@@ -34,7 +34,7 @@ pub type Command = change(Edit) | discard | close | adjust | post(reason: Note)
 pub type Query = entries | issues | preview | statement | adjustments | adjustment(number: Int)
 
 // A query about a whole project, which needs no open week.
-pub type Report = weeks | invoice(Period)
+pub type Report = weeks | invoice(Period) | unbilled(Period)
 
 pub type Request =
   | set(Setting)
@@ -68,6 +68,7 @@ pub table Verb | has_body: Bool | arguments: Str {
   adjustment   | false          | " number"
   weeks        | false          | " project"
   invoice      | false          | " project period"
+  unbilled     | false          | " project period"
   quit         | false          | ""
 }
 
@@ -128,6 +129,7 @@ pub fn parse(line: [u8], body: Body) -> Request {
     (:adjustment, [number]) => :query(:adjustment(words.number(number)))
     (:weeks, [project]) => :report(words.name(project), :weeks)
     (:invoice, [project, period]) => :report(words.name(project), :invoice(words.period(period)))
+    (:unbilled, [project, period]) => :report(words.name(project), :unbilled(words.period(period)))
     (:quit, []) => :quit
     else => fail words.expected("{verb.name.upper_ascii()}{verb.arguments}")
   }

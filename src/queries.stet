@@ -1,14 +1,18 @@
 // The commands that only read. A reply's lines each begin with "* ", until the last.
-import ./books { Cause, Posting, WeekKey }
+part bills
+
+import ./books { Books, Cause, Posting, WeekKey }
 import ./calendar { Period }
 import ./closing
 import ./drafts
+import ./lines { Charge }
 import ./names { Name }
+import ./portions { Portions }
 import ./protocol { Query, Report }
 import ./refusal { Refusal }
 import ./sheet { Sheet }
 import ./state { State }
-import ./week { minute_of, show_minute, show_span }
+import ./week { minute_of, show_minute, show_span, Week }
 
 pub fn about_week(state: State, key: WeekKey, query: Query) -> Text {
   match query {
@@ -41,6 +45,7 @@ pub fn about_project(state: State, project: Name, report: Report) -> Text {
   match report {
     :weeks => weeks(state, project)
     :invoice(period) => invoice(state, project, period)
+    :unbilled(period) => unbilled(state, project, period)
   }
 }
 
@@ -77,12 +82,8 @@ fn adjustments(state: State, key: WeekKey) -> Text {
   listing(items, "{corrected.amount()} {state.client_of(key.0).currency}")
 }
 
-// The weeks that are closed or have a draft.
 fn weeks(state: State, project: Name) -> Text {
-  var keys =
-    state.books.corrected.all().under(project).keys() + state.drafts.all().under(project).keys()
-  keys.sort()
-  keys.dedup()
+  keys = state.weeks_of(project)
   listing(keys.map(key => "week {key.1} {state.stage(key).name}"), "{keys.size}")
 }
 

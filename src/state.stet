@@ -16,7 +16,7 @@ import ./pricing { are_valid_workers, BillingDay, Terms, Worker }
 import ./refusal { Refusal }
 import ./sheet { Sheet }
 import ./timeline { Timeline }
-import ./week { dates_in, minutes_per_day, Week, week_span }
+import ./week { dates_in, minutes_per_day, mondays, Week, week_span }
 
 pub data Client { calendar: Calendar, currency: Currency }
 pub data Project { client: Name, lead: Name }
@@ -207,6 +207,25 @@ pub type Stage = open | closed | adjusting
 pub fn State.stage(self, key: WeekKey) -> Stage {
   if not @books.is_closed(key) { return :open }
   if @drafts.has(key) { :adjusting } else { :closed }
+}
+
+// The project's weeks that are closed or have a draft, in order.
+pub fn State.weeks_of(self, project: Name) -> List<WeekKey> {
+  var keys = @books.corrected.all().under(project).keys() + @drafts.all().under(project).keys()
+  keys.sort()
+  keys.dedup()
+  keys
+}
+
+// The weeks that have to be closed or posted before the period can be billed, in order.
+pub fn State.weeks_holding_up(self, project: Name, period: Period) -> List<Week> {
+  (_, earliest) = @weeks_of(project).first() else return []
+  its_calendar = @client_of(project).calendar
+  (first, last) = calendar.firm_dates_around(period)
+  mondays(max(first.monday(), earliest), last).filter(monday => {
+    @stage((project, monday)) is not :closed
+      and its_calendar.days_in(monday).any(day => day.period == period)
+  })
 }
 
 // A week that has nothing saved is open, with an empty draft.

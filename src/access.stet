@@ -9,10 +9,10 @@ pub spec fn may_use(state: State, user: Str, project: Name) -> Bool {
   state.projects.row(project) is some(row) and (user == row.lead or user == "admin")
 }
 
-pub fn check_admin(user: Str) {
+pub fn check_admin(user: Str, action: Str) {
   claim succeeds == (user == "admin")
 
-  if user != admin { fail Refusal(:forbidden, "only the admin sets the terms") }
+  if user != admin { fail Refusal(:forbidden, "only the admin {action}") }
 }
 
 pub fn check_lead(state: State, user: Str, project: Name) {

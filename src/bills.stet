@@ -8,10 +8,20 @@ type ChargeKey = (Period, Name, Text, Int, Int)
 fn unbilled(state: State, project: Name, period: Period) -> Text {
   waiting = state.weeks_holding_up(project, period)
     .map(monday => "waiting {monday} {state.stage((project, monday)).name}")
-  due = portions.posted(state.books, project).through(period)
+  due = state.invoices.unbilled(state.books, project).through(period)
   listing(
     waiting + posting_rows(due) + charge_rows(state.books, project, due),
     "{due.total()} {state.client_of(project).currency}",
+  )
+}
+
+// This reads nothing but the invoice and its postings' lines, so it never changes. It goes to the
+// client, so it mustn't show a posting's cause.
+pub fn reprint(state: State, project: Name, number: Int) -> Text {
+  issued = state.invoices.invoice((project, number))
+  listing(
+    posting_rows(issued.portions) + charge_rows(state.books, project, issued.portions),
+    "invoice {number} {issued.portions.total()} {issued.currency}",
   )
 }
 

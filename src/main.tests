@@ -5,7 +5,7 @@ import server/scenarios {
   checkpoint, power_loss, send_sigterm, set_disk_fault, start, wait, write_bytes,
 }
 import ./protocol { Verb }
-import ./samples { january, vietnam_text }
+import ./samples { date, january, vietnam_text }
 import ./week { show_span }
 
 with scenarios
@@ -645,24 +645,111 @@ fn with_readme_session(scenario: fn()) {
   })
 }
 
+const first_invoice: Str = """
+  * statement 2027-02-01 amount=12000
+  * charge lan regular period=2027-01 minutes=240 rate=3000 percent=100 amount=12000
+  OK invoice 1 12000 USD
+  """
+
+const second_invoice: Str = """
+  * statement 2027-02-01 amount=21000
+  * adjustment 1 2027-02-01 amount=-4500
+  * adjustment 2 2027-02-01 amount=-4500
+  * charge lan regular period=2027-01 minutes=-60 rate=3000 percent=100 amount=-3000
+  * charge lan regular period=2027-02 minutes=300 rate=3000 percent=100 amount=15000
+  OK invoice 2 12000 USD
+  """
+
+fn the_admin_bills_january_once() {
+  expect send("hoa", "BILL web 2027-01") == "ERR forbidden only the admin issues invoices"
+  expect send("admin", "BILL web 2027-01") == first_invoice
+  expect send("admin", "BILL web 2027-01") == "ERR empty there's nothing to bill"
+}
+
 // The morning of 1 March is still February in New York.
 fn february_waits_for_its_weeks() {
+  expect send("admin", "BILL web 2027-02")
+    == "ERR unresolved UNBILLED lists 4 to close or post first"
   expect send("hoa", "UNBILLED web 2027-02") == """
     * waiting 2027-02-08 open
     * waiting 2027-02-15 open
     * waiting 2027-02-22 open
     * waiting 2027-03-01 open
-    * statement 2027-02-01 amount=33000
+    * statement 2027-02-01 amount=21000
     * adjustment 1 2027-02-01 amount=-4500
-    * charge lan regular period=2027-01 minutes=240 rate=3000 percent=100 amount=12000
     * charge lan overtime period=2027-02 minutes=60 rate=3000 percent=150 amount=4500
     * charge lan regular period=2027-02 minutes=240 rate=3000 percent=100 amount=12000
-    OK 28500 USD
+    OK 16500 USD
+    """
+}
+
+fn a_late_correction_goes_on_februarys_invoice() {
+  for monday in ["2027-02-08", "2027-02-15", "2027-02-22", "2027-03-01"] {
+    send_all("hoa", ["OPEN web {monday}", "CLOSE"])
+  }
+
+  send_all("hoa", ["OPEN web 2027-02-01", "ADJUST", "CUT 1 2027-02-01T08:00 2027-02-01T09:00"])
+  expect send("admin", "BILL web 2027-02").starts_with("ERR unresolved")
+  expect send("admin", "UNBILLED web 2027-02")
+    .starts_with("* waiting 2027-02-01 adjusting\n* statement")
+  send_all("hoa", ["POST Lan came at nine"])
+  expect send("admin", "BILL web 2027-02") == second_invoice
+  expect send("admin", "REPRINT web 1") == first_invoice
+  expect last_line(send("admin", "INVOICE web 2027-01")) == "OK 9000 USD"
+}
+
+fn a_lower_rate_gives_a_credit() {
+  expect send("admin", "CONTRACT web 2027-02\nrate lan 2400\n.") == "OK adjusted 1"
+  expect send("admin", "BILL web 2027-02") == """
+    * adjustment 3 2027-02-01 amount=-3000
+    * charge lan regular period=2027-02 minutes=300 rate=2400 percent=100 amount=12000
+    * charge lan regular period=2027-02 minutes=-300 rate=3000 percent=100 amount=-15000
+    OK invoice 3 -3000 USD
     """
 }
 
 test "two months are billed, and late corrections are carried forward" {
-  with_readme_session(() => { february_waits_for_its_weeks() })
+  with_readme_session(() => {
+    the_admin_bills_january_once()
+    february_waits_for_its_weeks()
+    a_late_correction_goes_on_februarys_invoice()
+    a_lower_rate_gives_a_credit()
+  })
+}
+
+// Closes the weeks after that of 4 January which hold up either client's period of 2027-01.
+fn close_rest_of_january(project: Str) {
+  for monday in week.mondays(date("2027-01-11"), date("2027-02-15")) {
+    send_all("admin", ["OPEN {project} {monday}", "CLOSE"])
+  }
+}
+
+test "free lines and lines that cancel out are billed, but a posting with no lines isn't" {
+  with_projects(() => {
+    expect send("admin", "BILL shop 2027-01") == "ERR missing there's no project shop"
+    expect send("admin", "BILL web 2027-01").starts_with("ERR empty")
+    close_rest_of_january("web")
+    expect send("admin", "BILL web 2027-01").starts_with("ERR empty")
+
+    expect close_week("hoa", [lan(4, 8, 9)]) == "OK closed 6000 USD"
+    send_all("hoa", ["ADJUST", "POST nothing", "ADJUST", "DROP 1", "POST ill"])
+    expect send("admin", "BILL web 2027-01") == """
+      * statement 2027-01-04 amount=6000
+      * adjustment 2 2027-01-04 amount=-6000
+      OK invoice 1 0 USD
+      """
+
+    send_all("admin", ["CONTRACT web 2027-01\nrate lan 6000\nday-cap 0:00\n."])
+    send_all("hoa", ["ADJUST", "SUBMIT\n{lan(4, 8, 9)}\n.", "POST well"])
+    expect send("admin", "BILL web 2027-01") == """
+      * adjustment 3 2027-01-04 amount=0
+      * charge lan regular,over-cap period=2027-01 minutes=60 rate=6000 percent=100 amount=0
+      OK invoice 2 0 USD
+      """
+    for number in [0, 3, Int.max_value()] {
+      expect send("hoa", "REPRINT web {number}") == "ERR missing there's no invoice {number}"
+    }
+  })
 }
 
 test "weeks hold up a period only from the earliest that WEEKS lists, which may be a draft" {
@@ -731,6 +818,8 @@ fn sample_request(verb: Verb, project: Str) -> Text {
     :weeks => "WEEKS {project}"
     :invoice => "INVOICE {project} 2027-01"
     :unbilled => "UNBILLED {project} 2027-01"
+    :bill => "BILL {project} 2027-01"
+    :reprint => "REPRINT {project} 1"
     :discard | :entries | :issues | :preview | :close | :statement | :adjust | :adjustments
       | :quit => verb.name
   }
@@ -753,12 +842,12 @@ test "at every stage, a former lead is refused every request, and changes nothin
 
     // OPEN comes last, since its refusal makes the connection forget the week.
     for verb in Verb.all.filter(each => each is not :open | :quit) + [Verb.open] {
-      expect send("hoa", sample_request(verb, "web"))
-        == if verb is :client | :rules | :holiday | :project | :contract {
+      expect send("hoa", sample_request(verb, "web")) == match verb {
+        :client | :rules | :holiday | :project | :contract =>
           "ERR forbidden only the admin sets the terms"
-        } else {
-          "ERR forbidden you don't lead web"
-        }
+        :bill => "ERR forbidden only the admin issues invoices"
+        else => "ERR forbidden you don't lead web"
+      }
     }
 
     expect all_about_web() == before

@@ -21,6 +21,10 @@ pub fn Portions.through(take self, period: Period) -> Portions {
   self
 }
 
+pub fn Portions.remove_all(edit self, others: Portions) {
+  for portion, _ in others.amounts { _ = @amounts.swap_remove(portion) }
+}
+
 // All that has been posted to the project.
 pub fn posted(books: Books, project: Name) -> Portions {
   var found = Portions {}

@@ -34,13 +34,14 @@ pub type Command = change(Edit) | discard | close | adjust | post(reason: Note)
 pub type Query = entries | issues | preview | statement | adjustments | adjustment(number: Int)
 
 // A query about a whole project, which needs no open week.
-pub type Report = weeks | invoice(Period) | unbilled(Period)
+pub type Report = weeks | invoice(Period) | unbilled(Period) | reprint(number: Int)
 
 pub type Request =
   | set(Setting)
   | open(WeekKey)
   | command(Command)
   | query(Query)
+  | bill(project: Name, period: Period)
   | report(project: Name, report: Report)
   | quit
 
@@ -69,6 +70,8 @@ pub table Verb | has_body: Bool | arguments: Str {
   weeks        | false          | " project"
   invoice      | false          | " project period"
   unbilled     | false          | " project period"
+  bill         | false          | " project period"
+  reprint      | false          | " project number"
   quit         | false          | ""
 }
 
@@ -130,6 +133,8 @@ pub fn parse(line: [u8], body: Body) -> Request {
     (:weeks, [project]) => :report(words.name(project), :weeks)
     (:invoice, [project, period]) => :report(words.name(project), :invoice(words.period(period)))
     (:unbilled, [project, period]) => :report(words.name(project), :unbilled(words.period(period)))
+    (:bill, [project, period]) => :bill(words.name(project), words.period(period))
+    (:reprint, [project, number]) => :report(words.name(project), :reprint(words.number(number)))
     (:quit, []) => :quit
     else => fail words.expected("{verb.name.upper_ascii()}{verb.arguments}")
   }

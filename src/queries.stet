@@ -46,6 +46,7 @@ pub fn about_project(state: State, project: Name, report: Report) -> Text {
     :weeks => weeks(state, project)
     :invoice(period) => invoice(state, project, period)
     :unbilled(period) => unbilled(state, project, period)
+    :reprint(number) => reprint(state, project, number)
   }
 }
 

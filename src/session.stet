@@ -3,6 +3,7 @@ import cores
 import tasks
 import server/rules
 import ./access { may_use }
+import ./billing
 import ./bodies { Body }
 import ./books { Cause, WeekKey }
 import ./closing
@@ -55,6 +56,10 @@ pub fn Session.respond(edit self, line: [u8], body: Body) -> Reply {
       key = @permitted_week(state)
       in_slices(() => queries.about_week(state, key, query))
     }
+    :bill(project, period) => database.change(
+      rules.no_caller(),
+      (state, tx) => billing.bill(edit state, @user, tx.now, project, period),
+    )
     :report(project, report) => {
       state = database.state()
       access.check_lead(state, @user, project)

@@ -9,6 +9,7 @@ import ./books { Books, WeekKey }
 import ./calendar { Calendar, Period }
 import ./cap_audit { CapAudit }
 import ./contract { Contract }
+import ./invoices { Invoices }
 import ./lines { Label, Lines }
 import ./names { Currency, Name }
 import ./overtime { Rules }
@@ -39,6 +40,9 @@ pub type State {
   pub closed_sheets: store.Table<WeekKey, Sheet> = store.Table(),
   pub timelines: store.Table<(Week, Name), Timeline> = store.Table(),
   pub books: Books = Books(),
+
+  // What has been sent to the clients.
+  pub invoices: Invoices = Invoices(),
 }
 
 pub State is store.Tables

@@ -34,7 +34,7 @@ pub fn set(edit state: State, user: Str, now: Moment, setting: Setting) -> Text 
     }
   }
 
-  access.check_admin(user)
+  access.check_admin(user, "sets the terms")
   apply(edit state, setting)
   prove every key: WeekKey {
     if (old state).is_current(key) and not may_affect(state, setting, key) { state.is_current(key) }

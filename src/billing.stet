@@ -1,0 +1,25 @@
+// The admin's commands on invoices.
+import ./access
+import ./books { Cause }
+import ./calendar { Period }
+import ./invoices { Invoice }
+import ./names { Name }
+import ./queries
+import ./refusal { Refusal }
+import ./state { State }
+
+// Issues an invoice of the unbilled lines of this period or earlier. Returns the reply.
+pub fn bill(edit state: State, user: Str, now: Moment, project: Name, period: Period) -> Text {
+  access.check_admin(user, "issues invoices")
+  currency = state.client_of(project).currency
+  waiting = state.weeks_holding_up(project, period)
+  if not waiting.is_empty() {
+    fail Refusal(:unresolved, "UNBILLED lists {waiting.size} to close or post first")
+  }
+
+  portions = state.invoices.unbilled(state.books, project).through(period)
+  if portions.amounts.is_empty() { fail Refusal(:empty, "there's nothing to bill") }
+  cause = Cause { user, at: now, reason: "" }
+  number = state.invoices.issue(project, Invoice { period, currency, cause, portions })
+  queries.reprint(state, project, number)
+}

@@ -23,3 +23,11 @@ pub fn bill(edit state: State, user: Str, now: Moment, project: Name, period: Pe
   number = state.invoices.issue(project, Invoice { period, currency, cause, portions })
   queries.reprint(state, project, number)
 }
+
+// Cancels an invoice, which makes its lines unbilled again. Returns the reply.
+pub fn void(edit state: State, project: Name, number: Int, cause: Cause) -> Text {
+  access.check_admin(cause.user, "voids invoices")
+  _ = state.project(project)
+  state.invoices.void((project, number), cause)
+  "OK void {number}"
+}

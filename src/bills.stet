@@ -15,14 +15,30 @@ fn unbilled(state: State, project: Name, period: Period) -> Text {
   )
 }
 
-// This reads nothing but the invoice and its postings' lines, so it never changes. It goes to the
-// client, so it mustn't show a posting's cause.
+// This reads nothing but the invoice and its postings' lines, so only its mark can change. It goes
+// to the client, so it mustn't show a posting's cause.
 pub fn reprint(state: State, project: Name, number: Int) -> Text {
   issued = state.invoices.invoice((project, number))
+  mark = if state.invoices.voided.has((project, number)) { " void" } else { "" }
   listing(
     posting_rows(issued.portions) + charge_rows(state.books, project, issued.portions),
-    "invoice {number} {issued.portions.total()} {issued.currency}",
+    "invoice {number} {issued.portions.total()} {issued.currency}{mark}",
   )
+}
+
+fn bills(state: State, project: Name) -> Text {
+  var items = List<Text>()
+  for row in state.invoices.issued.all().under(project) {
+    issued = row.value()
+    var item = "invoice {row.key().1} period={issued.period} amount={issued.portions.total()}"
+      + " {signature(issued.cause)}"
+    if state.invoices.voided.get(row.key()) is some(cause) { item.add(" void {signature(cause)}") }
+    items.push(item)
+  }
+
+  billed = state.invoices.billed(project)
+  left = state.invoices.unbilled(state.books, project).total()
+  listing(items, "billed={billed} unbilled={left} {state.client_of(project).currency}")
 }
 
 fn posting_rows(taken: Portions) -> List<Text> {

@@ -708,12 +708,96 @@ fn a_lower_rate_gives_a_credit() {
     """
 }
 
+fn a_void_invoices_lines_are_billed_again() {
+  expect send("hoa", "VOID web 2 wrong address") == "ERR forbidden only the admin voids invoices"
+  expect send("admin", "VOID web 2 ") == "ERR syntax expected VOID project number reason"
+  expect send("admin", "VOID web 2 wrong\taddress").starts_with("ERR syntax")
+  expect send("admin", "VOID shop 2 slip") == "ERR missing there's no project shop"
+  expect send("admin", "VOID web 2 wrong address") == "OK void 2"
+  expect send("admin", "VOID web 2 again") == "ERR closed invoice 2 is already void"
+  expect send("admin", "VOID web 9 slip") == "ERR missing there's no invoice 9"
+  expect send("admin", "REPRINT web 2") == "{second_invoice} void"
+  expect undated("admin", "BILLS web") == """
+    * invoice 1 period=2027-01 amount=12000 by=admin
+    * invoice 2 period=2027-02 amount=12000 by=admin void by=admin wrong address
+    * invoice 3 period=2027-02 amount=-3000 by=admin
+    OK billed=9000 unbilled=12000 USD
+    """
+  expect last_line(send("admin", "BILL web 2027-01")) == "OK invoice 4 -3000 USD"
+  expect send("admin", "BILL web 2027-02") == """
+    * statement 2027-02-01 amount=21000
+    * adjustment 1 2027-02-01 amount=-4500
+    * adjustment 2 2027-02-01 amount=-1500
+    * charge lan regular period=2027-02 minutes=300 rate=3000 percent=100 amount=15000
+    OK invoice 5 15000 USD
+    """
+  expect last_line(send("admin", "BILLS web")) == "OK billed=21000 unbilled=0 USD"
+}
+
+fn a_knock_on_adjustment_names_no_other_project() {
+  send_all("admin", [
+    "PROJECT app acme tuan",
+    "CONTRACT app 2027-01\nrate lan 4000\nrate tu 1000\n.",
+  ])
+  send_all("tuan", ["OPEN app 2027-02-01"])
+  expect close_week("tuan", ["lan 2027-02-01T07:00 2027-02-01T09:00"]) == "OK closed 8000 USD"
+  for request in ["BILLS web", "UNBILLED web 2027-02", "REPRINT web 1", "REPRINT web 9"] {
+    expect send("tuan", request) == "ERR forbidden you don't lead web"
+  }
+
+  expect send("hoa", "UNBILLED web 2027-02") == """
+    * adjustment 4 2027-02-01 amount=2400
+    * charge lan overtime period=2027-02 minutes=120 rate=2400 percent=150 amount=7200
+    * charge lan regular period=2027-02 minutes=-120 rate=2400 percent=100 amount=-4800
+    OK 2400 USD
+    """
+}
+
+fn a_charge_isnt_rounded_again() {
+  send_all("tuan", ["OPEN app 2027-01-25"])
+  minutes = [25, 26, 27].map(day => "tu 2027-01-{day}T09:00 2027-01-{day}T09:01")
+  expect close_week("tuan", minutes) == "OK closed 51 USD"
+  expect send("admin", "BILL app 2027-01") == """
+    * statement 2027-01-25 amount=51
+    * statement 2027-02-01 amount=8000
+    * charge lan regular period=2027-01 minutes=120 rate=4000 percent=100 amount=8000
+    * charge tu regular period=2027-01 minutes=3 rate=1000 percent=100 amount=51
+    OK invoice 1 8051 USD
+    """
+}
+
+fn reprints(connection: Str) -> List<Text> {
+  ["web 1", "web 2", "web 3", "web 4", "web 5", "app 1"].map(
+    each => send(connection, "REPRINT {each}")
+  )
+}
+
+fn the_numbers_go_on_after_a_power_loss() {
+  before = reprints("admin")
+  power_loss()
+  start([])
+  connections = ["one", "other"]
+  for connection in connections { sign_in(connection, "admin") }
+
+  expect reprints("one") == before
+  expect last_line(send("one", "BILLS web")) == "OK billed=21000 unbilled=2400 USD"
+  replies = simulate(only: [], () => {
+    tasks.map(connections, connection => last_line(send(connection, "BILL web 2027-02")))
+  })
+
+  expect replies.sorted() == ["ERR empty there's nothing to bill", "OK invoice 6 2400 USD"]
+}
+
 test "two months are billed, and late corrections are carried forward" {
   with_readme_session(() => {
     the_admin_bills_january_once()
     february_waits_for_its_weeks()
     a_late_correction_goes_on_februarys_invoice()
     a_lower_rate_gives_a_credit()
+    a_void_invoices_lines_are_billed_again()
+    a_knock_on_adjustment_names_no_other_project()
+    a_charge_isnt_rounded_again()
+    the_numbers_go_on_after_a_power_loss()
   })
 }
 
@@ -820,13 +904,15 @@ fn sample_request(verb: Verb, project: Str) -> Text {
     :unbilled => "UNBILLED {project} 2027-01"
     :bill => "BILL {project} 2027-01"
     :reprint => "REPRINT {project} 1"
+    :void => "VOID {project} 1 wrong address"
+    :bills => "BILLS {project}"
     :discard | :entries | :issues | :preview | :close | :statement | :adjust | :adjustments
       | :quit => verb.name
   }
 }
 
 fn all_about_web() -> List<Text> {
-  [Verb.open, :entries, :preview, :statement, :adjustments, :weeks, :invoice].map(verb => {
+  [Verb.open, :entries, :preview, :statement, :adjustments, :weeks, :invoice, :bills].map(verb => {
     send("admin", sample_request(verb, "web"))
   })
 }
@@ -846,6 +932,7 @@ test "at every stage, a former lead is refused every request, and changes nothin
         :client | :rules | :holiday | :project | :contract =>
           "ERR forbidden only the admin sets the terms"
         :bill => "ERR forbidden only the admin issues invoices"
+        :void => "ERR forbidden only the admin voids invoices"
         else => "ERR forbidden you don't lead web"
       }
     }

@@ -34,7 +34,7 @@ pub type Command = change(Edit) | discard | close | adjust | post(reason: Note)
 pub type Query = entries | issues | preview | statement | adjustments | adjustment(number: Int)
 
 // A query about a whole project, which needs no open week.
-pub type Report = weeks | invoice(Period) | unbilled(Period) | reprint(number: Int)
+pub type Report = weeks | invoice(Period) | unbilled(Period) | reprint(number: Int) | bills
 
 pub type Request =
   | set(Setting)
@@ -42,6 +42,7 @@ pub type Request =
   | command(Command)
   | query(Query)
   | bill(project: Name, period: Period)
+  | void(project: Name, number: Int, reason: Note)
   | report(project: Name, report: Report)
   | quit
 
@@ -72,6 +73,8 @@ pub table Verb | has_body: Bool | arguments: Str {
   unbilled     | false          | " project period"
   bill         | false          | " project period"
   reprint      | false          | " project number"
+  void         | false          | " project number reason"
+  bills        | false          | " project"
   quit         | false          | ""
 }
 
@@ -135,6 +138,9 @@ pub fn parse(line: [u8], body: Body) -> Request {
     (:unbilled, [project, period]) => :report(words.name(project), :unbilled(words.period(period)))
     (:bill, [project, period]) => :bill(words.name(project), words.period(period))
     (:reprint, [project, number]) => :report(words.name(project), :reprint(words.number(number)))
+    (:void, [project, number, _, ..]) =>
+      :void(words.name(project), words.number(number), words.note(words.after(text, 3)))
+    (:bills, [project]) => :report(words.name(project), :bills)
     (:quit, []) => :quit
     else => fail words.expected("{verb.name.upper_ascii()}{verb.arguments}")
   }

@@ -47,6 +47,7 @@ pub fn about_project(state: State, project: Name, report: Report) -> Text {
     :invoice(period) => invoice(state, project, period)
     :unbilled(period) => unbilled(state, project, period)
     :reprint(number) => reprint(state, project, number)
+    :bills => bills(state, project)
   }
 }
 

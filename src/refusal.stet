@@ -12,7 +12,7 @@ pub type Code =
   | full           // The request is over one of the quotas.
   | unresolved     // The draft has overlaps or gaps, or a week holds up an invoice.
   | empty          // There's no line to put on an invoice.
-  | closed         // The week is closed, so that can't be changed.
+  | closed         // The week is closed or the invoice is void, so that can't be changed.
   | not_closed     // The week has no statement yet.
   | not_adjusting  // The week isn't in adjustment mode.
   | busy           // The server has no time for the request.

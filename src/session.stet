@@ -60,6 +60,9 @@ pub fn Session.respond(edit self, line: [u8], body: Body) -> Reply {
       rules.no_caller(),
       (state, tx) => billing.bill(edit state, @user, tx.now, project, period),
     )
+    :void(project, number, reason) => database.change(rules.no_caller(), (state, tx) => {
+      billing.void(edit state, project, number, Cause { user: @user, at: tx.now, reason })
+    })
     :report(project, report) => {
       state = database.state()
       access.check_lead(state, @user, project)

@@ -2,11 +2,13 @@
 import random { Rng }
 import time
 import server/saved_state
+import ./billing
 import ./bodies { Submission }
 import ./calendar { Calendar }
 import ./contract { Contract }
 import ./minutes { Span }
 import ./model { LineKey, Model }
+import ./model_invoices { has_minute_in, ModelInvoices, PostedLine }
 import ./model_sheet { each_minute, ModelSheet, PersonMinute }
 import ./overtime { Rules }
 import ./protocol { Edit, Setting }
@@ -23,6 +25,7 @@ type World {
   model: Model = Model {},
   model_drafts: Map<WeekKey, ModelSheet> = Map(),
   model_closed: Map<WeekKey, ModelSheet> = Map(),
+  model_invoices: Map<Text, ModelInvoices> = Map(),
   busy_dates: List<time.Date> = [],
   rng: Rng,
 }
@@ -114,6 +117,7 @@ fn World.new(seed: u64) -> World {
   long_before = days_after(day, -90)
   world.set(:rules(long_before.monday(), world.rules()))
   for index, project in projects {
+    world.model_invoices[project] = ModelInvoices {}
     world.set(:project(project, Project { client: clients[index % 2], lead: "hoa" }))
     world.set(:contract(project, long_before.year_month(), world.contract()))
   }
@@ -357,5 +361,97 @@ test "a POST is refused just when its own user has caused 1,000 of that week's a
         state => post_adjustment(edit state, key, cause),
       )
     }
+  }
+}
+
+// ## Numbered invoices
+
+// The test of statements and adjustments checks these against the model.
+fn World.posted_lines(self, project: Name) -> List<PostedLine> {
+  @state.books.postings.all()
+    .under(project)
+    .to_list()
+    .flat_map((((_, monday, number), posting)) => {
+      posting.lines.charges.map((label, charge) => PostedLine { monday, number, label, charge })
+    })
+}
+
+fn World.period(edit self) -> Period {
+  days_after(@day(), @one_of([-31, -7, 0, 0, 31])).year_month()
+}
+
+fn World.model_waiting(self, project: Name, period: Period) -> List<Week> {
+  listed = (@model_closed.keys() + @model_drafts.keys()).filter(key => key.0 == project)
+  (_, earliest) = listed.min() else return []
+  var waiting = List<Week>()
+  for days in 0..200 by 7 {
+    key: WeekKey = (project, days_after(earliest, days))
+    if @model_closed.has(key) and not @model_drafts.has(key) { continue }
+    if has_minute_in(key.1, period, @model.calendars[@model.clients[project]]) {
+      waiting.push(key.1)
+    }
+  }
+
+  waiting
+}
+
+// The admin usually clears what holds an invoice up before asking for it.
+fn World.issue_invoice(edit self, project: Name, period: Period) {
+  for monday in @model_waiting(project, period) {
+    if @rng.below(15) == 0 { continue }
+    @discard((project, monday))
+    @bill((project, monday))
+  }
+
+  var refusal: Code? = :unresolved
+  if @model_waiting(project, period).is_empty() {
+    refusal = @model_invoices[project].bill(@posted_lines(project), period)
+  }
+
+  expected = @model_invoices[project].issued.last()?.reply
+  @request(refusal, state => {
+    reply = billing.bill(edit state, "admin", Moment.epoch(), project, period)
+    expect some(reply) == expected
+    reply
+  })
+}
+
+// It may name an invoice that's void already, or that isn't there.
+fn World.void_invoice(edit self, project: Name) {
+  number = @rng.below(@model_invoices[project].issued.size + 2)
+  cause = Cause { user: "admin", at: Moment.epoch(), reason: "slip" }
+  refusal = @model_invoices[project].void(number)
+  @request(refusal, state => billing.void(edit state, project, number, cause))
+}
+
+fn World.check_bills(self, project: Name, period: Period) {
+  expected = @model_invoices[project]
+  for index, invoice in expected.issued {
+    expect queries.about_project(@state, project, :reprint(index + 1)) == invoice.reply
+  }
+
+  total = @model.lines().map((key, (_, amount)) => if key.0 == project { amount } else { 0 }).sum()
+  expect queries.about_project(@state, project, :bills) == expected.bills(total)
+
+  waiting = @model_waiting(project, period).map(monday => {
+    "* waiting {monday} {if @model_closed.has((project, monday)) { "adjusting" } else { "open" }}\n"
+  })
+
+  expect queries.about_project(@state, project, :unbilled(period))
+    == waiting.join("") + expected.unbilled(@posted_lines(project), period)
+}
+
+test "invoices are the model's, however they're mixed with corrections and voids" (seed: u64) {
+  set_time_limit(120s)
+  var world = World(seed)
+  for _ in 0..60 {
+    project = world.one_of(projects)
+    match world.rng.below(6) {
+      0 | 1 => world.issue_invoice(project, world.period())
+      2 => world.void_invoice(project)
+      else => world.step()
+    }
+
+    world.check_bills(project, world.period())
   }
 }

@@ -836,6 +836,61 @@ test "free lines and lines that cancel out are billed, but a posting with no lin
   })
 }
 
+// Web's first invoice has an hour of Lan's, and a second hour is still unbilled.
+fn with_one_invoice(scenario: fn()) {
+  with_projects(() => {
+    expect close_week("hoa", [lan(4, 8, 9)]) == "OK closed 6000 USD"
+    close_rest_of_january("web")
+    expect last_line(send("admin", "BILL web 2027-01")) == "OK invoice 1 6000 USD"
+    send_all("hoa", ["ADJUST", "SUBMIT\n{lan(5, 8, 9)}\n.", "POST forgotten"])
+    scenario()
+  })
+}
+
+test "whatever fails, an invoice is issued or voided whole, and no number is lost" {
+  with_one_invoice(() => {
+    (request, done) = each(
+      ("BILL web 2027-01", "OK billed=12000 unbilled=0 USD"),
+      ("VOID web 1 slip", "OK billed=0 unbilled=12000 USD"),
+    )
+    first = send("admin", "REPRINT web 1")
+    reply = simulate(() => send("admin", request))
+
+    // A save that wasn't confirmed may still be under way.
+    is_confirmed = last_line(reply).starts_with("OK")
+    if not is_confirmed { wait(10s, jumps: 10) }
+    sign_in("later", "admin")
+    totals = last_line(send("later", "BILLS web"))
+    expect totals == done or (not is_confirmed and totals == "OK billed=6000 unbilled=6000 USD")
+
+    is_void = totals.starts_with("OK billed=0")
+    _ = send("later", "BILL web 2027-01")
+    expect send("later", "REPRINT web 1") == first + if is_void { " void" } else { "" }
+    expect last_line(send("later", "REPRINT web 2"))
+      == "OK invoice 2 {if is_void { 12_000 } else { 6_000 }} USD"
+    expect send("later", "REPRINT web 3").starts_with("ERR missing")
+  })
+}
+
+test "BILLs, VOIDs and a change of rate at the same time bill each line once" {
+  with_one_invoice(() => {
+    (bill, void) = ("BILL web 2027-01", "VOID web 1 slip")
+    requests = [bill, void, bill, "CONTRACT web 2027-01\nrate lan 5000\n.", void, bill]
+    for index in 0..requests.size { sign_in("admin{index}", "admin") }
+
+    replies = simulate(only: [], () => {
+      tasks.map_index(requests.size, index => send("admin{index}", requests[index]))
+    })
+
+    expect replies.count(reply => reply == "OK void 1") == 1
+
+    issued = (replies + [send("admin", bill)]).filter(reply => reply.contains("OK invoice"))
+    for number in 2..issued.size + 2 { expect issued.has(send("admin", "REPRINT web {number}")) }
+
+    expect last_line(send("admin", "BILLS web")) == "OK billed=10000 unbilled=0 USD"
+  })
+}
+
 test "weeks hold up a period only from the earliest that WEEKS lists, which may be a draft" {
   with_projects(() => {
     expect send("hoa", "UNBILLED web 2027-01") == "OK 0 USD"
@@ -979,6 +1034,10 @@ fn change_secrets_of_app(edit secrets: Rng) {
   holiday = "HOLIDAY sakura 2027-01-04 {one_of(edit secrets, ["yes", "no"])}"
   for request in [contract, holiday] { expect send("admin", request).starts_with("OK") }
 
+  for _ in 0..secrets.below(3) {
+    _ = send("admin", "BILL app 2027-01\nVOID app {secrets.below(4)} slip {secrets.below(1_000)}")
+  }
+
   _ = send("tuan", one_of(edit secrets, ["ADJUST", "DISCARD"]))
   _ = submit("tuan", ["{some_hours(edit secrets)} draft {secrets.below(1_000)}"])
 }
@@ -990,14 +1049,27 @@ fn seen_by_hoa(seed: u64, seed_of_secrets: u64) -> List<Text> {
     expect send("admin", "PROJECT app {one_of(edit rng, ["acme", "sakura"])} tuan") == "OK"
     expect send("admin", "RULES 2027-01-04\n{vietnam_text.replace("48:00", "2:00")}\n.") == "OK"
     expect send("admin", "CONTRACT web 2026-12\nrate lan 6000\nperiod-cap 6:00\n.") == "OK"
+    for project in ["web", "app"] { close_rest_of_january(project) }
+
     for _ in 0..4 {
       change_secrets_of_app(edit secrets)
       if rng.below(4) > 0 { bill_app(some_hours(edit rng), edit secrets) }
       change_secrets_of_app(edit secrets)
+      _ = send("admin", "BILL web 2027-01\nVOID web {rng.below(4)} slip")
 
       var requests =
         Verb.all.filter(verb => verb is not :quit).map(verb => sample_request(verb, "web"))
-      for verb in [Verb.weeks, :invoice, :unbilled, :project, :contract] {
+      for verb in [
+        Verb.weeks,
+        :invoice,
+        :unbilled,
+        :bill,
+        :reprint,
+        :void,
+        :bills,
+        :project,
+        :contract,
+      ] {
         requests.push(sample_request(verb, "app"))
       }
 
@@ -1013,9 +1085,7 @@ fn seen_by_hoa(seed: u64, seed_of_secrets: u64) -> List<Text> {
   seen
 }
 
-test "another project's rates, amounts, notes and drafts make no difference to any reply" (
-  seed: u64,
-) {
+test "another project's rates, amounts, notes, drafts and invoices change no reply" (seed: u64) {
   set_time_limit(120s)
   (one_way, another) = (seen_by_hoa(seed, seed +% 1), seen_by_hoa(seed, seed +% 2))
   for index, reply in one_way { expect reply == another[index] }

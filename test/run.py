@@ -169,6 +169,26 @@ def most_weeks_and_adjustments(admin):
         admin.expect("ADJUST", "OK adjusting" if week < 109 else "ERR full")
 
 
+def invoice_of_everything(admin, project, period):
+    """Bills all of a project's history at once, and again after voiding that."""
+    for row in admin.expect(f"UNBILLED {project} {period}", "OK"):
+        if row.startswith("* waiting"):
+            admin.expect(f"OPEN {project} {row.split()[2]}", "OK open")
+            admin.expect("CLOSE", "OK closed 0")
+
+    total = 0
+    for row in admin.expect(f"WEEKS {project}", "OK")[:-1]:
+        admin.expect(f"OPEN {project} {row.split()[2]}", "OK")
+        total += int(admin.expect("ADJUSTMENTS", "OK")[-1].split()[1])
+
+    rows = admin.expect(f"BILL {project} {period}", f"OK invoice 1 {total} USD")[:-1]
+    assert sum(int(row.split("=")[-1]) for row in rows if row.startswith("* charge")) == total
+    admin.expect(f"VOID {project} 1 ".ljust(512, "x"), "OK void 1")
+    admin.expect(f"BILLS {project}", f"OK billed=0 unbilled={total} USD")
+    assert admin.expect(f"BILL {project} {period}", f"OK invoice 2 {total} USD")[:-1] == rows
+    admin.expect(f"BILLS {project}", f"OK billed={total} unbilled=0 USD")
+
+
 def megabytes_on_disk():
     return sum(os.path.getsize(f"{folder}/{name}") for folder, _, names in os.walk("data") for name in names) >> 20
 
@@ -202,15 +222,18 @@ try:
     most_people_for_a_whole_period(admin)
     smallest_changes_in_a_large_firm(admin)
     most_weeks_and_adjustments(admin)
+    for project, period in [("big", "2027-02"), ("team0", "2027-03"), ("long", "2099-12")]:
+        invoice_of_everything(admin, project, period)
 
     admin.expect(f"OPEN big {monday(1)}", "OK closed")
-    saved = [admin.expect(request, "OK") for request in ["STATEMENT", "ADJUSTMENTS"]]
+    queries = ["STATEMENT", "ADJUSTMENTS", "BILLS big", "REPRINT big 1", "REPRINT long 2"]
+    saved = [admin.expect(request, "OK") for request in queries]
     server.kill()
     server.wait()
     server = start_server()
     admin = Connection()
     admin.expect(f"OPEN big {monday(1)}", "OK closed")
-    assert saved == [admin.ask(request) for request in ["STATEMENT", "ADJUSTMENTS"]]
+    assert saved == [admin.ask(request) for request in queries]
     small_requests_about_a_large_week()
 
     server.terminate()

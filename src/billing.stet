@@ -10,6 +10,9 @@ import ./state { State }
 
 // Issues an invoice of the unbilled lines of this period or earlier. Returns the reply.
 pub fn bill(edit state: State, user: Str, now: Moment, project: Name, period: Period) -> Text {
+  claim if succeeds { user == "admin" }
+  claim if (old state).is_consistent() { state.is_consistent() }
+
   access.check_admin(user, "issues invoices")
   currency = state.client_of(project).currency
   waiting = state.weeks_holding_up(project, period)
@@ -26,6 +29,9 @@ pub fn bill(edit state: State, user: Str, now: Moment, project: Name, period: Pe
 
 // Cancels an invoice, which makes its lines unbilled again. Returns the reply.
 pub fn void(edit state: State, project: Name, number: Int, cause: Cause) -> Text {
+  claim if succeeds { cause.user == "admin" }
+  claim if (old state).is_consistent() { state.is_consistent() }
+
   access.check_admin(cause.user, "voids invoices")
   _ = state.project(project)
   state.invoices.void((project, number), cause)

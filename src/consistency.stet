@@ -6,7 +6,12 @@ pub spec fn State.is_consistent(self) -> Bool {
   @has_entries_in_their_weeks() and @books_closed_entries() and @is_up_to_date()
 }
 
-pub proof fn a_new_server_is_consistent() { claim State {}.is_consistent() }
+pub spec fn State.has_valid_invoices(self) -> Bool { @invoices.are_numbered() }
+
+pub proof fn a_new_server_is_consistent() {
+  claim State {}.is_consistent()
+  claim State {}.has_valid_invoices()
+}
 
 pub spec fn State.has_entries_in_their_weeks(self) -> Bool {
   are_in_their_weeks(@drafts) and are_in_their_weeks(@closed_sheets)

@@ -50,13 +50,43 @@ pub fn Invoices.unbilled(self, books: Books, project: Name) -> Portions {
 
 // Returns its number.
 pub fn Invoices.issue(edit self, project: Name, take invoice: Invoice) -> Int {
+  claim @follows(old self)
+  claim if (old self).are_numbered() { @are_numbered() }
+
   number = @issued.count_under(project) + 1
   @issued.insert((project, number), invoice)
   number
 }
 
 pub fn Invoices.void(edit self, key: InvoiceKey, cause: Cause) {
+  claim @follows(old self)
+  claim if (old self).are_numbered() { @are_numbered() }
+
+  // Any invoice can be voided once, and no other is voided with it.
+  claim succeeds == ((old @issued).row(key) is not none and (old @voided).row(key) is none)
+  claim if succeeds { @voided.row(key) is not none }
+  claim @voided.differs_only_at(old @voided, key) and identical(@issued, old @issued)
+
   _ = @invoice(key)
   if @voided.has(key) { fail Refusal(:closed, "invoice {key.1} is already void") }
   @voided.insert(key, cause)
+}
+
+// **Invoices never change.** Every earlier one is still there, and is still void if it was.
+pub spec fn Invoices.follows(self, earlier: Invoices) -> Bool {
+  every key: InvoiceKey {
+    (earlier.issued.row(key) is none or identical(@issued.row(key), earlier.issued.row(key)))
+      and (earlier.voided.row(key) is none or identical(@voided.row(key), earlier.voided.row(key)))
+  }
+}
+
+// **Numbers.** A project's run from 1 with no holes, and none is void before it's issued.
+pub spec fn Invoices.are_numbered(self) -> Bool {
+  every project: Name, number: Int {
+    if 1 <= number <= @issued.count_in(:under(project)) {
+      @issued.row((project, number)) is not none
+    } else {
+      @issued.row((project, number)) is none and @voided.row((project, number)) is none
+    }
+  }
 }

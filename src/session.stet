@@ -8,6 +8,7 @@ import ./bodies { Body }
 import ./books { Cause, WeekKey }
 import ./closing
 import ./drafts
+import ./invoices { Invoices }
 import ./pace
 import ./protocol { Command }
 import ./queries
@@ -32,6 +33,10 @@ pub fn Session.respond(edit self, line: [u8], body: Body) -> Reply {
   claim before drafts.adjust(state, key) { may_use(state, old @user, key.0) }
   claim before closing.close(state, key, _, _) { may_use(state, old @user, key.0) }
   claim before closing.post_adjustment(state, key, _) { may_use(state, old @user, key.0) }
+
+  // Only the admin issues or voids an invoice, by any route.
+  claim before Invoices.issue(_, _, _) { old @user == "admin" }
+  claim before Invoices.void(_, _, _) { old @user == "admin" }
 
   // If an OPEN is refused, the requests that were sent after it mustn't reach another week.
   if protocol.verb_of(line) is some(:open) { @open_week = none }

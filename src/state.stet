@@ -65,10 +65,16 @@ pub State is saved_state.Stored {
     )
     tx.guard_rule("a statement and its adjustments add up to the corrected total", add_up)
 
-    // Those two are also proved of every command. The tests that break a rule skip the proof.
+    are_kept = after.invoices.issued.all_old_rows(before.invoices.issued, _ => false)
+      and after.invoices.voided.all_old_rows(before.invoices.voided, _ => false)
+    tx.guard_rule("an invoice never changes, except for being marked void", are_kept)
+
+    // Those three are also proved of every command. The tests that break a rule skip the proof.
     if not tx.skips_proof {
       proved require after.books.follows(before.books)
       proved require if before.is_consistent() { after.is_consistent() }
+      proved require after.invoices.follows(before.invoices)
+      proved require if before.has_valid_invoices() { after.has_valid_invoices() }
     }
 
     each_week_matches = after.books.corrected.all_changes(

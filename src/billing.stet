@@ -4,6 +4,7 @@ import ./books { Cause }
 import ./calendar { Period }
 import ./invoices { Invoice }
 import ./names { Name }
+import ./portions { Portion }
 import ./queries
 import ./refusal { Refusal }
 import ./state { State }
@@ -12,6 +13,17 @@ import ./state { State }
 pub fn bill(edit state: State, user: Str, now: Moment, project: Name, period: Period) -> Text {
   claim if succeeds { user == "admin" }
   claim if (old state).is_consistent() { state.is_consistent() }
+  claim if (old state).has_valid_invoices() { state.has_valid_invoices() }
+
+  // The next invoice has all of those lines, and no others.
+  claim if succeeds {
+    number = (old state).invoices.issued.count_in(:under(project)) + 1
+    state.invoices.issued.row((project, number)) is some(invoice) and every portion: Portion {
+      invoice.portions.amounts.has(portion)
+        == (portion.period <= period
+          and (old state).invoices.is_unbilled(state.books, project, portion))
+    }
+  }
 
   access.check_admin(user, "issues invoices")
   currency = state.client_of(project).currency
@@ -20,10 +32,10 @@ pub fn bill(edit state: State, user: Str, now: Moment, project: Name, period: Pe
     fail Refusal(:unresolved, "UNBILLED lists {waiting.size} to close or post first")
   }
 
-  portions = state.invoices.unbilled(state.books, project).through(period)
-  if portions.amounts.is_empty() { fail Refusal(:empty, "there's nothing to bill") }
+  due = state.invoices.unbilled(state.books, project).through(period)
+  if due.amounts.is_empty() { fail Refusal(:empty, "there's nothing to bill") }
   cause = Cause { user, at: now, reason: "" }
-  number = state.invoices.issue(project, Invoice { period, currency, cause, portions })
+  number = state.invoices.issue(project, Invoice { period, currency, cause, portions: due })
   queries.reprint(state, project, number)
 }
 

@@ -6,7 +6,9 @@ pub spec fn State.is_consistent(self) -> Bool {
   @has_entries_in_their_weeks() and @books_closed_entries() and @is_up_to_date()
 }
 
-pub spec fn State.has_valid_invoices(self) -> Bool { @invoices.are_numbered() }
+pub spec fn State.has_valid_invoices(self) -> Bool {
+  @invoices.are_numbered() and @invoices.bill_once() and @invoices.match_books(@books)
+}
 
 pub proof fn a_new_server_is_consistent() {
   claim State {}.is_consistent()

@@ -4,7 +4,7 @@ import server/store
 import ./books { Books, Cause }
 import ./calendar { Period }
 import ./names { Currency, Name }
-import ./portions { Portions }
+import ./portions { Portion, Portions }
 import ./refusal { Refusal }
 
 // A project, and the number of one of its invoices.
@@ -40,8 +40,21 @@ pub fn Invoices.billed(self, project: Name) -> i128 {
 
 // This is worked out from the invoices each time, so it can't come to disagree with them.
 pub fn Invoices.unbilled(self, books: Books, project: Name) -> Portions {
+  claim every portion: Portion {
+    result.amounts.has(portion) == @is_unbilled(books, project, portion)
+  }
+
+  claim result.match_books(books, project)
+
   var left = portions.posted(books, project)
   for row in @issued.all().under(project) {
+    invariant every portion: Portion {
+      left.amounts.has(portion)
+        == (portion.is_posted(books, project) and every number: Int {
+          _rest.rows_left().has((project, number)) or not @bills((project, number), portion)
+        })
+    }
+
     if not @voided.has(row.key()) { left.remove_all(row.value().portions) }
   }
 
@@ -88,5 +101,30 @@ pub spec fn Invoices.are_numbered(self) -> Bool {
     } else {
       @issued.row((project, number)) is none and @voided.row((project, number)) is none
     }
+  }
+}
+
+// Whether the portion's lines are on this invoice, and it isn't void.
+pub spec fn Invoices.bills(self, key: InvoiceKey, portion: Portion) -> Bool {
+  @issued.row(key) is some(invoice)
+    and invoice.portions.amounts.has(portion)
+    and @voided.row(key) is none
+}
+
+pub spec fn Invoices.is_unbilled(self, books: Books, project: Name, portion: Portion) -> Bool {
+  portion.is_posted(books, project) and every number: Int { not @bills((project, number), portion) }
+}
+
+// **Invoicing once.** No client is asked to pay for a line twice.
+pub spec fn Invoices.bill_once(self) -> Bool {
+  every project: Name, one: Int, other: Int, portion: Portion {
+    if @bills((project, one), portion) and @bills((project, other), portion) { one == other }
+  }
+}
+
+// Nor for anything but the lines of that project's statements and adjustments.
+pub spec fn Invoices.match_books(self, books: Books) -> Bool {
+  every key: InvoiceKey {
+    if @issued.row(key) is some(invoice) { invoice.portions.match_books(books, key.0) }
   }
 }

@@ -83,6 +83,18 @@ pub fn Lines.in_period(take self, period: Period) -> Lines {
   self
 }
 
+pub spec fn Lines.has_period(self, period: Period) -> Bool {
+  any label, _ in @charges { label.period == period }
+}
+
+pub spec fn Lines.amount_in(self, period: Period) -> Int {
+  @charges.entry_list().sum(line => amount_if_in(line, period))
+}
+
+pub spec fn amount_if_in(line: MapEntry<Label, Charge>, period: Period) -> Int {
+  if line.key.period == period { line.value.amount } else { 0 }
+}
+
 pub spec fn total(lines: Lines) -> Int { lines.charges.values().sum(charge => charge.amount) }
 
 // The lines that turn what was billed into what should have been.

@@ -1,7 +1,7 @@
 // Divides the books into the portions that invoices are made of.
 import ./books { Books }
 import ./calendar { Period }
-import ./lines { Lines }
+import ./lines { amount_if_in, Lines }
 import ./names { Name }
 import ./week { Week }
 
@@ -17,18 +17,55 @@ pub fn Portions.total(self) -> i128 { @amounts.values().sum(amount => i128(amoun
 
 // Those of this period or an earlier one.
 pub fn Portions.through(take self, period: Period) -> Portions {
+  claim every portion: Portion {
+    result.amounts.get(portion)
+      == if portion.period <= period { (old @amounts).get(portion) } else { none }
+  }
+
   @amounts.retain((portion, _) => portion.period <= period)
   self
 }
 
 pub fn Portions.remove_all(edit self, others: Portions) {
+  claim every portion: Portion {
+    @amounts.get(portion)
+      == if others.amounts.has(portion) { none } else { (old @amounts).get(portion) }
+  }
+
   for portion, _ in others.amounts { _ = @amounts.swap_remove(portion) }
+}
+
+// Whether the books have any line in it.
+pub spec fn Portion.is_posted(self, books: Books, project: Name) -> Bool {
+  books.postings.row((project, @monday, @posting)) is some(row) and row.lines.has_period(@period)
+}
+
+// Each of them has lines in the books, and its amount is theirs.
+pub spec fn Portions.match_books(self, books: Books, project: Name) -> Bool {
+  every portion, amount in @amounts {
+    books.postings.row((project, portion.monday, portion.posting)) is some(row)
+      and row.lines.has_period(portion.period)
+      and amount == row.lines.amount_in(portion.period)
+  }
 }
 
 // All that has been posted to the project.
 pub fn posted(books: Books, project: Name) -> Portions {
+  claim every portion: Portion {
+    result.amounts.has(portion) == portion.is_posted(books, project)
+  }
+
+  claim result.match_books(books, project)
+
   var found = Portions {}
   for row in books.postings.all().under(project) {
+    invariant every portion: Portion {
+      is_done = not _rest.rows_left().has((project, portion.monday, portion.posting))
+      found.amounts.has(portion) == (is_done and portion.is_posted(books, project))
+    }
+
+    invariant found.match_books(books, project)
+
     (_, monday, number) = row.key()
     found.add(monday, number, row.value().lines)
   }
@@ -37,7 +74,35 @@ pub fn posted(books: Books, project: Name) -> Portions {
 }
 
 fn Portions.add(edit self, monday: Week, posting: Int, lines: Lines) {
+  claim every portion: Portion {
+    before = (old @amounts).get(portion)
+    if portion.monday == monday
+        and portion.posting == posting
+        and lines.has_period(portion.period) {
+      @amounts.get(portion) is some(amount)
+        and amount == (before else 0) + lines.amount_in(portion.period)
+    } else {
+      @amounts.get(portion) == before
+    }
+  }
+
   for label, charge in lines.charges {
+    invariant every portion: Portion {
+      before = (old @amounts).get(portion)
+      if portion.monday == monday and portion.posting == posting {
+        has_begun = any done, _ in lines.charges {
+          done.period == portion.period and not _rest.has(done)
+        }
+
+        to_come = _rest.entry_list().sum(line => amount_if_in(line, portion.period))
+        @amounts.has(portion) == (before is not none or has_begun)
+          and (@amounts.get(portion) else 0) + to_come
+            == (before else 0) + lines.amount_in(portion.period)
+      } else {
+        @amounts.get(portion) == before
+      }
+    }
+
     @amounts.get_or_insert(Portion { monday, posting, period: label.period }, 0) += charge.amount
   }
 }

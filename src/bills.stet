@@ -36,9 +36,17 @@ fn bills(state: State, project: Name) -> Text {
     items.push(item)
   }
 
-  billed = state.invoices.billed(project)
-  left = state.invoices.unbilled(state.books, project).total()
+  (billed, left) = billed_and_unbilled(state, project)
   listing(items, "billed={billed} unbilled={left} {state.client_of(project).currency}")
+}
+
+fn billed_and_unbilled(state: State, project: Name) -> (i128, i128) {
+  // **Invoices add up.** No money is lost or made up between the books and the invoices.
+  claim if state.has_valid_invoices() {
+    result.0 + result.1 == state.books.corrected_total(project)
+  }
+
+  (state.invoices.billed(project), state.invoices.unbilled(state.books, project).total())
 }
 
 fn posting_rows(taken: Portions) -> List<Text> {

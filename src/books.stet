@@ -3,6 +3,7 @@ import time
 import server/store
 import ./lines { difference, Label, Lines, total }
 import ./names { Currency, Name, Note }
+import ./proofs/sums { sum_after_put }
 import ./week { mondays, Week }
 
 // A project, and one of its weeks.
@@ -94,12 +95,30 @@ pub fn Books.post(
   lines = @still_to_post(key, corrected)
   @postings.insert((key.0, key.1, number), Posting { week: key, client, currency, cause, lines })
   @corrected.put(key, corrected)
+  prove every project: Name { @unposted_to(project) == (old self).unposted_to(project) } by {
+    sum_after_put(
+      (old @postings).contents(),
+      @postings.contents(),
+      (key.0, key.1, number),
+      row => if row.key.0 == project { total(row.value.lines) } else { 0 },
+    )
+    sum_after_put(
+      (old @corrected).contents(),
+      @corrected.contents(),
+      key,
+      row => if row.key.0 == project { total(row.value) } else { 0 },
+    )
+  }
+
   number
 }
 
 // **The books.** This is all that any change may do to them.
 pub spec fn Books.follows(self, earlier: Books) -> Bool {
-  @keeps_postings_of(earlier) and @adds_up_like(earlier) and @adds_up_by_line_like(earlier)
+  @keeps_postings_of(earlier)
+    and @adds_up_like(earlier)
+    and @adds_up_by_line_like(earlier)
+    and @adds_up_by_project_like(earlier)
 }
 
 // Every earlier posting is still there, unchanged.
@@ -145,4 +164,27 @@ pub spec fn Books.unposted_amount(self, key: WeekKey, label: Label) -> Int {
   } else {
     0
   })
+}
+
+// So has the sum of each project's.
+pub spec fn Books.adds_up_by_project_like(self, earlier: Books) -> Bool {
+  every project: Name { @unposted_to(project) == earlier.unposted_to(project) }
+}
+
+pub spec fn Books.unposted_to(self, project: Name) -> Int {
+  @corrected_total(project) - @posted_total(project)
+}
+
+pub spec fn Books.corrected_total(self, project: Name) -> Int {
+  @corrected.contents()
+    .entry_list()
+    .sum(row => if row.key.0 == project { total(row.value) } else { 0 })
+}
+
+pub spec fn Books.posted_total(self, project: Name) -> Int {
+  posted_to(project, @postings.contents())
+}
+
+pub spec fn posted_to(project: Name, rows: SpecMap<(Name, Week, Int), Posting>) -> Int {
+  rows.entry_list().sum(row => if row.key.0 == project { total(row.value.lines) } else { 0 })
 }

@@ -7,7 +7,10 @@ pub spec fn State.is_consistent(self) -> Bool {
 }
 
 pub spec fn State.has_valid_invoices(self) -> Bool {
-  @invoices.are_numbered() and @invoices.bill_once() and @invoices.match_books(@books)
+  @invoices.are_numbered()
+    and @invoices.bill_once()
+    and @invoices.match_books(@books)
+    and every project: Name { @books.unposted_to(project) == 0 }
 }
 
 pub proof fn a_new_server_is_consistent() {

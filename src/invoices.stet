@@ -30,9 +30,19 @@ pub fn Invoices.invoice(self, key: InvoiceKey) -> Invoice {
 
 // What the project's invoices come to, apart from the void ones.
 pub fn Invoices.billed(self, project: Name) -> i128 {
+  claim result == @billed_total(project)
+
   var total: i128 = 0
+  spec var unread = @issued.contents()
   for row in @issued.all().under(project) {
+    invariant every number: Int {
+      identical(unread.get((project, number)), _rest.rows_left().get((project, number)))
+    }
+
+    invariant total + @billed_by(project, unread) == @billed_total(project)
+
     if not @voided.has(row.key()) { total += row.value().portions.total() }
+    spec unread = unread.without(row.key())
   }
 
   total
@@ -45,9 +55,23 @@ pub fn Invoices.unbilled(self, books: Books, project: Name) -> Portions {
   }
 
   claim result.match_books(books, project)
+  claim if @bill_once() and @match_books(books) {
+    @billed_total(project) + result.sum() == books.posted_total(project)
+  }
 
   var left = portions.posted(books, project)
+  spec var unread = @issued.contents()
   for row in @issued.all().under(project) {
+    invariant every number: Int {
+      identical(unread.get((project, number)), _rest.rows_left().get((project, number)))
+    }
+
+    invariant left.match_books(books, project)
+    invariant if @bill_once() and @match_books(books) {
+      @billed_total(project) - @billed_by(project, unread) + left.sum()
+        == books.posted_total(project)
+    }
+
     invariant every portion: Portion {
       left.amounts.has(portion)
         == (portion.is_posted(books, project) and every number: Int {
@@ -55,7 +79,30 @@ pub fn Invoices.unbilled(self, books: Books, project: Name) -> Portions {
         })
     }
 
-    if not @voided.has(row.key()) { left.remove_all(row.value().portions) }
+    if not @voided.has(row.key()) {
+      taken = row.value().portions
+      prove every portion: Portion {
+        taken.amounts.has(portion) == @bills((project, row.key().1), portion)
+      }
+
+      prove if @bill_once() and @match_books(books) {
+        every portion, amount in taken.amounts { left.amounts.get(portion) == some(amount) }
+      } by {
+        prove taken.match_books(books, project)
+        prove every portion: Portion, number: Int {
+          if taken.amounts.has(portion) and @bills((project, number), portion) {
+            number == row.key().1
+          }
+        }
+
+        prove every portion, _ in taken.amounts { portion.is_posted(books, project) }
+        prove every portion, _ in taken.amounts { left.amounts.has(portion) }
+      }
+
+      left.remove_all(taken)
+    }
+
+    spec unread = unread.without(row.key())
   }
 
   left
@@ -127,4 +174,14 @@ pub spec fn Invoices.match_books(self, books: Books) -> Bool {
   every key: InvoiceKey {
     if @issued.row(key) is some(invoice) { invoice.portions.match_books(books, key.0) }
   }
+}
+
+pub spec fn Invoices.billed_total(self, project: Name) -> Int {
+  @billed_by(project, @issued.contents())
+}
+
+spec fn Invoices.billed_by(self, project: Name, rows: SpecMap<InvoiceKey, Invoice>) -> Int {
+  rows.entry_list().sum(row => {
+    if row.key.0 == project and @voided.row(row.key) is none { row.value.portions.sum() } else { 0 }
+  })
 }

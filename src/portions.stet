@@ -1,7 +1,7 @@
 // Divides the books into the portions that invoices are made of.
-import ./books { Books }
+import ./books { Books, posted_to }
 import ./calendar { Period }
-import ./lines { amount_if_in, Lines }
+import ./lines { amount_if_in, Lines, total }
 import ./names { Name }
 import ./week { Week }
 
@@ -13,7 +13,13 @@ pub data Portion { monday: Week, posting: Int, period: Period }
 pub data Portions { amounts: Map<Portion, Int> = Map() }
 
 // A century at the highest rates wouldn't fit in an Int.
-pub fn Portions.total(self) -> i128 { @amounts.values().sum(amount => i128(amount)) }
+pub fn Portions.total(self) -> i128 {
+  claim result == @sum()
+
+  @amounts.values().sum(amount => i128(amount))
+}
+
+pub spec fn Portions.sum(self) -> Int { @amounts.values().sum() }
 
 // Those of this period or an earlier one.
 pub fn Portions.through(take self, period: Period) -> Portions {
@@ -32,7 +38,24 @@ pub fn Portions.remove_all(edit self, others: Portions) {
       == if others.amounts.has(portion) { none } else { (old @amounts).get(portion) }
   }
 
-  for portion, _ in others.amounts { _ = @amounts.swap_remove(portion) }
+  spec has_them = every portion, amount in others.amounts {
+    (old @amounts).get(portion) == some(amount)
+  }
+
+  claim if has_them { @sum() == (old self).sum() - others.sum() }
+
+  for portion, _ in others.amounts {
+    invariant every each: Portion {
+      is_done = others.amounts.has(each) and not _rest.has(each)
+      @amounts.get(each) == if is_done { none } else { (old @amounts).get(each) }
+    }
+
+    invariant if has_them {
+      @sum() - _rest.entry_list().sum(each => each.value) == (old self).sum() - others.sum()
+    }
+
+    _ = @amounts.swap_remove(portion)
+  }
 }
 
 // Whether the books have any line in it.
@@ -56,8 +79,10 @@ pub fn posted(books: Books, project: Name) -> Portions {
   }
 
   claim result.match_books(books, project)
+  claim result.sum() == books.posted_total(project)
 
   var found = Portions {}
+  spec var unread = books.postings.contents()
   for row in books.postings.all().under(project) {
     invariant every portion: Portion {
       is_done = not _rest.rows_left().has((project, portion.monday, portion.posting))
@@ -65,9 +90,15 @@ pub fn posted(books: Books, project: Name) -> Portions {
     }
 
     invariant found.match_books(books, project)
+    invariant every key: (Name, Week, Int) {
+      if key.0 == project { identical(unread.get(key), _rest.rows_left().get(key)) }
+    }
+
+    invariant found.sum() + posted_to(project, unread) == books.posted_total(project)
 
     (_, monday, number) = row.key()
     found.add(monday, number, row.value().lines)
+    spec unread = unread.without(row.key())
   }
 
   found
@@ -86,7 +117,11 @@ fn Portions.add(edit self, monday: Week, posting: Int, lines: Lines) {
     }
   }
 
+  claim @sum() == (old self).sum() + total(lines)
+
   for label, charge in lines.charges {
+    invariant @sum() + _rest.entry_list().sum(line => line.value.amount)
+      == (old self).sum() + total(lines)
     invariant every portion: Portion {
       before = (old @amounts).get(portion)
       if portion.monday == monday and portion.posting == posting {

@@ -24,6 +24,7 @@ pub fn Session.respond(edit self, line: [u8], body: Body) -> Reply {
   // **Access.** A query is only answered from a state in which this user may use the project.
   claim before queries.about_week(state, key, _) { may_use(state, old @user, key.0) }
   claim before queries.about_project(state, project, _) { may_use(state, old @user, project) }
+  claim before queries.reprint(state, project, _) { may_use(state, old @user, project) }
   claim before terms.set(_, user, _, _) { user == old @user }
   claim @user == old @user
 

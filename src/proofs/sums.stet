@@ -35,7 +35,5 @@ proof fn same_rows_same_sum<K: Key, V: Copy + Owned>(
 
   if one.entry_list().first() is some(row) {
     same_rows_same_sum(one.without(row.key), other.without(row.key), amount)
-  } else if other.entry_list().first() is some(row) {
-    prove one.has(row.key)
   }
 }

@@ -1,6 +1,6 @@
 # Client Timesheet Closing
 
-A TCP server where project leads submit and close weeks of work. It divides the same hours by the firm's overtime rules, each contract's caps and each client's billing calendar. Closing a week freezes its statement, and later corrections become separate difference lines.
+A TCP server where project leads submit and close weeks of work. It divides the same hours by the firm's overtime rules, each contract's caps and each client's billing calendar. Closing a week freezes its statement, and later corrections become separate difference lines. Each line goes on one numbered invoice, so a late correction is carried forward to the next.
 
 ## Running it
     stet build
@@ -9,6 +9,11 @@ A TCP server where project leads submit and close weeks of work. It divides the 
     tmp/main --listen 127.0.0.1:7000 --data data
 
 `TOKENS` gives each user a token. The user `admin` sets the terms, and the others are leads. The books are saved in the `--data` folder. The protocol is plain text, so reach it from other machines through a VPN or a TLS tunnel.
+
+### Memory
+The books are all kept in memory, as well as on the disk, and closed weeks and invoices are never removed. They take about 5 KB for each week of one person's ordinary work, so five years of 100 people is about 140 MB. Adjustments add to that, and invoices add very little. The largest draft takes about 5 MB.
+
+The limit is `STET_MEMORY`, as in `STET_MEMORY=2G`, or else the container's or the machine's memory. The log warns when half of it is used. At three quarters, everyone's changes that add data get `ERR not-saved`, including BILL and VOID. Nothing is lost, and small queries are still answered. DISCARD still works, and frees a draft's memory. The lasting cure is to start the server again with more, at least twice what the books take. With less than they take, it can't answer at all.
 
 ## A session
 Lines that begin with `>` are sent. First the admin sets the terms:
@@ -78,6 +83,25 @@ Then Hoa closes a week and corrects it. Lan's Monday morning is still January in
     * adjustment 1 2027-02-01 amount=-4500
     OK 16500 USD
 
+## Invoices
+INVOICE is a live sum, which corrections change. What goes to the client is BILL's reply, which never changes. After the session above, the admin can bill January:
+
+    > BILL web 2027-01
+    * statement 2027-02-01 amount=12000
+    * charge lan regular period=2027-01 minutes=240 rate=3000 percent=100 amount=12000
+    OK invoice 1 12000 USD
+    > BILLS web
+    * invoice 1 period=2027-01 amount=12000 by=admin at=2027-02-08T09:30
+    OK billed=12000 unbilled=16500 USD
+
+A line of a statement or an adjustment is *unbilled* unless it's on an invoice that isn't void. BILL takes all the unbilled lines of its period or earlier, including free ones. Periods may be billed in any order, and more than once, and a total may be zero or negative. Each project's invoices are numbered from 1.
+
+The reply has a row for each statement or adjustment that gave lines, by week and then number. Then the `charge` rows add up the lines that agree in period, person, kind, rate and percent, sorted in that order. They aren't rounded again, and one with no minutes and no amount is left out. It has no reasons, notes or other projects' names.
+
+BILL is `ERR unresolved` while a week that has a minute in the period, by the client's calendar, is open or being adjusted. That includes untouched weeks, from the earliest that WEEKS lists, so close those empty. Otherwise, it's `ERR empty` if there's no line to take.
+
+Books from before BILL existed open with every line unbilled, so a project's first invoice also takes whatever was sent by hand. Once an invoice is issued, those older builds won't open the books.
+
 ## The protocol
 A request is one line of UTF-8. RULES, CONTRACT and SUBMIT are followed by a body, which ends with a line that has just a dot. A reply is any number of lines that begin with `* `, and then `OK …` or `ERR code explanation`. src/refusal.stet explains the codes.
 
@@ -92,6 +116,8 @@ Times are whole minutes on the firm's clock (UTC+7), and a week is named by its 
 | `HOLIDAY [client] date yes\|no` | Adds or removes a holiday of the firm's, or of a client's. |
 | `PROJECT name client lead` | Creates a project, or gives it another lead. |
 | `CONTRACT project period` | Sets the contract from that period until the next one. It has a `rate person amount` for each person, and may have `day-cap H:MM`, `period-cap H:MM` and `holiday-extra percent`. |
+| `BILL project period` | Issues the project's next invoice, of its unbilled lines of that period or earlier. |
+| `VOID project number reason` | Cancels an invoice, which makes its lines unbilled again. Its number is never reused. |
 | **For a project's lead, or the admin** | |
 | `OPEN project monday` | Chooses the week for the commands below, and says if it's `open`, `closed` or `adjusting`. |
 | `SUBMIT` | Adds entries, all or none. Each line is `person start end [note]`. |
@@ -104,7 +130,10 @@ Times are whole minutes on the firm's clock (UTC+7), and a week is named by its 
 | `DISCARD` | Throws away what hasn't been closed or posted, and ends adjustment mode. |
 | `STATEMENT`, `ADJUSTMENT number` | Shows one with its lines. |
 | `ADJUSTMENTS` | Lists the statement and its adjustments, with the corrected total. |
-| `WEEKS project`, `INVOICE project period` | Lists a project's weeks, or its charges in one billing period. They need no OPEN. |
+| `WEEKS project`, `INVOICE project period` | Lists a project's weeks, or its charges in one billing period. These and the commands below need no OPEN. |
+| `UNBILLED project period` | Lists the weeks that hold BILL up, as `waiting`, and then the rows and the total that it would give if none did. |
+| `REPRINT project number` | Repeats BILL's reply, with ` void` at the end if the invoice is void. |
+| `BILLS project` | Lists the invoices, with who issued or voided each, and the project's billed and unbilled totals. |
 
 A refused request changes nothing. After `ERR unsure` or no reply, a change may have been saved or may be about to be, so wait a few seconds and look before you send it again. The server closes the connection after `ERR` with `login`, `unknown`, `too-long`, `not-saved` or `unsure`.
 
@@ -125,23 +154,29 @@ If a change to another week or to the terms alters what a closed week comes to, 
 - **A statement and its adjustments add up to the corrected total,** and to the minutes and the amount of each corrected line.
 - **The corrected total is up to date, apart from caps.** After every command, each minute of every closed week is on the line that steps 1, 2 and 4 above give it, under all the closed work and the terms now in force. That covers its kind, night, holiday, period, rate and percentage, and the line's rounding. The minute at which a client's day begins in its time zone is only tested. The proof takes the time zone database, which is built in, as fixed: if a new build moves a zone's clocks, a closed week follows only when it's next repriced.
 - **Caps, when a week is priced.** It's charged for no more minutes than the project's earlier weeks left of each period's cap, and of each person's on each client day. That all the weeks still fit together afterward is checked at every save. Which minutes of a week are the ones over a cap is only tested.
-- **Access.** Only the admin sets the terms. Only a project's lead or the admin gets a command on its weeks carried out, or a query or a report about it answered. Such a command changes no terms, and no other week's entries. Signing in, and OPEN's own check, are only tested.
+- **Every line is on just one invoice that isn't void, or is unbilled.** BILL takes all the project's unbilled lines of its period or earlier, and no others, at the amounts that were posted.
+- **Billed plus unbilled is the sum of the project's corrected totals.**
+- **No command changes or removes an invoice, or undoes a VOID,** and a project's invoice numbers run from 1 with no holes or repeats. That's about what is saved. The rows that are printed from it, and which weeks hold BILL up, are only tested.
+- **Access.** Only the admin sets the terms, or issues or voids an invoice. Only a project's lead or the admin gets a command on its weeks carried out, or a query or a report about it answered. Such a command changes no terms, and no other week's entries. Signing in, and OPEN's own check, are only tested.
 
 **Checked at every save,** which is refused if it fails:
 - In each billing period whose lines or contract changed, the weeks together are charged for exactly as many minutes as the caps allow, earliest week first. Nobody is over a day's cap, even on a client's day that falls in two weeks.
 - A week's lines have as many of each person's minutes as are booked to it.
 - No statement or adjustment has changed, and they add up to the corrected total.
+- No invoice has changed, except for being marked void.
 
 **Checked whenever a week is priced:** the client's days fill the week, with no hole or overlap.
 
 **Only tested**
-- Random histories of edits, gaps, closes, corrections and changes of terms are compared with a plain minute-by-minute model, down to each invoice's total. They're drawn around both clock changes, a skipped day, short months and a year's end, and one client has two projects.
-- Another project's rates, caps, amounts, notes and drafts change no reply to a lead. The test runs a history twice with different secrets, and compares the replies to every kind of request, including refusals. It doesn't compare how long they take, or the postings' times. NOTES.md says what a lead does learn.
-- Reading requests and writing replies, leads who act at once, crashes, the quotas and the pace of saving.
+- Random histories of edits, gaps, closes, corrections and changes of terms are compared with a plain minute-by-minute model, down to each INVOICE's total. They're drawn around both clock changes, a skipped day, short months and a year's end, and one client has two projects.
+- Such histories are also mixed with BILL and VOID, and the replies about invoices are compared with a model that marks each line by itself.
+- Another project's rates, caps, amounts, notes, drafts and invoices change no reply to a lead. The test runs a history twice with different secrets, and compares the replies to every kind of request, including refusals. It doesn't compare how long they take, or the postings' times. NOTES.md says what a lead does learn.
+- Reading requests and writing replies, users who act at once, crashes, the quotas and the pace of saving.
 
 ## The code
 - **main, talk, session and access** start the server, read requests and say who may make them. **pace** limits how fast a user writes to the disk. **protocol, bodies and words** parse them.
-- **terms, drafts, closing and queries** carry them out, on the tables in **state** and **books**.
+- **terms, drafts, closing, billing and queries** carry them out, on the tables in **state, books and invoices**.
+- **portions** divides the books into the parts that an invoice takes, and **bills** writes the replies about invoices.
 - **pricing** divides a week by **overtime, calendar and contract** into **lines**.
 - **sheet and issues** hold and check the entries, **timeline** holds a person's closed work, and **minutes and week** count time.
 - **cap_audit** checks the caps at a save. **consistency, basis, splitting and proofs/** are only for the proofs.

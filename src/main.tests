@@ -836,6 +836,34 @@ test "free lines and lines that cancel out are billed, but a posting with no lin
   })
 }
 
+test "a charge with no minutes is kept if rounding leaves it an amount, and rates sort as numbers" {
+  with_projects(() => {
+    send_all("admin", ["CONTRACT web 2027-01\nrate lan 1000\n."])
+    close_rest_of_january("web")
+    expect close_week("hoa", ["lan 2027-01-04T09:00 2027-01-04T09:02"]) == "OK closed 33 USD"
+    send_all("admin", ["BILL web 2027-01"])
+    send_all("hoa", [
+      "ADJUST",
+      "CUT 1 2027-01-04T09:01 2027-01-04T09:02",
+      "SUBMIT\nlan 2027-01-05T09:00 2027-01-05T09:01\n.",
+      "POST wrong day",
+    ])
+    expect send("admin", "BILL web 2027-01") == """
+      * adjustment 1 2027-01-04 amount=1
+      * charge lan regular period=2027-01 minutes=0 rate=1000 percent=100 amount=1
+      OK invoice 2 1 USD
+      """
+
+    send_all("admin", ["CONTRACT web 2027-01\nrate lan 900\n."])
+    expect send("admin", "BILL web 2027-01") == """
+      * adjustment 2 2027-01-04 amount=-4
+      * charge lan regular period=2027-01 minutes=2 rate=900 percent=100 amount=30
+      * charge lan regular period=2027-01 minutes=-2 rate=1000 percent=100 amount=-34
+      OK invoice 3 -4 USD
+      """
+  })
+}
+
 // Web's first invoice has an hour of Lan's, and a second hour is still unbilled.
 fn with_one_invoice(scenario: fn()) {
   with_projects(() => {

@@ -1,7 +1,7 @@
 # Notes
 
 ## Open questions about the spec
-None.
+- Should a copy of an invoice show a reference that was set, changed or removed after it was issued? The ticket for REFERENCE says that REPRINT has the row "when a project has a reference", but rule 10 says that an issued invoice never changes. We keep rule 10: REPRINT shows the reference that BILL showed, or none if it showed none. So copies of invoices from before REFERENCE have none. To give an invoice the present reference, VOID it and BILL again, which gives it a new number.
 
 ## Rules that must always hold
 1. No minute of one person's work is billed twice, whether to one client or to two.
@@ -11,10 +11,11 @@ None.
 5. Every minute of a closed week is on one of its lines, and no client is charged for more hours than its caps allow.
 6. What the server has confirmed survives a crash, and a request that it refuses changes nothing.
 7. Only a project's lead and the admin can see or change its weeks, and only the admin sets the terms.
-8. No reply to a lead depends on the rates, caps, amounts, notes, drafts or invoices of a project that they don't lead.
+8. No reply to a lead depends on the rates, caps, amounts, notes, drafts, invoices or reference of a project that they don't lead.
 9. Every line is on exactly one invoice that isn't void, or is unbilled. So billed plus unbilled is exactly the sum of the project's corrected totals.
-10. An issued invoice never changes, except for being marked void. A project's invoice numbers have no holes or repeats, even after a crash or simultaneous requests.
-11. Only the admin issues or voids invoices.
+10. An issued invoice never changes, except for being marked void. That includes its reference, or its lack of one. A project's invoice numbers have no holes or repeats, even after a crash or simultaneous requests.
+11. Only the admin issues or voids invoices, or sets or removes a reference.
+12. A reference changes no amount, and makes no adjustment.
 
 ## Other rules
 - A person's hours for all clients count together toward overtime, in the order they were worked. So the client who got the end of the day pays for it.
@@ -40,7 +41,9 @@ None.
 - A week may be closed when it's empty, or before it has begun. A POST always makes an adjustment, even one with no lines.
 - BILL waits only for the weeks of the period that it names. It takes an earlier period's posted lines even if that period has a week that's open or being adjusted. If WEEKS lists nothing, no week holds it up.
 - A statement or an adjustment with no lines is on no invoice. Lines that cancel out still make an invoice, which may have no `charge` row.
-- BILL and VOID from a lead are `ERR forbidden`, even if there's no such project or invoice. A project's new lead sees all of its invoices, with the reasons for voiding them.
+- A project keeps its reference through PROJECT and CONTRACT, even if it's given another client.
+- Spaces around a reference are dropped. Only `none` removes it, so `None` and `none yet` are references.
+- BILL, VOID and REFERENCE from a lead are `ERR forbidden`, even if there's no such project or invoice. A project's new lead sees all of its invoices, with the reasons for voiding them.
 - Drafts and adjustment mode are saved, and shared by the lead's and the admin's connections. A refused OPEN leaves the connection with no week open.
 - ISSUES gives each entry at most one overlap in its own sheet and one with another project, so resolving those may show more.
 - A person's breaks are dropped with their last entry. Work that's submitted during a break is billed.

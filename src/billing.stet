@@ -3,11 +3,23 @@ import ./access
 import ./books { Cause }
 import ./calendar { Period }
 import ./invoices { Invoice }
-import ./names { Name }
+import ./names { Name, Note }
 import ./portions { Portion }
 import ./queries
 import ./refusal { Refusal }
 import ./state { State }
+
+// Sets what the project's invoices quote from now on, or removes it. Returns the reply.
+pub fn set_reference(edit state: State, user: Str, project: Name, reference: Note?) -> Text {
+  access.check_admin(user, "sets references")
+  _ = state.project(project)
+  match reference {
+    some(text) => state.references.put(project, text)
+    none => state.references.remove(project)
+  }
+
+  "OK"
+}
 
 // Issues an invoice of the unbilled lines of this period or earlier. Returns the reply.
 pub fn bill(edit state: State, user: Str, now: Moment, project: Name, period: Period) -> Text {

@@ -10,7 +10,7 @@ fn unbilled(state: State, project: Name, period: Period) -> Text {
     .map(monday => "waiting {monday} {state.stage((project, monday)).name}")
   due = state.invoices.unbilled(state.books, project).through(period)
   listing(
-    waiting + posting_rows(due) + charge_rows(state.books, project, due),
+    waiting + invoice_rows(state.books, project, state.references.get(project), due),
     "{due.total()} {state.client_of(project).currency}",
   )
 }
@@ -47,6 +47,12 @@ fn billed_and_unbilled(state: State, project: Name) -> (i128, i128) {
   }
 
   (state.invoices.billed(project), state.invoices.unbilled(state.books, project).total())
+}
+
+fn invoice_rows(books: Books, project: Name, reference: Note?, taken: Portions) -> List<Text> {
+  var rows = List<Text>()
+  if reference is some(text) { rows.push("reference {text}") }
+  rows + posting_rows(taken) + charge_rows(books, project, taken)
 }
 
 fn posting_rows(taken: Portions) -> List<Text> {

@@ -963,6 +963,91 @@ test "charges are sorted by person and then by kind, as text, and free ones are 
   })
 }
 
+// ## References
+
+const unbilled_january: Str = """
+  * statement 2027-02-01 amount=12000
+  * charge lan regular period=2027-01 minutes=240 rate=3000 percent=100 amount=12000
+  OK 12000 USD
+  """
+
+const reference_row: Str = "* reference PO-4471 / Hợp đồng 12"
+
+fn a_refused_reference_isnt_set() {
+  for project in ["web", "nope"] {
+    expect send("hoa", "REFERENCE {project} PO-4471")
+      == "ERR forbidden only the admin sets references"
+  }
+
+  expect send("admin", "REFERENCE nope PO-4471") == "ERR missing there's no project nope"
+  expect send("admin", "REFERENCE web") == "ERR syntax expected REFERENCE project text|none"
+  expect send("admin", "REFERENCE web PO\t4471")
+    == "ERR syntax expected text without control characters"
+  expect send("admin", "UNBILLED web 2027-01") == unbilled_january
+}
+
+fn a_reference_is_set_and_removed() {
+  expect send("admin", "REFERENCE web PO-4417") == "OK"
+  expect send("admin", "UNBILLED web 2027-01") == "* reference PO-4417\n{unbilled_january}"
+  expect send("admin", "REFERENCE web none") == "OK"
+  expect send("admin", "UNBILLED web 2027-01") == unbilled_january
+  expect send("admin", "REFERENCE web none") == "OK"
+}
+
+fn a_reference_is_replaced_and_adjusts_nothing() {
+  adjustments = send("hoa", "ADJUSTMENTS")
+  expect send("admin", "REFERENCE web PO-4417") == "OK"
+  expect send("admin", "REFERENCE web PO-4471 / Hợp đồng 12") == "OK"
+  expect send("hoa", "ADJUSTMENTS") == adjustments
+  expect send("hoa", "UNBILLED web 2027-02") == """
+    * waiting 2027-02-08 open
+    * waiting 2027-02-15 open
+    * waiting 2027-02-22 open
+    * waiting 2027-03-01 open
+    {reference_row}
+    * statement 2027-02-01 amount=33000
+    * adjustment 1 2027-02-01 amount=-4500
+    * charge lan regular period=2027-01 minutes=240 rate=3000 percent=100 amount=12000
+    * charge lan overtime period=2027-02 minutes=60 rate=3000 percent=150 amount=4500
+    * charge lan regular period=2027-02 minutes=240 rate=3000 percent=100 amount=12000
+    OK 28500 USD
+    """
+}
+
+test "a project's reference is set, checked and quoted" {
+  with_readme_session(() => {
+    a_refused_reference_isnt_set()
+    a_reference_is_set_and_removed()
+    a_reference_is_replaced_and_adjusts_nothing()
+  })
+}
+
+test "a reference is the rest of the line, and only the admin's `none` removes it" {
+  with_projects(() => {
+    for text in ["None", "NONE", "none yet", "web  web", "."] {
+      expect send("admin", "reference  web  {text} \r") == "OK"
+      expect send("hoa", "REFERENCE web none").starts_with("ERR forbidden")
+      expect send("admin", "REFERENCE web  \r").starts_with("ERR syntax")
+      expect send("hoa", "UNBILLED web 2027-01") == "* reference {text}\nOK 0 USD"
+    }
+
+    expect send("admin", "REFERENCE nope none") == "ERR missing there's no project nope"
+    expect send("admin", "REFERENCE web  none \r") == "OK"
+    expect send("hoa", "UNBILLED web 2027-01") == "OK 0 USD"
+  })
+}
+
+test "a new contract or client leaves a project's reference as it is" {
+  with_projects(() => {
+    send_all("admin", [
+      "REFERENCE web PO-1",
+      "CONTRACT web 2026-12\nrate lan 1\n.",
+      "PROJECT web sakura hoa",
+    ])
+    expect send("hoa", "UNBILLED web 2027-01") == "* reference PO-1\nOK 0 JPY"
+  })
+}
+
 // ## Who may see and change what
 
 // A well-formed request about a project, with the week of 4 January. A new verb has to be added
@@ -984,6 +1069,7 @@ fn sample_request(verb: Verb, project: Str) -> Text {
     :adjustment => "ADJUSTMENT 1"
     :weeks => "WEEKS {project}"
     :invoice => "INVOICE {project} 2027-01"
+    :reference => "REFERENCE {project} PO-1"
     :unbilled => "UNBILLED {project} 2027-01"
     :bill => "BILL {project} 2027-01"
     :reprint => "REPRINT {project} 1"
@@ -995,9 +1081,17 @@ fn sample_request(verb: Verb, project: Str) -> Text {
 }
 
 fn all_about_web() -> List<Text> {
-  [Verb.open, :entries, :preview, :statement, :adjustments, :weeks, :invoice, :bills].map(verb => {
-    send("admin", sample_request(verb, "web"))
-  })
+  [
+    Verb.open,
+    :entries,
+    :preview,
+    :statement,
+    :adjustments,
+    :weeks,
+    :invoice,
+    :unbilled,
+    :bills,
+  ].map(verb => { send("admin", sample_request(verb, "web")) })
 }
 
 test "at every stage, a former lead is refused every request, and changes nothing" {
@@ -1014,6 +1108,7 @@ test "at every stage, a former lead is refused every request, and changes nothin
       expect send("hoa", sample_request(verb, "web")) == match verb {
         :client | :rules | :holiday | :project | :contract =>
           "ERR forbidden only the admin sets the terms"
+        :reference => "ERR forbidden only the admin sets references"
         :bill => "ERR forbidden only the admin issues invoices"
         :void => "ERR forbidden only the admin voids invoices"
         else => "ERR forbidden you don't lead web"

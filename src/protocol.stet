@@ -41,6 +41,7 @@ pub type Request =
   | open(WeekKey)
   | command(Command)
   | query(Query)
+  | reference(project: Name, reference: Note?)
   | bill(project: Name, period: Period)
   | void(project: Name, number: Int, reason: Note)
   | report(project: Name, report: Report)
@@ -70,6 +71,7 @@ pub table Verb | has_body: Bool | arguments: Str {
   adjustment   | false          | " number"
   weeks        | false          | " project"
   invoice      | false          | " project period"
+  reference    | false          | " project text|none"
   unbilled     | false          | " project period"
   bill         | false          | " project period"
   reprint      | false          | " project number"
@@ -135,6 +137,9 @@ pub fn parse(line: [u8], body: Body) -> Request {
     (:adjustment, [number]) => :query(:adjustment(words.number(number)))
     (:weeks, [project]) => :report(words.name(project), :weeks)
     (:invoice, [project, period]) => :report(words.name(project), :invoice(words.period(period)))
+    (:reference, [project, "none"]) => :reference(words.name(project), none)
+    (:reference, [project, _, ..]) =>
+      :reference(words.name(project), words.note(words.after(text, 2)))
     (:unbilled, [project, period]) => :report(words.name(project), :unbilled(words.period(period)))
     (:bill, [project, period]) => :bill(words.name(project), words.period(period))
     (:reprint, [project, number]) => :report(words.name(project), :reprint(words.number(number)))

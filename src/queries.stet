@@ -6,7 +6,7 @@ import ./calendar { Period }
 import ./closing
 import ./drafts
 import ./lines { Charge }
-import ./names { Name }
+import ./names { Name, Note }
 import ./portions { Portions }
 import ./protocol { Query, Report }
 import ./refusal { Refusal }

@@ -62,6 +62,10 @@ pub fn Session.respond(edit self, line: [u8], body: Body) -> Reply {
       key = @permitted_week(state)
       in_slices(() => queries.about_week(state, key, query))
     }
+    :reference(project, reference) => database.change(
+      rules.no_caller(),
+      (state, _) => billing.set_reference(edit state, @user, project, reference),
+    )
     :bill(project, period) => database.change(
       rules.no_caller(),
       (state, tx) => billing.bill(edit state, @user, tx.now, project, period),

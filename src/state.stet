@@ -11,7 +11,7 @@ import ./cap_audit { CapAudit }
 import ./contract { Contract }
 import ./invoices { Invoices }
 import ./lines { Label, Lines }
-import ./names { Currency, Name }
+import ./names { Currency, Name, Note }
 import ./overtime { Rules }
 import ./pricing { are_valid_workers, BillingDay, Terms, Worker }
 import ./refusal { Refusal }
@@ -43,6 +43,9 @@ pub type State {
 
   // What has been sent to the clients.
   pub invoices: Invoices = Invoices(),
+
+  // What each project's next invoices will quote, such as the client's purchase order number.
+  pub references: store.Table<Name, Note> = store.Table(),
 }
 
 pub State is store.Tables

@@ -47,7 +47,9 @@ pub fn bill(edit state: State, user: Str, now: Moment, project: Name, period: Pe
   due = state.invoices.unbilled(state.books, project).through(period)
   if due.amounts.is_empty() { fail Refusal(:empty, "there's nothing to bill") }
   cause = Cause { user, at: now, reason: "" }
-  number = state.invoices.issue(project, Invoice { period, currency, cause, portions: due })
+  reference = state.references.get(project)
+  number =
+    state.invoices.issue(project, Invoice { period, currency, cause, portions: due, reference })
   queries.reprint(state, project, number)
 }
 

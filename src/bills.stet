@@ -21,7 +21,7 @@ pub fn reprint(state: State, project: Name, number: Int) -> Text {
   issued = state.invoices.invoice((project, number))
   mark = if state.invoices.voided.has((project, number)) { " void" } else { "" }
   listing(
-    posting_rows(issued.portions) + charge_rows(state.books, project, issued.portions),
+    invoice_rows(state.books, project, issued.reference, issued.portions),
     "invoice {number} {issued.portions.total()} {issued.currency}{mark}",
   )
 }

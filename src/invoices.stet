@@ -3,7 +3,7 @@
 import server/store
 import ./books { Books, Cause }
 import ./calendar { Period }
-import ./names { Currency, Name }
+import ./names { Currency, Name, Note }
 import ./portions { Portion, Portions }
 import ./refusal { Refusal }
 
@@ -11,7 +11,13 @@ import ./refusal { Refusal }
 pub type InvoiceKey = (Name, Int)
 
 // It needs no copy of its lines, since a posting never changes.
-pub data Invoice { period: Period, currency: Currency, cause: Cause, portions: Portions }
+pub data Invoice {
+  period: Period,
+  currency: Currency,
+  cause: Cause,
+  portions: Portions,
+  reference: Note? = none,  // the project's, when this was issued
+}
 
 pub type Invoices {
   pub readonly issued: store.Table<InvoiceKey, Invoice> = store.Table(),

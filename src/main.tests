@@ -1014,11 +1014,65 @@ fn a_reference_is_replaced_and_adjusts_nothing() {
     """
 }
 
+fn the_invoice_quotes_the_reference() {
+  expect send("admin", "BILL web 2027-01") == "{reference_row}\n{first_invoice}"
+  expect send("hoa", "REPRINT web 1") == "{reference_row}\n{first_invoice}"
+}
+
+fn a_reference_alone_isnt_billed() {
+  expect send("admin", "BILL web 2027-01") == "ERR empty there's nothing to bill"
+  expect undated("admin", "BILLS web") == """
+    * invoice 1 period=2027-01 amount=12000 by=admin
+    OK billed=12000 unbilled=16500 USD
+    """
+  expect send("admin", "UNBILLED web 2027-01") == "{reference_row}\nOK 0 USD"
+}
+
+fn each_project_has_its_own_reference() {
+  expect send("admin", "PROJECT app acme hoa") == "OK"
+  expect send("admin", "UNBILLED app 2027-01") == "OK 0 USD"
+  expect send("admin", "REFERENCE app PO-9000") == "OK"
+  expect send("admin", "UNBILLED app 2027-01") == "* reference PO-9000\nOK 0 USD"
+  expect send("admin", "UNBILLED web 2027-01") == "{reference_row}\nOK 0 USD"
+}
+
+fn a_reference_outlives_its_lead_and_a_power_loss() {
+  expect send("admin", "PROJECT web acme tuan") == "OK"
+  power_loss()
+  start([])
+  sign_in("new lead", "tuan")
+  expect send("new lead", "UNBILLED web 2027-01") == "{reference_row}\nOK 0 USD"
+  expect send("new lead", "REPRINT web 1") == "{reference_row}\n{first_invoice}"
+
+  sign_in("old lead", "hoa")
+  for request in ["UNBILLED web 2027-01", "REPRINT web 1"] {
+    expect send("old lead", request) == "ERR forbidden you don't lead web"
+  }
+}
+
 test "a project's reference is set, checked and quoted" {
   with_readme_session(() => {
     a_refused_reference_isnt_set()
     a_reference_is_set_and_removed()
     a_reference_is_replaced_and_adjusts_nothing()
+    the_invoice_quotes_the_reference()
+    a_reference_alone_isnt_billed()
+    each_project_has_its_own_reference()
+    a_reference_outlives_its_lead_and_a_power_loss()
+  })
+}
+
+test "an invoice keeps the reference that it was issued with, or its lack of one" {
+  with_readme_session(() => {
+    (first, row) = each(("none", ""), ("PO-1", "* reference PO-1\n"))
+    (second, next_row) = each(("none", ""), ("PO-2", "* reference PO-2\n"))
+    send_all("admin", ["REFERENCE web {first}", "BILL web 2027-01", "REFERENCE web {second}"])
+    expect send("hoa", "REPRINT web 1") == "{row}{first_invoice}"
+
+    expect send("admin", "VOID web 1 wrong order number") == "OK void 1"
+    expect send("admin", "BILL web 2027-01")
+      == next_row + first_invoice.replace("invoice 1", "invoice 2")
+    expect send("hoa", "REPRINT web 1") == "{row}{first_invoice} void"
   })
 }
 

@@ -10,6 +10,7 @@ import ./minutes { Span }
 import ./model { LineKey, Model }
 import ./model_invoices { has_minute_in, ModelInvoices, PostedLine }
 import ./model_sheet { each_minute, ModelSheet, PersonMinute }
+import ./names { Note }
 import ./overtime { Rules }
 import ./protocol { Edit, Setting }
 import ./queries
@@ -424,6 +425,13 @@ fn World.void_invoice(edit self, project: Name) {
   @request(refusal, state => billing.void(edit state, project, number, cause))
 }
 
+fn World.set_reference(edit self, project: Name) {
+  text = @one_of(["none", "PO-1", "PO-2", "Hợp đồng 3"])
+  @model_invoices[project].set_reference(text)
+  reference = if text == "none" { none } else { Note.of(text) }
+  @request(none, state => billing.set_reference(edit state, "admin", project, reference))
+}
+
 fn World.check_bills(self, project: Name, period: Period) {
   expected = @model_invoices[project]
   for index, invoice in expected.issued {
@@ -452,6 +460,7 @@ test "invoices are the model's, however they're mixed with corrections and voids
       else => world.step()
     }
 
+    if world.rng.below(4) == 0 { world.set_reference(world.one_of(projects)) }
     world.check_bills(project, world.period())
   }
 }

@@ -1102,6 +1102,41 @@ test "a new contract or client leaves a project's reference as it is" {
   })
 }
 
+test "whatever fails, a reference that was confirmed is on the next invoice, and on no earlier one" {
+  with_one_invoice(() => {
+    (text, changed) =
+      each(("PO-2", "* reference PO-2"), ("none", "* adjustment 1 2027-01-04 amount=6000"))
+    first = send("admin", "REPRINT web 1")
+    expect send("admin", "REFERENCE web PO-1") == "OK"
+    is_confirmed = simulate(() => send("admin", "REFERENCE web {text}")) == "OK"
+
+    // A save that wasn't confirmed may still be under way.
+    if not is_confirmed { wait(10s, jumps: 10) }
+    sign_in("later", "admin")
+    (heading, _) = send("later", "BILL web 2027-01").cut('\n')
+    expect heading == changed or (not is_confirmed and heading == "* reference PO-1")
+    expect send("later", "REPRINT web 1") == first
+  })
+}
+
+test "an invoice that's issued while its reference changes is reprinted as it was sent" {
+  with_one_invoice(() => {
+    expect send("admin", "REFERENCE web PO-1") == "OK"
+    requests = ["REFERENCE web PO-2", "BILL web 2027-01", "REFERENCE web PO-3"]
+    for index in 0..requests.size { sign_in("admin{index}", "admin") }
+
+    replies = simulate(only: [], () => {
+      tasks.map_index(requests.size, index => send("admin{index}", requests[index]))
+    })
+
+    expect replies[0] == "OK" and replies[2] == "OK"
+    expect replies[1].starts_with("* reference PO-")
+    expect send("hoa", "REPRINT web 2") == replies[1]
+    expect send("hoa", "UNBILLED web 2027-01") is "* reference PO-2\nOK 0 USD"
+      | "* reference PO-3\nOK 0 USD"
+  })
+}
+
 // ## Who may see and change what
 
 // A well-formed request about a project, with the week of 4 January. A new verb has to be added
@@ -1209,7 +1244,8 @@ fn change_secrets_of_app(edit secrets: Rng) {
     .
     """
   holiday = "HOLIDAY sakura 2027-01-04 {one_of(edit secrets, ["yes", "no"])}"
-  for request in [contract, holiday] { expect send("admin", request).starts_with("OK") }
+  reference = "REFERENCE app {one_of(edit secrets, ["none", "PO-1", "PO-2"])}"
+  for request in [contract, holiday, reference] { expect send("admin", request).starts_with("OK") }
 
   for _ in 0..secrets.below(3) {
     _ = send("admin", "BILL app 2027-01\nVOID app {secrets.below(4)} slip {secrets.below(1_000)}")
@@ -1239,6 +1275,7 @@ fn seen_by_hoa(seed: u64, seed_of_secrets: u64) -> List<Text> {
       for verb in [
         Verb.weeks,
         :invoice,
+        :reference,
         :unbilled,
         :bill,
         :reprint,
@@ -1262,7 +1299,9 @@ fn seen_by_hoa(seed: u64, seed_of_secrets: u64) -> List<Text> {
   seen
 }
 
-test "another project's rates, amounts, notes, drafts and invoices change no reply" (seed: u64) {
+test "another project's rates, amounts, notes, drafts, invoices and reference change no reply" (
+  seed: u64,
+) {
   set_time_limit(120s)
   (one_way, another) = (seen_by_hoa(seed, seed +% 1), seen_by_hoa(seed, seed +% 2))
   for index, reply in one_way { expect reply == another[index] }

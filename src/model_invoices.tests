@@ -11,11 +11,19 @@ pub data PostedLine { monday: time.Date, number: Int, label: Label, charge: Char
 
 pub data ModelInvoice { period: time.YearMonth, amount: Int, reply: Text, is_void: Bool = false }
 
-pub data ModelInvoices { issued: List<ModelInvoice> = [], billed_on: Map<PostedLine, Int> = Map() }
+pub data ModelInvoices {
+  issued: List<ModelInvoice> = [],
+  billed_on: Map<PostedLine, Int> = Map(),
+  reference_row: Text = "",
+}
+
+pub fn ModelInvoices.set_reference(edit self, text: Str) {
+  @reference_row = if text == "none" { "" } else { "* reference {text}\n" }
+}
 
 pub fn ModelInvoices.unbilled(self, posted: [PostedLine], period: time.YearMonth) -> Text {
   due = @due(posted, period)
-  "{rows(due)}OK {amount_of(due)} USD"
+  "{@reference_row}{rows(due)}OK {amount_of(due)} USD"
 }
 
 fn ModelInvoices.due(self, posted: [PostedLine], period: time.YearMonth) -> List<PostedLine> {
@@ -29,7 +37,7 @@ pub fn ModelInvoices.bill(edit self, posted: [PostedLine], period: time.YearMont
   @issued.push(ModelInvoice {
     period,
     amount,
-    reply: "{rows(due)}OK invoice {number} {amount} USD",
+    reply: "{@reference_row}{rows(due)}OK invoice {number} {amount} USD",
   })
 
   for line in due { @billed_on[line] = number }

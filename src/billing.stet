@@ -11,6 +11,16 @@ import ./state { State }
 
 // Sets what the project's invoices quote from now on, or removes it. Returns the reply.
 pub fn set_reference(edit state: State, user: Str, project: Name, reference: Note?) -> Text {
+  claim succeeds == (user == "admin" and (old state).projects.row(project) is not none)
+  claim if succeeds { state.references.row(project) == reference }
+  claim state.references.differs_only_at((old state).references, project)
+  claim if (old state).is_consistent() { state.is_consistent() }
+
+  // It changes no amount, now or later, and makes no adjustment.
+  claim identical(state.books, (old state).books)
+    and identical(state.invoices, (old state).invoices)
+  claim identical(state.basis(), (old state).basis())
+
   access.check_admin(user, "sets references")
   _ = state.project(project)
   match reference {
@@ -37,6 +47,15 @@ pub fn bill(edit state: State, user: Str, now: Moment, project: Name, period: Pe
     }
   }
 
+  // It quotes this project's reference, which stays for the invoices after it.
+  claim if succeeds {
+    number = (old state).invoices.issued.count_in(:under(project)) + 1
+    state.invoices.issued.row((project, number)) is some(invoice)
+      and invoice.reference == (old state).references.row(project)
+  }
+
+  claim identical(state.references, (old state).references)
+
   access.check_admin(user, "issues invoices")
   currency = state.client_of(project).currency
   waiting = state.weeks_holding_up(project, period)
@@ -57,6 +76,7 @@ pub fn bill(edit state: State, user: Str, now: Moment, project: Name, period: Pe
 pub fn void(edit state: State, project: Name, number: Int, cause: Cause) -> Text {
   claim if succeeds { cause.user == "admin" }
   claim if (old state).is_consistent() { state.is_consistent() }
+  claim identical(state.references, (old state).references)
 
   access.check_admin(cause.user, "voids invoices")
   _ = state.project(project)

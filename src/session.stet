@@ -26,6 +26,7 @@ pub fn Session.respond(edit self, line: [u8], body: Body) -> Reply {
   claim before queries.about_project(state, project, _) { may_use(state, old @user, project) }
   claim before queries.reprint(state, project, _) { may_use(state, old @user, project) }
   claim before terms.set(_, user, _, _) { user == old @user }
+  claim before billing.set_reference(_, user, _, _) { user == old @user }
   claim @user == old @user
 
   // The same goes for each command, whether or not it comes through `carry_out`.
@@ -85,12 +86,13 @@ pub fn Session.respond(edit self, line: [u8], body: Body) -> Reply {
 }
 
 fn Session.carry_out(self, edit state: State, command: Command, now: Moment) -> Text {
-  // **Access.** A command needs the project's lead or the admin. It changes none of the terms, and
-  // no other week's entries.
+  // **Access.** A command needs the project's lead or the admin. It changes none of the terms, no
+  // reference, and no other week's entries.
   claim if succeeds {
     @open_week is some(key)
       and may_use(old state, @user, key.0)
       and state.edits_only(key, old state)
+      and identical(state.references, (old state).references)
   }
 
   key = @permitted_week(state)

@@ -22,6 +22,7 @@ const max_repriced_lines = 200_000
 pub fn set(edit state: State, user: Str, now: Moment, setting: Setting) -> Text {
   claim if succeeds { user == "admin" }
   claim if succeeds and (old state).is_consistent() { state.is_consistent() }
+  claim identical(state.references, (old state).references)
 
   // A closed week keeps its client, calendar and currency, so its adjustments can be added to it.
   claim if succeeds {

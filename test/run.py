@@ -170,7 +170,7 @@ def most_weeks_and_adjustments(admin):
 
 
 def invoice_of_everything(admin, project, period):
-    """Bills all of a project's history at once, and again after voiding that."""
+    """Bills all of a project's history at once, and again after voiding that, with the longest reference."""
     for row in admin.expect(f"UNBILLED {project} {period}", "OK"):
         if row.startswith("* waiting"):
             admin.expect(f"OPEN {project} {row.split()[2]}", "OK open")
@@ -185,7 +185,12 @@ def invoice_of_everything(admin, project, period):
     assert sum(int(row.split("=")[-1]) for row in rows if row.startswith("* charge")) == total
     admin.expect(f"VOID {project} 1 ".ljust(512, "x"), "OK void 1")
     admin.expect(f"BILLS {project}", f"OK billed=0 unbilled={total} USD")
-    assert admin.expect(f"BILL {project} {period}", f"OK invoice 2 {total} USD")[:-1] == rows
+    reference = "x" * (512 - len(f"REFERENCE {project} "))
+    admin.expect(f"REFERENCE {project} {reference}", "OK")
+    quoted = [f"* reference {reference}"] + rows
+    assert admin.expect(f"UNBILLED {project} {period}", f"OK {total} USD")[:-1] == quoted
+    assert admin.expect(f"BILL {project} {period}", f"OK invoice 2 {total} USD")[:-1] == quoted
+    assert admin.expect(f"REPRINT {project} 1", f"OK invoice 1 {total} USD void")[:-1] == rows
     admin.expect(f"BILLS {project}", f"OK billed={total} unbilled=0 USD")
 
 
@@ -226,7 +231,7 @@ try:
         invoice_of_everything(admin, project, period)
 
     admin.expect(f"OPEN big {monday(1)}", "OK closed")
-    queries = ["STATEMENT", "ADJUSTMENTS", "BILLS big", "REPRINT big 1", "REPRINT long 2"]
+    queries = ["STATEMENT", "ADJUSTMENTS", "BILLS big", "REPRINT big 1", "REPRINT long 2", "UNBILLED big 2027-02"]
     saved = [admin.expect(request, "OK") for request in queries]
     server.kill()
     server.wait()

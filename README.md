@@ -96,16 +96,23 @@ INVOICE is a live sum, which corrections change. What goes to the client is BILL
 
 A line of a statement or an adjustment is *unbilled* unless it's on an invoice that isn't void. BILL takes all the unbilled lines of its period or earlier, including free ones. Periods may be billed in any order, and more than once, and a total may be zero or negative. Each project's invoices are numbered from 1.
 
-The reply has a row for each statement or adjustment that gave lines, by week and then number. Then the `charge` rows add up the lines that agree in period, person, kind, rate and percent, sorted in that order. They aren't rounded again, and one with no minutes and no amount is left out. It has no reasons, notes or other projects' names.
+After any reference, the reply has a row for each statement or adjustment that gave lines, by week and then number. Then the `charge` rows add up the lines that agree in period, person, kind, rate and percent, sorted in that order. They aren't rounded again, and one with no minutes and no amount is left out. It has no reasons, notes or other projects' names.
 
 BILL is `ERR unresolved` while a week that has a minute in the period, by the client's calendar, is open or being adjusted. That includes untouched weeks, from the earliest that WEEKS lists, so close those empty. Otherwise, it's `ERR empty` if there's no line to take.
 
 Books from before BILL existed open with every line unbilled, so a project's first invoice also takes whatever was sent by hand. Once an invoice is issued, those older builds won't open the books.
 
+### References
+A project may have a reference, such as the client's purchase order number. After `REFERENCE web PO-4471`, BILL's reply begins with `* reference PO-4471`. UNBILLED has that row after any `waiting` rows, even if there's nothing to bill, so check it there first.
+
+An invoice keeps the reference that it was issued with, or its lack of one, so REPRINT is always a true copy. If one went out with the wrong reference or with none, set the right one, VOID the invoice and BILL again.
+
+New projects have no reference, and nor do the projects and invoices in older books. Builds from before REFERENCE won't open books that have one.
+
 ## The protocol
 A request is one line of UTF-8. RULES, CONTRACT and SUBMIT are followed by a body, which ends with a line that has just a dot. A reply is any number of lines that begin with `* `, and then `OK …` or `ERR code explanation`. src/refusal.stet explains the codes.
 
-Times are whole minutes on the firm's clock (UTC+7), and a week is named by its Monday. Rates are per hour. Rates and amounts are in the currency's smallest unit, such as cents. Names are up to 64 of `a-z 0-9 - _ .`. A note or a reason can't have tabs or other control characters.
+Times are whole minutes on the firm's clock (UTC+7), and a week is named by its Monday. Rates are per hour. Rates and amounts are in the currency's smallest unit, such as cents. Names are up to 64 of `a-z 0-9 - _ .`. A note, a reason or a reference can't have tabs or other control characters.
 
 | Command | What it does |
 |-|-|
@@ -116,6 +123,7 @@ Times are whole minutes on the firm's clock (UTC+7), and a week is named by its 
 | `HOLIDAY [client] date yes\|no` | Adds or removes a holiday of the firm's, or of a client's. |
 | `PROJECT name client lead` | Creates a project, or gives it another lead. |
 | `CONTRACT project period` | Sets the contract from that period until the next one. It has a `rate person amount` for each person, and may have `day-cap H:MM`, `period-cap H:MM` and `holiday-extra percent`. |
+| `REFERENCE project text\|none` | Sets the reference that the project's invoices quote from now on, or removes it. The text is the rest of the line. |
 | `BILL project period` | Issues the project's next invoice, of its unbilled lines of that period or earlier. |
 | `VOID project number reason` | Cancels an invoice, which makes its lines unbilled again. Its number is never reused. |
 | **For a project's lead, or the admin** | |
@@ -157,7 +165,8 @@ If a change to another week or to the terms alters what a closed week comes to, 
 - **Every line is on just one invoice that isn't void, or is unbilled.** BILL takes all the project's unbilled lines of its period or earlier, and no others, at the amounts that were posted.
 - **Billed plus unbilled is the sum of the project's corrected totals.**
 - **No command changes or removes an invoice, or undoes a VOID,** and a project's invoice numbers run from 1 with no holes or repeats. That's about what is saved. The rows that are printed from it, and which weeks hold BILL up, are only tested.
-- **Access.** Only the admin sets the terms, or issues or voids an invoice. Only a project's lead or the admin gets a command on its weeks carried out, or a query or a report about it answered. Such a command changes no terms, and no other week's entries. Signing in, and OPEN's own check, are only tested.
+- **REFERENCE changes no amount, and makes no adjustment.** It sets or removes just that project's reference, which no other command changes. BILL saves the project's reference in the invoice. The row that's printed from it is only tested.
+- **Access.** Only the admin sets the terms, sets or removes a reference, or issues or voids an invoice. Only a project's lead or the admin gets a command on its weeks carried out, or a query or a report about it answered. Such a command changes no terms, and no other week's entries. Signing in, and OPEN's own check, are only tested.
 
 **Checked at every save,** which is refused if it fails:
 - In each billing period whose lines or contract changed, the weeks together are charged for exactly as many minutes as the caps allow, earliest week first. Nobody is over a day's cap, even on a client's day that falls in two weeks.
@@ -169,8 +178,8 @@ If a change to another week or to the terms alters what a closed week comes to, 
 
 **Only tested**
 - Random histories of edits, gaps, closes, corrections and changes of terms are compared with a plain minute-by-minute model, down to each INVOICE's total. They're drawn around both clock changes, a skipped day, short months and a year's end, and one client has two projects.
-- Such histories are also mixed with BILL and VOID, and the replies about invoices are compared with a model that marks each line by itself.
-- Another project's rates, caps, amounts, notes, drafts and invoices change no reply to a lead. The test runs a history twice with different secrets, and compares the replies to every kind of request, including refusals. It doesn't compare how long they take, or the postings' times. NOTES.md says what a lead does learn.
+- Such histories are also mixed with BILL, VOID and REFERENCE, and the replies about invoices are compared with a model that marks each line by itself.
+- Another project's rates, caps, amounts, notes, drafts, invoices and reference change no reply to a lead. The test runs a history twice with different secrets, and compares the replies to every kind of request, including refusals. It doesn't compare how long they take, or the postings' times. NOTES.md says what a lead does learn.
 - Reading requests and writing replies, users who act at once, crashes, the quotas and the pace of saving.
 
 ## The code

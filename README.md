@@ -154,19 +154,26 @@ A refused request changes nothing. After `ERR unsure` or no reply, a change may 
 If a change to another week or to the terms alters what a closed week comes to, that week gets an adjustment in the same save. NOTES.md has the finer rules and the quotas.
 
 ## What's proved, checked and tested
-**Proved.** The rules about saved data hold of a new server, and every command keeps them. The proofs take the store's word for its tables, and speak of requests that succeed. That a valid request is accepted is only tested, and so is the conversion between the firm's dates and minutes, which the claims share with the code.
-- **No minute is billed twice.** Entries stay inside their week, and a closed week's lines count just the minutes of its closed entries, each on one line. No other week or project counts the same minute of that person's. That rests on a check of each booking, which refuses a clash.
-- **Splitting changes no charge.** Two drafts of a week that give each person the same minutes come to the same lines and amounts, and SPLIT leaves everyone's minutes as they were. That splitting doesn't get a draft refused, or change the knock-on adjustments to other weeks, is only tested.
+**Proved.** These rules hold on a new server, and every command keeps them.
+- **No minute is billed twice.** A closed week's lines count just the minutes of its closed entries, each on one line. No other week or project counts the same minute of that person's. The proof relies on a check for a clash, which runs at every CLOSE and POST.
+- **Splitting changes no charge.** Two drafts of a week that give each person the same minutes come to the same lines and amounts, and SPLIT leaves everyone's minutes as they were. It's only tested that splitting doesn't get a draft refused, or change the adjustments that other weeks get.
 - **No command changes or removes a statement or an adjustment.**
 - **No change of terms gives a closed week another client, calendar or currency.**
 - **A statement and its adjustments add up to the corrected total,** and to the minutes and the amount of each corrected line.
-- **The corrected total is up to date, apart from caps.** After every command, each minute of every closed week is on the line that steps 1, 2 and 4 above give it, under all the closed work and the terms now in force. That covers its kind, night, holiday, period, rate and percentage, and the line's rounding. The minute at which a client's day begins in its time zone is only tested. The proof takes the time zone database, which is built in, as fixed: if a new build moves a zone's clocks, a closed week follows only when it's next repriced.
-- **Caps, when a week is priced.** It's charged for no more minutes than the project's earlier weeks left of each period's cap, and of each person's on each client day. That all the weeks still fit together afterward is checked at every save. Which minutes of a week are the ones over a cap is only tested.
-- **Every line is on just one invoice that isn't void, or is unbilled.** BILL takes all the project's unbilled lines of its period or earlier, and no others, at the amounts that were posted.
+- **The corrected total is up to date, apart from caps.** After every command, each closed minute has the kind, night, holiday, period, rate and percentage that steps 1 and 2 above give it, under all the closed work and the terms now in force. Each line is rounded as in step 4. This doesn't say which minutes are free as `over-cap`.
+- **When a week is priced, it stays within its caps,** counting what the project's earlier weeks have used. Two things are checked at every save, and not proved: that the caps still hold after an earlier week or the contract changes, and that no more minutes are free than the caps call for. Which of a week's minutes are the free ones is only tested.
+- **No line is on two invoices,** apart from void ones. BILL takes all the project's unbilled lines of its period or earlier, and no others, at the amounts that were posted. Which weeks hold BILL up is only tested.
 - **Billed plus unbilled is the sum of the project's corrected totals.**
-- **No command changes or removes an invoice, or undoes a VOID,** and a project's invoice numbers run from 1 with no holes or repeats. That's about what is saved. The rows that are printed from it, and which weeks hold BILL up, are only tested.
-- **REFERENCE changes no amount, and makes no adjustment.** It sets or removes just that project's reference, which no other command changes. BILL saves the project's reference in the invoice. The row that's printed from it is only tested.
-- **Access.** Only the admin sets the terms, sets or removes a reference, or issues or voids an invoice. Only a project's lead or the admin gets a command on its weeks carried out, or a query or a report about it answered. Such a command changes no terms, and no other week's entries. Signing in, and OPEN's own check, are only tested.
+- **No command changes or removes an invoice, or undoes a VOID,** and a project's invoice numbers run from 1 with no holes or repeats.
+- **REFERENCE changes no amount, and makes no adjustment.** It sets or removes just that project's reference, which no other command changes. BILL saves the project's reference in the invoice.
+- **Only the admin** sets the terms, sets or removes a reference, or issues or voids an invoice.
+- **Only a project's lead or the admin** can edit, close or correct its weeks, or ask about its weeks and invoices. Working on a week changes no terms, and no other week's entries. CLOSE and POST can still add adjustments to other weeks, even another project's. What a reply gives away about other projects is only tested, and so are signing in and OPEN's own check.
+
+**Where all those proofs stop**
+- They're about what is saved. Reading a request and printing a reply are only tested, and that includes an invoice's rows and its reference.
+- They don't promise that a valid request is accepted, or that SUBMIT, DROP and CUT make just the edit that was asked for. Both are only tested.
+- Turning dates into minutes is only tested, including the minute at which a client's day begins in its time zone. That minute decides which day and period some work is billed in.
+- They assume that Stet's store works, and that the built-in time zone database doesn't change. If a new build moves a zone's clocks, a closed week follows only when it's next repriced.
 
 **Checked at every save,** which is refused if it fails:
 - In each billing period whose lines or contract changed, the weeks together are charged for exactly as many minutes as the caps allow, earliest week first. Nobody is over a day's cap, even on a client's day that falls in two weeks.

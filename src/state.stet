@@ -78,6 +78,7 @@ pub State is saved_state.Stored {
       proved require if before.is_consistent() { after.is_consistent() }
       proved require after.invoices.follows(before.invoices)
       proved require if before.has_valid_invoices() { after.has_valid_invoices() }
+      proved require after.passes_no_terms_on(before)
     }
 
     each_week_matches = after.books.corrected.all_changes(
@@ -155,6 +156,17 @@ pub spec fn State.has_terms_of(self, other: State) -> Bool {
     and identical(@client_holidays, other.client_holidays)
     and identical(@overtime_rules, other.overtime_rules)
     and identical(@contracts, other.contracts)
+}
+
+// **One client's terms.** A project that has just been given another client has no reference, and
+// no contract for any period. So those that it has later were set for the client that it has then.
+pub spec fn State.passes_no_terms_on(self, earlier: State) -> Bool {
+  every project: Name {
+    if @projects.row(project)?.client != earlier.projects.row(project)?.client {
+      @references.row(project) is none
+        and every period: Period { @contracts.row((project, period)) is none }
+    }
+  }
 }
 
 pub fn State.client(self, name: Name) -> Client {

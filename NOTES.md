@@ -1,7 +1,7 @@
 # Notes
 
 ## Open questions about the spec
-- Should a copy of an invoice show a reference that was set, changed or removed after it was issued? The ticket for REFERENCE says that REPRINT has the row "when a project has a reference", but rule 10 says that an issued invoice never changes. We keep rule 10: REPRINT shows the reference that BILL showed, or none if it showed none. So copies of invoices from before REFERENCE have none. To give an invoice the present reference, VOID it and BILL again, which gives it a new number.
+None.
 
 ## Rules that must always hold
 1. No minute of one person's work is billed twice, whether to one client or to two.
@@ -16,6 +16,7 @@
 10. An issued invoice never changes, except for being marked void. That includes its reference, or its lack of one. A project's invoice numbers have no holes or repeats, even after a crash or simultaneous requests.
 11. Only the admin issues or voids invoices, or sets or removes a reference.
 12. A reference changes no amount, and makes no adjustment.
+13. A contract or a reference is only ever used for the client that its project had when it was set. Older books keep any that were passed on before this was a rule.
 
 ## Other rules
 - A person's hours for all clients count together toward overtime, in the order they were worked. So the client who got the end of the day pays for it.
@@ -41,7 +42,7 @@
 - A week may be closed when it's empty, or before it has begun. A POST always makes an adjustment, even one with no lines.
 - BILL waits only for the weeks of the period that it names. It takes an earlier period's posted lines even if that period has a week that's open or being adjusted. If WEEKS lists nothing, no week holds it up.
 - A statement or an adjustment with no lines is on no invoice. Lines that cancel out still make an invoice, which may have no `charge` row.
-- A project keeps its reference through PROJECT and CONTRACT, even if it's given another client.
+- CONTRACT leaves a project's reference alone. CLIENT removes no contract or reference, even if it changes the currency, so that a mistyped one can be mended.
 - Spaces around a reference are dropped. Only `none` removes it, so `None` and `none yet` are references.
 - BILL, VOID and REFERENCE from a lead are `ERR forbidden`, even if there's no such project or invoice. A project's new lead sees all of its invoices, with the reasons for voiding them.
 - Drafts and adjustment mode are saved, and shared by the lead's and the admin's connections. A refused OPEN leaves the connection with no week open.

@@ -121,7 +121,7 @@ Times are whole minutes on the firm's clock (UTC+7), and a week is named by its 
 | `RULES monday` | Sets the overtime rules from that week until the next set. All nine lines above are required. The last four give the percentage by day and at night. |
 | `CLIENT name zone day-starts period-starts currency` | Sets a client's time zone, the time at which its days begin, and the day of the month on which its billing periods begin. |
 | `HOLIDAY [client] date yes\|no` | Adds or removes a holiday of the firm's, or of a client's. |
-| `PROJECT name client lead` | Creates a project, or gives it another lead. |
+| `PROJECT name client lead` | Creates a project, or gives it another lead or client. Another client removes its reference and all its contracts for good, and the reply is `OK cleared` if it had any. Its drafts stay. |
 | `CONTRACT project period` | Sets the contract from that period until the next one. It has a `rate person amount` for each person, and may have `day-cap H:MM`, `period-cap H:MM` and `holiday-extra percent`. |
 | `REFERENCE project text\|none` | Sets the reference that the project's invoices quote from now on, or removes it. The text is the rest of the line. |
 | `BILL project period` | Issues the project's next invoice, of its unbilled lines of that period or earlier. |
@@ -165,7 +165,8 @@ If a change to another week or to the terms alters what a closed week comes to, 
 - **No line is on two invoices,** apart from void ones. BILL takes all the project's unbilled lines of its period or earlier, and no others, at the amounts that were posted. Which weeks hold BILL up is only tested.
 - **Billed plus unbilled is the sum of the project's corrected totals.**
 - **No command changes or removes an invoice, or undoes a VOID,** and a project's invoice numbers run from 1 with no holes or repeats.
-- **REFERENCE changes no amount, and makes no adjustment.** It sets or removes just that project's reference, which no other command changes. BILL saves the project's reference in the invoice.
+- **REFERENCE changes no amount, and makes no adjustment.** It sets or removes just that project's reference, which nothing else changes but giving the project another client. BILL saves the project's reference in the invoice.
+- **No client gets another's terms.** A change that gives a project another client leaves it with no reference and no contract. No change of terms removes those of any other project, or changes a draft.
 - **Only the admin** sets the terms, sets or removes a reference, or issues or voids an invoice.
 - **Only a project's lead or the admin** can edit, close or correct its weeks, or ask about its weeks and invoices. Working on a week changes no terms, and no other week's entries. CLOSE and POST can still add adjustments to other weeks, even another project's. What a reply gives away about other projects is only tested, and so are signing in and OPEN's own check.
 

@@ -1091,14 +1091,12 @@ test "a reference is the rest of the line, and only the admin's `none` removes i
   })
 }
 
-test "a new contract or client leaves a project's reference as it is" {
+test "a new contract leaves a project's reference as it is, and a new client removes it" {
   with_projects(() => {
-    send_all("admin", [
-      "REFERENCE web PO-1",
-      "CONTRACT web 2026-12\nrate lan 1\n.",
-      "PROJECT web sakura hoa",
-    ])
-    expect send("hoa", "UNBILLED web 2027-01") == "* reference PO-1\nOK 0 JPY"
+    send_all("admin", ["REFERENCE web PO-1", "CONTRACT web 2026-12\nrate lan 1\n."])
+    expect send("hoa", "UNBILLED web 2027-01") == "* reference PO-1\nOK 0 USD"
+    send_all("admin", ["PROJECT web sakura hoa"])
+    expect send("hoa", "UNBILLED web 2027-01") == "OK 0 JPY"
   })
 }
 
@@ -1240,6 +1238,23 @@ test "mending a client's currency clears nothing" {
   })
 }
 
+test "whatever fails, a project's client and its terms change together" {
+  with_app_for_acme(() => {
+    is_confirmed = simulate(() => send("admin", "PROJECT app jp tuan")) == "OK cleared"
+
+    // A save that wasn't confirmed may still be under way.
+    if not is_confirmed { wait(10s, jumps: 10) }
+    sign_in("later", "tuan")
+    preview = last_line(send("later", "OPEN app 2027-01-25\nPREVIEW"))
+    unbilled = send("later", "UNBILLED app 2026-12")
+    if is_confirmed or unbilled.ends_with("JPY") {
+      expect preview.starts_with("ERR no-terms") and unbilled == "OK 0 JPY"
+    } else {
+      expect preview == "OK 12000 USD" and unbilled == "* reference ACME-PO-1\nOK 0 USD"
+    }
+  })
+}
+
 test "of a CLOSE and a change of client at the same time, one is refused" {
   with_app_for_acme(() => {
     (closed, moved) = simulate(only: [], () => {
@@ -1373,7 +1388,8 @@ fn change_secrets_of_app(edit secrets: Rng) {
 fn seen_by_hoa(seed: u64, seed_of_secrets: u64) -> List<Text> {
   var rng = random.new(seed), secrets = random.new(seed_of_secrets), seen = List<Text>()
   with_projects(() => {
-    expect send("admin", "PROJECT app {one_of(edit rng, ["acme", "sakura"])} tuan") == "OK"
+    (client, reply) = one_of(edit rng, [("acme", "OK cleared"), ("sakura", "OK")])
+    expect send("admin", "PROJECT app {client} tuan") == reply
     expect send("admin", "RULES 2027-01-04\n{vietnam_text.replace("48:00", "2:00")}\n.") == "OK"
     expect send("admin", "CONTRACT web 2026-12\nrate lan 6000\nperiod-cap 6:00\n.") == "OK"
     for project in ["web", "app"] { close_rest_of_january(project) }

@@ -22,7 +22,18 @@ const max_repriced_lines = 200_000
 pub fn set(edit state: State, user: Str, now: Moment, setting: Setting) -> Text {
   claim if succeeds { user == "admin" }
   claim if succeeds and (old state).is_consistent() { state.is_consistent() }
-  claim identical(state.references, (old state).references)
+  claim identical(state.drafts, (old state).drafts)
+
+  // Only a project that's given another client loses its reference or a contract.
+  claim every name: Name {
+    if state.projects.row(name)?.client == (old state).projects.row(name)?.client {
+      state.references.row(name) == (old state).references.row(name) and every period: Period {
+        if (old state).contracts.row((name, period)) is not none {
+          state.contracts.row((name, period)) is not none
+        }
+      }
+    }
+  }
 
   // A closed week keeps its client, calendar and currency, so its adjustments can be added to it.
   claim if succeeds {
@@ -36,7 +47,7 @@ pub fn set(edit state: State, user: Str, now: Moment, setting: Setting) -> Text 
   }
 
   access.check_admin(user, "sets the terms")
-  apply(edit state, setting)
+  has_cleared = apply(edit state, setting)
   prove every key: WeekKey {
     if (old state).is_current(key) and not may_affect(state, setting, key) { state.is_current(key) }
   } by {
@@ -45,7 +56,7 @@ pub fn set(edit state: State, user: Str, now: Moment, setting: Setting) -> Text 
     }
   }
 
-  (weeks, reason) = reach(state, setting) else return "OK"
+  (weeks, reason) = reach(state, setting) else return if has_cleared { "OK cleared" } else { "OK" }
   if can_be_divided(state, setting) { check_quota(state, weeks) }
   postings_before = state.books.postings.size()
 
@@ -79,7 +90,8 @@ spec fn may_affect(state: State, setting: Setting, key: WeekKey) -> Bool {
     }
 }
 
-fn apply(edit state: State, setting: Setting) {
+// Returns whether it removed terms that were agreed with another client.
+fn apply(edit state: State, setting: Setting) -> Bool {
   claim if succeeds {
     every key: WeekKey, terms: Terms {
       if state.books.corrected.row(key) is not none
@@ -108,14 +120,26 @@ fn apply(edit state: State, setting: Setting) {
     }
     :project(name, project) => {
       _ = state.client(project.client)
-      if state.projects.get(name)?.client != some(project.client) { check_unbilled(state, [name]) }
+      is_new_client = state.projects.get(name)?.client != some(project.client)
+      if is_new_client { check_unbilled(state, [name]) }
       state.projects.put(name, project)
+      if is_new_client { return clear_terms(edit state, name) }
     }
     :contract(project, from, contract) => {
       _ = state.project(project)
       state.contracts.put((project, from), contract)
     }
   }
+
+  false
+}
+
+// Removes the project's reference and contracts, and returns whether it had any.
+fn clear_terms(edit state: State, project: Name) -> Bool {
+  had_reference = state.references.has(project)
+  state.references.remove(project)
+  removed = state.contracts.remove_range(:under(project))
+  had_reference or not removed.is_empty()
 }
 
 // An adjustment has to be in the same currency and periods, and to the same client, as its

@@ -1,72 +1,10 @@
 #!/usr/bin/env python3
-"""Runs the built server on real sockets: a kill, many leads at once, and each quota at its limit.
-
-The test runner sets PROGRAM and PORT, and starts this in an empty folder.
-"""
-import datetime
+"""Runs the built server on real sockets: a kill, many leads at once, and each quota at its limit."""
 import os
-import socket
-import subprocess
 import time
 from concurrent.futures import ThreadPoolExecutor
 
-PORT = int(os.environ["PORT"])
-TOKEN = "a-token-for-this-test-only"
-RULES = """normal-day 8:00
-normal-week 48:00
-longest-break 1:30
-rest-days sun
-night 22:00 06:00
-regular 100 130
-overtime 150 200
-rest-day 200 270
-holiday 300 390""".splitlines()
-
-
-def start_server():
-    process = subprocess.Popen(
-        [os.environ["PROGRAM"], "--listen", f"127.0.0.1:{PORT}", "--data", "data"],
-        env={**os.environ, "TOKENS": f"admin:{TOKEN}"},
-        stdout=subprocess.PIPE,
-    )
-    assert process.stdout.readline().startswith(b"listening on")
-    return process
-
-
-class Connection:
-    def __init__(self):
-        self.stream = socket.create_connection(("127.0.0.1", PORT), timeout=60).makefile("rw")
-        self.expect(f"LOGIN {TOKEN}", "OK admin")
-
-    def ask(self, request, body=None):
-        """Returns the lines of the reply."""
-        began = time.monotonic()
-        self.stream.write("\n".join([request] + (body + ["."] if body else [])) + "\n")
-        self.stream.flush()
-        reply = [self.stream.readline().rstrip("\n")]
-        while reply[-1].startswith("* "):
-            reply.append(self.stream.readline().rstrip("\n"))
-        if time.monotonic() - began > 0.2:
-            print(f"{request}: {time.monotonic() - began:.1f} s, {len(reply)} lines")
-        return reply
-
-    def expect(self, request, beginning, body=None):
-        reply = self.ask(request, body)
-        assert reply[-1].startswith(beginning), f"{request} gave {reply[-1]!r}"
-        return reply
-
-    def add_project(self, name, contract):
-        self.expect(f"PROJECT {name} acme admin", "OK")
-        self.expect(f"CONTRACT {name} 2026-12", "OK", contract)
-
-
-def at(minutes, week=0):
-    moment = datetime.datetime(2027, 1, 4) + datetime.timedelta(weeks=week, minutes=minutes)
-    return moment.strftime("%Y-%m-%dT%H:%M")
-
-
-def monday(week):
-    return at(0, week)[:10]
+from harness import RULES, Connection, at, monday, new_server
 
 
 def many_leads_close_the_same_hour(admin):
@@ -217,11 +155,8 @@ def small_requests_about_a_large_week():
         assert grown < allowance + 25 * seconds, f"{requests} saved {grown} MB in {seconds:.1f} s"
 
 
-server = start_server()
-try:
+with new_server() as server:
     admin = Connection()
-    admin.expect(f"RULES {monday(0)}", "OK", RULES)
-    admin.expect("CLIENT acme America/New_York 00:00 1 USD", "OK")
     many_leads_close_the_same_hour(admin)
     most_entries_for_one_person(admin)
     most_people_for_a_whole_period(admin)
@@ -234,14 +169,11 @@ try:
     queries = ["STATEMENT", "ADJUSTMENTS", "BILLS big", "REPRINT big 1", "REPRINT long 2", "UNBILLED big 2027-02"]
     saved = [admin.expect(request, "OK") for request in queries]
     server.kill()
-    server.wait()
-    server = start_server()
+    server.start()
     admin = Connection()
     admin.expect(f"OPEN big {monday(1)}", "OK closed")
     assert saved == [admin.ask(request) for request in queries]
     small_requests_about_a_large_week()
 
-    server.terminate()
-    assert server.wait(30) == 0
-finally:
-    server.kill()
+    server.process.terminate()
+    assert server.process.wait(30) == 0

@@ -1,0 +1,92 @@
+"""Starts the built server and talks to it, for the scripts beside this file.
+
+The test runner sets PROGRAM and PORT, and starts each script in an empty folder.
+"""
+import contextlib
+import datetime
+import os
+import shutil
+import socket
+import subprocess
+import time
+
+PORT = int(os.environ["PORT"])
+TOKENS = {user: f"the-test-token-of-{user}" for user in ["admin", "hoa", "minh"]}
+RULES = """normal-day 8:00
+normal-week 48:00
+longest-break 1:30
+rest-days sun
+night 22:00 06:00
+regular 100 130
+overtime 150 200
+rest-day 200 270
+holiday 300 390""".splitlines()
+
+
+class Server:
+    def __init__(self, settings):
+        self.settings = {"TOKENS": ",".join(f"{user}:{token}" for user, token in TOKENS.items()), **settings}
+
+    def start(self):
+        self.process = subprocess.Popen(
+            [os.environ["PROGRAM"], "--listen", f"127.0.0.1:{PORT}", "--data", "data"],
+            env={**os.environ, **self.settings},
+            stdout=subprocess.PIPE,
+        )
+        assert self.process.stdout.readline().startswith(b"listening on")
+
+    def kill(self):
+        self.process.kill()
+        self.process.wait()
+
+
+@contextlib.contextmanager
+def new_server(**settings):
+    """Its books have just the overtime rules and the client acme."""
+    server = Server(settings)
+    try:
+        server.start()
+        admin = Connection()
+        admin.expect("RULES 2000-01-03", "OK", RULES)
+        admin.expect("CLIENT acme America/New_York 00:00 1 USD", "OK")
+        yield server
+    finally:
+        server.kill()
+        shutil.rmtree("data")
+
+
+class Connection:
+    def __init__(self, user="admin"):
+        self.socket = socket.create_connection(("127.0.0.1", PORT), timeout=60)
+        self.stream = self.socket.makefile("rw")
+        self.expect(f"LOGIN {TOKENS[user]}", f"OK {user}")
+
+    def ask(self, request, body=None):
+        """Returns the lines of the reply."""
+        began = time.monotonic()
+        self.stream.write("\n".join([request] + (body + ["."] if body else [])) + "\n")
+        self.stream.flush()
+        reply = [self.stream.readline().rstrip("\n")]
+        while reply[-1].startswith("* "):
+            reply.append(self.stream.readline().rstrip("\n"))
+        if time.monotonic() - began > 0.2:
+            print(f"{request}: {time.monotonic() - began:.1f} s, {len(reply)} lines")
+        return reply
+
+    def expect(self, request, beginning, body=None):
+        reply = self.ask(request, body)
+        assert reply[-1].startswith(beginning), f"{request} gave {reply[-1]!r}"
+        return reply
+
+    def add_project(self, name, contract, lead="admin"):
+        self.expect(f"PROJECT {name} acme {lead}", "OK")
+        self.expect(f"CONTRACT {name} 2026-12", "OK", contract)
+
+
+def at(minutes, week=0):
+    moment = datetime.datetime(2027, 1, 4) + datetime.timedelta(weeks=week, minutes=minutes)
+    return moment.strftime("%Y-%m-%dT%H:%M")
+
+
+def monday(week):
+    return at(0, week)[:10]

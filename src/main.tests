@@ -1266,6 +1266,43 @@ test "of a CLOSE and a change of client at the same time, one is refused" {
   })
 }
 
+// ## Requests that are sent together
+
+// Each save takes a second. Every request that saves adds a row to some table, so they can be
+// counted.
+test "each reply comes as its request is done, and a hang-up stops the rest" (seed: u64) {
+  var rng = random.new(seed)
+  requests = List.filled_by(12, i => one_of(edit rng, [
+    "HOLIDAY 2027-03-{10 + i} yes",
+    "CONTRACT web {2030 + i}-01\nrate lan 1\n.",
+    "WEEKS web\nDROP 99\n\nPROJECT p{i} acme hoa",
+    "OPEN web {week.days_after(date("2027-01-11"), 7 * i)}\nCLOSE",
+  ]))
+  with_projects(() => {
+    before = rows_added()
+    set_disk_fault(:slow(1s))
+    saves = 1 + rng.below(8)
+    heard = scenarios.write_bytes_until(
+      "admin",
+      "{requests.join("\n")}\n",
+      1s * saves + 500ms,
+      _ => false,
+    )
+    answered = heard.bytes().utf8_lossy().lines().count(line => line is "OK" | "OK closed 0 USD")
+    expect answered >= saves
+
+    // One request is under way. This network only refuses the reply after that one's.
+    scenarios.close("admin")
+    wait(20s, jumps: 20)
+    expect answered <= rows_added() - before <= answered + 2
+  })
+}
+
+fn rows_added() -> Int {
+  scenarios.stored_rows()
+    .count(row => row.table is "firm_holidays" | "contracts" | "projects" | "closed_sheets")
+}
+
 // ## Who may see and change what
 
 // A well-formed request about a project, with the week of 4 January. A new verb has to be added

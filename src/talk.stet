@@ -23,6 +23,12 @@ pub const options: listener.Options = listener.Options {
 }
 
 pub fn handle_connection(edit connection: listener.Connection, tokens: config.Tokens) {
+  // **No leftovers.** A request is only begun once every earlier reply has gone out.
+  claim before Session.respond(_) {
+    listener.Connection.flush never failed
+      and after listener.Connection.send(_) returned _ { listener.Connection.flush returned _ }
+  }
+
   connection.mark_idle()
   first_line = tasks.limit_waits(time_to_sign_in, () => connection.read_line(max_line_size))
   user = sign_in(connection.socket, first_line, tokens) catch refusal {

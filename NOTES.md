@@ -17,6 +17,7 @@ None.
 11. Only the admin issues or voids invoices, or sets or removes a reference.
 12. A reference changes no amount, and makes no adjustment.
 13. A contract or a reference is only ever used for the client that its project had when it was set. Older books keep any that were passed on before this was a rule.
+14. No reply waits for a later request, and once the server can tell that one wasn't delivered, it carries out no more of that connection's requests.
 
 ## Other rules
 - A person's hours for all clients count together toward overtime, in the order they were worked. So the client who got the end of the day pays for it.

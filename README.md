@@ -145,6 +145,16 @@ Times are whole minutes on the firm's clock (UTC+7), and a week is named by its 
 
 A refused request changes nothing. After `ERR unsure` or no reply, a change may have been saved or may be about to be, so wait a few seconds and look before you send it again. The server closes the connection after `ERR` with `login`, `unknown`, `too-long`, `not-saved` or `unsure`.
 
+### Sending requests together
+They're carried out in order, and each reply is sent as soon as its request is done. If you close just your sending side and read on, they're all done and answered.
+
+If you hang up, the server drops the rest once it can tell, which is when your machine refuses a reply. So these may still be carried out:
+- The request that was under way. If it was waiting for the limit on saving, that takes about a second for each 10 MB that your user has waiting.
+- Any that begin while that request's reply travels to your machine and the refusal comes back. On a local network that's seldom more than one.
+- All that had arrived, if no refusal comes back, as when the network is cut or a tunnel goes on taking the replies.
+
+So after hanging up, look until the week stops changing. It's safest to send CLOSE or POST only after reading the earlier replies.
+
 ## How a minute is charged
 1. **By the firm's calendar,** it's `holiday` or `rest-day` work on those days. Otherwise it's `regular` until the person has worked a normal day, or a normal week of regular minutes, on all projects together. After that it's `overtime`. Any of them may be at `night`.
 2. **By the client's calendar,** it's in one day and one billing period, which is named by the month in which it begins. On a `client-holiday`, the contract's extra is added to the percentage.

@@ -31,8 +31,8 @@ fn bytes_in(sheet: Sheet) -> Int {
 }
 
 // A user who is over the limit is delayed and not refused, so that a script of edits still works.
-pub fn wait_to_save(user: Str, bytes: Int) {
+pub fn wait_to_save(user: Str, bytes: Int, has_gone: fn() -> Bool) {
   while not rate.spend(saves, user, min(bytes, max_bytes_at_once)) {
-    if tasks.sleep(20ms) is not :woke { fail Refusal(:busy, "try again later") }
+    if tasks.sleep(20ms) is not :woke or has_gone() { fail Refusal(:busy, "try again later") }
   }
 }

@@ -20,7 +20,8 @@ pub data Session { user: Text, open_week: WeekKey? = none }
 
 pub data Reply { text: Text, is_last: Bool = false }
 
-pub fn Session.respond(edit self, line: [u8], body: Body) -> Reply {
+// A command that has to wait is given up if its caller `has_gone` meanwhile.
+pub fn Session.respond(edit self, line: [u8], body: Body, has_gone: fn() -> Bool) -> Reply {
   // **Access.** A query is only answered from a state in which this user may use the project.
   claim before queries.about_week(state, key, _) { may_use(state, old @user, key.0) }
   claim before queries.about_project(state, project, _) { may_use(state, old @user, project) }
@@ -55,7 +56,7 @@ pub fn Session.respond(edit self, line: [u8], body: Body) -> Reply {
       "OK {state.stage(key).name}"
     }
     :command(command) => {
-      pace.wait_to_save(@user, @bytes_resaved(command))
+      pace.wait_to_save(@user, @bytes_resaved(command), has_gone)
       database.change(rules.no_caller(), (state, tx) => @carry_out(edit state, command, tx.now))
     }
     :query(query) => {

@@ -35,14 +35,15 @@ pub fn handle_connection(edit connection: listener.Connection, tokens: config.To
     return connection.send("{refusal.reply()}\n")
   }
 
-  connection.send("OK {user}\n")
+  send_reply(edit connection, "OK {user}")
   var session = Session { user }
   loop {
     connection.mark_idle()  // A shutdown doesn't wait for a connection that is between requests.
     line = connection.read_line(max_line_size)
     if line.trim().is_empty() { continue }
     body = if protocol.has_body(line) { read_body(edit connection) } else { Body() }
-    reply = session.respond(line, body) catch e {
+    if has_gone(connection) { fail listener.EndReason.aborted }
+    reply = session.respond(line, body, () => has_gone(connection)) catch e {
       match e {
         // A client that sends no command may be speaking another protocol.
         Refusal(refusal) => Reply { text: refusal.reply(), is_last: refusal.code is :unknown }
@@ -50,10 +51,20 @@ pub fn handle_connection(edit connection: listener.Connection, tokens: config.To
       }
     }
 
-    connection.send("{reply.text}\n")
+    send_reply(edit connection, reply.text)
     if reply.is_last { return }
   }
 }
+
+// `send` alone would hold the reply back while more requests are waiting.
+fn send_reply(edit connection: listener.Connection, text: Str) {
+  connection.send("{text}\n")
+  connection.flush()
+}
+
+// A caller who has hung up looks like one who has only stopped sending, until a reply is sent and
+// their machine resets the connection.
+fn has_gone(connection: listener.Connection) -> Bool { Net.peek(connection.socket) is :broken }
 
 // A body ends with a line that has just a dot.
 fn read_body(edit connection: listener.Connection) -> Body {

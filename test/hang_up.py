@@ -3,7 +3,7 @@
 import socket
 import time
 
-from harness import Connection, at, monday, new_server
+from harness import Connection, at, long_entries, monday, new_server
 
 
 def open_web():
@@ -29,8 +29,7 @@ def a_caller_who_hangs_up_can_begin_again():
     assert gone.stream.readline() == "OK\n"
     assert time.monotonic() - began < 2, "the first reply waited for later requests"
     assert [gone.stream.readline() for _ in range(9)] == ["OK\n"] * 9
-    gone.stream.close()
-    gone.socket.close()
+    gone.close()
 
     time.sleep(5)
     hoa = open_web()
@@ -49,6 +48,26 @@ def a_caller_who_only_stops_sending_gets_everything_done():
     assert hoa.stream.read() == "OK\n" * 100 + "OK closed 118800000 USD\n"
 
 
-for case in [a_caller_who_hangs_up_can_begin_again, a_caller_who_only_stops_sending_gets_everything_done]:
+def a_command_that_is_waiting_to_save_is_given_up():
+    Connection().add_project("web", ["rate lan 3000"], "hoa")
+    gone = open_web()
+    gone.expect("SUBMIT", "OK", long_entries(10_000))
+    for number in range(2, 17):  # This uses up what she may save at once.
+        gone.expect(f"DROP {number}", "OK")
+
+    # Closing with a reply unread resets the connection.
+    gone.socket.sendall(b"WEEKS web\nDROP 1\n")
+    gone.socket.recv(1)
+    time.sleep(0.02)
+    gone.close()
+    time.sleep(2)
+    open_web().expect("DROP 1", "OK")
+
+
+for case in [
+    a_caller_who_hangs_up_can_begin_again,
+    a_caller_who_only_stops_sending_gets_everything_done,
+    a_command_that_is_waiting_to_save_is_given_up,
+]:
     with new_server():
         case()

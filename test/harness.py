@@ -78,6 +78,10 @@ class Connection:
         assert reply[-1].startswith(beginning), f"{request} gave {reply[-1]!r}"
         return reply
 
+    def close(self):
+        self.stream.close()
+        self.socket.close()
+
     def add_project(self, name, contract, lead="admin"):
         self.expect(f"PROJECT {name} acme {lead}", "OK")
         self.expect(f"CONTRACT {name} 2026-12", "OK", contract)
@@ -90,3 +94,8 @@ def at(minutes, week=0):
 
 def monday(week):
     return at(0, week)[:10]
+
+
+def long_entries(count, week=0):
+    """One minute each of Lan's, with a note of 460 letters. 10,000 of them take 4.8 MB."""
+    return [f"lan {at(i, week)} {at(i + 1, week)} {'x' * 460}" for i in range(count)]

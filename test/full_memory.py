@@ -2,7 +2,7 @@
 """Fills the server's memory with drafts, and frees it with DISCARD."""
 import itertools
 
-from harness import Connection, long_entries, monday, new_server
+from harness import RULES, Connection, at, long_entries, monday, new_server
 
 
 def open_week(user, project, week, stage="open"):
@@ -11,25 +11,28 @@ def open_week(user, project, week, stage="open"):
     return connection
 
 
-def submit_until_refused(weeks, count):
+def submit_until_refused(project, weeks, count):
     """Returns the last reply, which is empty if the request itself didn't fit in memory."""
     for week in weeks:
         try:
-            reply = open_week("hoa", "web", week).ask("SUBMIT", long_entries(count, week))[-1]
+            reply = open_week("hoa", project, week).ask("SUBMIT", long_entries(count, week))[-1]
         except ConnectionError:
             return ""
         if not reply.startswith("OK"):
             return reply
 
 
+def fill_memory(project, counts):
+    weeks = itertools.count()
+    replies = [submit_until_refused(project, weeks, count) for count in counts]
+    assert replies[-1].startswith("ERR not-saved"), replies
+
+
 def discarding_large_drafts_lets_others_work():
     with new_server(STET_MEMORY="300M"):
         for project, lead in [("web", "hoa"), ("app", "minh")]:
             Connection().add_project(project, ["rate lan 3000"], lead)
-        weeks = itertools.count()
-        submit_until_refused(weeks, 10_000)
-        assert submit_until_refused(weeks, 2_000).startswith("ERR not-saved")
-
+        fill_memory("web", [10_000, 2_000])
         for week, user in enumerate(["hoa", "admin"]):
             connection = open_week(user, "web", week)
             connection.expect("DISCARD", "OK open")
@@ -37,4 +40,42 @@ def discarding_large_drafts_lets_others_work():
         open_week("minh", "app", 0).expect("SUBMIT", "OK entries 1 to 10", long_entries(10))
 
 
+def draft(week, people, count, line_size):
+    """The notes make each line that long."""
+    return [
+        f"{people[i % len(people)]} {at(i, week)} {at(i + 1, week)} ".ljust(line_size, "x") for i in range(count)
+    ]
+
+
+def any_draft_can_be_found_and_discarded(memory, people, count, line_size):
+    """Memory is filled again before each DISCARD, so that none gains from the one before."""
+    with new_server(STET_MEMORY=memory) as server:
+        Connection().expect("RULES 2000-01-03", "OK", [rule.replace("1:30", "24:00") for rule in RULES])
+        Connection().add_project("app", [f"rate {person} 3000" for person in people], "minh")
+        cases = list(enumerate(itertools.product([False, True], ["open", "adjusting"])))
+        for week, (_, stage) in cases:
+            Connection().add_project(f"web{week}", ["rate lan 3000"], "hoa")  # Each has room for 100 drafts.
+            minh = open_week("minh", "app", week)
+            minh.expect("SUBMIT", "OK", draft(week, people, count, line_size))
+            if stage == "adjusting":
+                minh.expect("CLOSE", "OK closed")
+                minh.expect("ADJUST", "OK adjusting")
+
+        for week, (restarts, stage) in cases:
+            fill_memory(f"web{week}", [10_000, 2_000, 500])
+            if restarts:
+                server.kill()
+                server.start()
+
+            minh = open_week("minh", "app", week, stage)
+            row = f"* week {monday(week)} {stage}"
+            assert row in minh.ask("WEEKS app")
+            minh.expect("DISCARD", "OK open" if stage == "open" else "OK closed")
+            assert row not in minh.expect("WEEKS app", "OK")
+
+
 discarding_large_drafts_lets_others_work()
+any_draft_can_be_found_and_discarded("150M", ["a"], 10_000, 512)
+any_draft_can_be_found_and_discarded("150M", [f"{i:064}" for i in range(1_000)], 10_000, 512)
+any_draft_can_be_found_and_discarded("100M", [f"p{i}" for i in range(1_000)], 10_000, 0)
+any_draft_can_be_found_and_discarded("100M", ["lan"], 1, 0)

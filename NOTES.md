@@ -18,6 +18,7 @@ None.
 12. A reference changes no amount, and makes no adjustment.
 13. A contract or a reference is only ever used for the client that its project had when it was set. Older books keep any that were passed on before this was a rule.
 14. No reply waits for a later request, and once the server can tell that one wasn't delivered, it carries out no more of that connection's requests.
+15. DISCARD works on any draft when memory is full, even after a restart with the same memory.
 
 ## Other rules
 - A person's hours for all clients count together toward overtime, in the order they were worked. So the client who got the end of the day pays for it.

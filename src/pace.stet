@@ -25,8 +25,11 @@ pub fn bytes_resaved(state: State, key: WeekKey, command: Command) -> Int {
   }
 }
 
+// This copies nothing, since DISCARD has to work when there's no memory for a copy.
 fn bytes_in(sheet: Sheet) -> Int {
-  notes = sheet.cards.values().sum(card => card.entries.sum(entry => entry.note.size))
+  var notes = 0
+  for _, card in sheet.cards { notes += card.entries.sum(entry => entry.note.size) }
+
   notes + sheet.size() * bytes_per_item
 }
 

@@ -58,7 +58,10 @@ pub fn Sheet.people(self) -> List<Name> {
 }
 
 pub fn Sheet.size(self) -> Int {
-  @cards.values().sum(card => card.entries.size + card.breaks.size)
+  var size = 0
+  for _, card in @cards { size += card.entries.size + card.breaks.size }
+
+  size
 }
 
 fn Sheet.new_id(edit self) -> Int {

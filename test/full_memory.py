@@ -2,13 +2,7 @@
 """Fills the server's memory with drafts, and frees it with DISCARD."""
 import itertools
 
-from harness import RULES, Connection, at, long_entries, monday, new_server
-
-
-def open_week(user, project, week, stage="open"):
-    connection = Connection(user)
-    connection.expect(f"OPEN {project} {monday(week)}", f"OK {stage}")
-    return connection
+from harness import RULES, Connection, at, long_entries, monday, new_server, open_week
 
 
 def submit_until_refused(project, weeks, count):

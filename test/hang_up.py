@@ -3,19 +3,13 @@
 import socket
 import time
 
-from harness import Connection, at, long_entries, monday, new_server
-
-
-def open_web():
-    hoa = Connection("hoa")
-    hoa.expect(f"OPEN web {monday(0)}", "OK open")
-    return hoa
+from harness import Connection, at, long_entries, monday, new_server, open_week
 
 
 def drop_and_close(count):
     """Fills web's week, sends that many DROPs and a CLOSE, and returns the connection."""
     Connection().add_project("web", [f"rate p{i} 3000" for i in range(1_000)], "hoa")
-    hoa = open_web()
+    hoa = open_week("hoa", "web", 0)
     starts = [day * 1440 + hour * 60 for day in range(5) for hour in [8, 13]]
     entries = [f"p{i} {at(start)} {at(start + 240)} {'x' * 40}" for i in range(1_000) for start in starts]
     hoa.expect("SUBMIT", "OK entries 1 to 10000", entries)
@@ -32,7 +26,7 @@ def a_caller_who_hangs_up_can_begin_again():
     gone.close()
 
     time.sleep(5)
-    hoa = open_web()
+    hoa = open_week("hoa", "web", 0)
     entries = hoa.ask("ENTRIES")
     time.sleep(1)
     assert hoa.ask("ENTRIES") == entries
@@ -50,7 +44,7 @@ def a_caller_who_only_stops_sending_gets_everything_done():
 
 def a_command_that_is_waiting_to_save_is_given_up():
     Connection().add_project("web", ["rate lan 3000"], "hoa")
-    gone = open_web()
+    gone = open_week("hoa", "web", 0)
     gone.expect("SUBMIT", "OK", long_entries(10_000))
     for number in range(2, 17):  # This uses up what she may save at once.
         gone.expect(f"DROP {number}", "OK")
@@ -61,7 +55,7 @@ def a_command_that_is_waiting_to_save_is_given_up():
     time.sleep(0.02)
     gone.close()
     time.sleep(2)
-    open_web().expect("DROP 1", "OK")
+    open_week("hoa", "web", 0).expect("DROP 1", "OK")
 
 
 for case in [

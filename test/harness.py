@@ -4,6 +4,7 @@ The test runner sets PROGRAM and PORT, and starts each script in an empty folder
 """
 import contextlib
 import datetime
+import itertools
 import os
 import shutil
 import socket
@@ -99,3 +100,18 @@ def monday(week):
 def long_entries(count, week=0):
     """One minute each of Lan's, with a note of 460 letters. 10,000 of them take 4.8 MB."""
     return [f"lan {at(i, week)} {at(i + 1, week)} {'x' * 460}" for i in range(count)]
+
+
+def open_week(user, project, week, stage="open"):
+    connection = Connection(user)
+    connection.expect(f"OPEN {project} {monday(week)}", f"OK {stage}")
+    return connection
+
+
+def repeat_for(seconds, action):
+    """Returns how many calls ended in that time. Each is told how many came before it."""
+    end = time.monotonic() + seconds
+    for done in itertools.count():
+        action(done)
+        if time.monotonic() > end:
+            return done

@@ -19,6 +19,7 @@ None.
 13. A contract or a reference is only ever used for the client that its project had when it was set. Older books keep any that were passed on before this was a rule.
 14. No reply waits for a later request, and once the server can tell that one wasn't delivered, it carries out no more of that connection's requests.
 15. DISCARD works on any draft when memory is full, even after a restart with the same memory.
+16. No command on a week lets a user save much faster than the limit below, counting all that it saves in any week.
 
 ## Other rules
 - A person's hours for all clients count together toward overtime, in the order they were worked. So the client who got the end of the day pays for it.
@@ -53,6 +54,7 @@ None.
 - Commands may be in either case, and blank lines after LOGIN are skipped. A caller has a minute to sign in, and may then be silent for 30. A request and its body have 10 minutes to arrive.
 - Dates are from 2000 to 2099, a rate is at most 1,000,000,000, and a percentage at most 1,000.
 - A line is at most 512 bytes, and a body 10,000 lines. A project's week holds 10,000 entries and breaks, for 1,000 people. A project may have 100 weeks in progress. It has no storage total, and no limit on its invoices.
-- Each command on a week saves the whole week again. A user may save about 10 MB a second, after the first 50, and their commands wait when they're ahead of that. That's two edits a second on the largest week.
+- Each command on a week saves the whole week again, and CLOSE and POST also save all the lines of each week that they adjust. A user may save about 10 MB a second, after the first 50, over all their connections. That's two edits a second on the largest week.
+- A command that would go over that waits before it's carried out, and holds up no other user. DISCARD never waits. A refused command still counts for about what it would have saved in its own week. Setting the terms and billing don't count.
 - A user can't POST to a week once they've caused 1,000 of its adjustments, directly or not. Other users still can.
 - One change of terms may reach 2,000 closed weeks, with 200,000 lines. To go further back, set the same terms from a later date first. A holiday, one week's rules and one period's contract can't be divided, so they have no such limit.

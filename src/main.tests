@@ -489,12 +489,15 @@ test "whatever fails, a close and the adjustment that follows from it are saved 
 }
 
 test "they're saved together when the connection is reset during a slow flush" {
-  check_saved_together(
-    () => simulate(
-      replay: "random_fault(step, 1), random_fault(step, 2), random_fault(step, 6), order(3888619136), dice(522600781572)",
+  check_saved_together(() => {
+    set_disk_fault(:slow(700ms))
+    reply = simulate(
+      replay: "random_fault(step, 1), random_fault(step, 7), order(3658945824), dice(646301)",
       () => send("tuan", "CLOSE"),
     )
-  )
+    expect reply == ""
+    reply
+  })
 }
 
 // ## Terms that change after closing

@@ -1,5 +1,4 @@
 // Compares what commands take from a user's allowance with what the real store writes for them.
-import clock { FakeClock }
 import random { Rng }
 import system { FakeDisk, FakeEnv }
 import server/saved_state
@@ -27,16 +26,28 @@ fn send(edit session: Session, request: Str) {
   _ = session.respond(lines[0], body, () => false)
 }
 
-// The store adds this much of its own to a change, even to a DISCARD.
-const framing = 64
+// DISCARD never waits, since it writes little more than the draft's key.
+const bytes_to_discard = 130
 
-// It may be refused. The clock is stopped, so none of the allowance comes back.
+data StoppedClock { at: MonotonicTime }
+
+StoppedClock is Clock {
+  fn now(self) -> Moment { Moment.epoch() }
+
+  fn monotonic(self) -> MonotonicTime { @at }
+
+  fn monotonic_micros(self) -> Int { 0 }
+}
+
+// It may be refused. The clock is stopped, so that none of the allowance comes back.
 fn check_command(edit session: Session, request: Str) {
-  with Clock = FakeClock { frozen: true }, rate.Rates = rate.Meter.new() {
-    before = bytes_on_disk()
-    send(edit session, request) catch Refusal(_) {}
-    spent = max_bytes_at_once - rate.remaining(saves, session.user).n
-    expect bytes_on_disk() - before <= spent + framing
+  with Clock = StoppedClock { at: Clock.monotonic() } {
+    with rate.Rates = rate.Meter.new() {
+      before = bytes_on_disk()
+      send(edit session, request) catch Refusal(_) {}
+      spent = max_bytes_at_once - rate.remaining(saves, session.user).n
+      expect bytes_on_disk() - before <= if request == "DISCARD" { bytes_to_discard } else { spent }
+    }
   }
 }
 
@@ -88,4 +99,17 @@ test "a command uses up as much of its user's allowance as it saves, in any week
       }
     }
   }
+}
+
+fn time_to_save(user: Str, bytes: Int) -> Duration {
+  began = Clock.monotonic()
+  wait_to_save(user, bytes, () => false)
+  Clock.monotonic() - began
+}
+
+test "a save of any size is waited for in full, and holds up no ordinary work" {
+  saving: List<(Text, Int)> = [("hoa", 180_000_000), ("minh", 50_000_000), ("hoa", 10_000)]
+  waits = tasks.map(saving, ((user, bytes)) => time_to_save(user, bytes))
+  expect 13s <= waits[0] <= 14s
+  expect waits[1] < 20ms and waits[2] < 50ms
 }

@@ -20,6 +20,9 @@ pub data Session { user: Text, open_week: WeekKey? = none }
 
 pub data Reply { text: Text, is_last: Bool = false }
 
+// A command would save this much more than its user has waited for.
+type Shortfall { bytes: Int }
+
 // A command that has to wait is given up if its caller `has_gone` meanwhile.
 pub fn Session.respond(edit self, line: [u8], body: Body, has_gone: fn() -> Bool) -> Reply {
   // **Access.** A query is only answered from a state in which this user may use the project.
@@ -55,10 +58,7 @@ pub fn Session.respond(edit self, line: [u8], body: Body, has_gone: fn() -> Bool
       @open_week = key
       "OK {state.stage(key).name}"
     }
-    :command(command) => {
-      pace.wait_to_save(@user, @bytes_resaved(command), has_gone)
-      database.change(rules.no_caller(), (state, tx) => @carry_out(edit state, command, tx.now))
-    }
+    :command(command) => @save_at_pace(command, has_gone)
     :query(query) => {
       state = database.state()
       key = @permitted_week(state)
@@ -86,6 +86,30 @@ pub fn Session.respond(edit self, line: [u8], body: Body, has_gone: fn() -> Bool
   Reply { text }
 }
 
+// Only carrying a command out shows what it saves. If that's more than its user has waited for,
+// nothing is saved, and it's carried out afresh once they've waited for the rest.
+fn Session.save_at_pace(self, command: Command, has_gone: fn() -> Bool) -> Text {
+  var allowed = 0, needed = @estimate(command)
+  loop {
+    pace.wait_to_save(@user, needed, has_gone)
+    allowed += needed
+    return @save_within(allowed, command) catch Shortfall(shortfall) {
+      needed = shortfall.bytes
+      continue
+    }
+  }
+}
+
+fn Session.save_within(self, allowed: Int, command: Command) -> Text {
+  database.change(rules.no_caller(), (state, tx) => {
+    before = copy state
+    reply = @carry_out(edit state, command, tx.now)
+    bytes = pace.measure(before, state, @permitted_week(state), command)
+    if bytes > allowed { fail Shortfall { bytes: bytes - allowed } }
+    reply
+  })
+}
+
 fn Session.carry_out(self, edit state: State, command: Command, now: Moment) -> Text {
   // **Access.** A command needs the project's lead or the admin. It changes none of the terms, no
   // reference, and no other week's entries.
@@ -107,9 +131,9 @@ fn Session.carry_out(self, edit state: State, command: Command, now: Moment) -> 
   }
 }
 
-fn Session.bytes_resaved(self, command: Command) -> Int {
+fn Session.estimate(self, command: Command) -> Int {
   state = database.state()
-  pace.bytes_resaved(state, @permitted_week(state), command)
+  pace.estimate(state, @permitted_week(state), command)
 }
 
 // The project may have been given to another lead since its week was opened.

@@ -18,8 +18,13 @@ def submit_until_refused(project, weeks, count):
 
 def fill_memory(project, counts):
     weeks = itertools.count()
-    replies = [submit_until_refused(project, weeks, count) for count in counts]
-    assert replies[-1].startswith("ERR not-saved"), replies
+    for count in counts:
+        reply = submit_until_refused(project, weeks, count)
+
+    # While the store rewrites its log, even a small SUBMIT may be reset.
+    for _ in range(20):
+        reply = reply or submit_until_refused(project, weeks, counts[-1])
+    assert reply.startswith("ERR not-saved"), reply
 
 
 def discarding_large_drafts_lets_others_work():

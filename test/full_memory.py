@@ -73,8 +73,9 @@ def any_draft_can_be_found_and_discarded(memory, people, count, line_size):
             assert row not in minh.expect("WEEKS app", "OK")
 
 
-discarding_large_drafts_lets_others_work()
-any_draft_can_be_found_and_discarded("150M", ["a"], 10_000, 512)
-any_draft_can_be_found_and_discarded("150M", [f"{i:064}" for i in range(1_000)], 10_000, 512)
-any_draft_can_be_found_and_discarded("100M", [f"p{i}" for i in range(1_000)], 10_000, 0)
-any_draft_can_be_found_and_discarded("100M", ["lan"], 1, 0)
+if __name__ == "__main__":
+    discarding_large_drafts_lets_others_work()
+    any_draft_can_be_found_and_discarded("150M", ["a"], 10_000, 512)
+    any_draft_can_be_found_and_discarded("150M", [f"{i:064}" for i in range(1_000)], 10_000, 512)
+    any_draft_can_be_found_and_discarded("100M", [f"p{i}" for i in range(1_000)], 10_000, 0)
+    any_draft_can_be_found_and_discarded("100M", ["lan"], 1, 0)

@@ -28,11 +28,12 @@ class Server:
     def __init__(self, settings):
         self.settings = {"TOKENS": ",".join(f"{user}:{token}" for user, token in TOKENS.items()), **settings}
 
-    def start(self):
+    def start(self, log=None):
         self.process = subprocess.Popen(
             [os.environ["PROGRAM"], "--listen", f"127.0.0.1:{PORT}", "--data", "data"],
             env={**os.environ, **self.settings},
             stdout=subprocess.PIPE,
+            stderr=log,
         )
         assert self.process.stdout.readline().startswith(b"listening on")
 

@@ -13,7 +13,7 @@ A TCP server where project leads submit and close weeks of work. It divides the 
 ### Memory
 The books are all kept in memory, as well as on the disk, and closed weeks and invoices are never removed. They take about 5 KB for each week of one person's ordinary work, so five years of 100 people is about 140 MB. Adjustments add to that, and invoices add very little. The largest draft takes about 5 MB.
 
-The limit is `STET_MEMORY`, as in `STET_MEMORY=2G`, or else the container's or the machine's memory. The log warns when half of it is used. At three quarters, everyone's changes that add data get `ERR not-saved`, including BILL and VOID. From a little before that, a large request may have its connection reset. Nothing is lost, and small queries are still answered. DISCARD still works on a draft of any size, and frees its memory. The lasting cure is to start the server again with more, at least twice what the books take. With less than they take, it can't answer at all.
+The limit is `STET_MEMORY`, as in `STET_MEMORY=2G`, or else the container's or the machine's memory. The log warns when half of it is used. At three quarters, everyone's changes that add data get `ERR not-saved`, including BILL and VOID. From a little before that, a large request may have its connection reset, and so may a change that arrives while the store is rewriting its log. Nothing is lost, and small queries are still answered. DISCARD still works on a draft of any size, and frees its memory. The lasting cure is to start the server again with more, at least twice what the books take. With less than they take, it can't answer at all.
 
 ## A session
 Lines that begin with `>` are sent. First the admin sets the terms:

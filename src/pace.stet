@@ -86,7 +86,12 @@ fn corrected_bytes(state: State, key: WeekKey) -> Int {
 pub fn wait_to_save(user: Str, bytes: Int, has_gone: fn() -> Bool) {
   for spent in 0..bytes by max_bytes_at_once {
     while not rate.spend(saves, user, min(bytes - spent, max_bytes_at_once)) {
-      if tasks.sleep(20ms) is not :woke or has_gone() { fail Refusal(:busy, "try again later") }
+      pause(20ms, has_gone)
     }
   }
+}
+
+// Gives the command up if the server is stopping, or its caller has gone.
+pub fn pause(time: Duration, has_gone: fn() -> Bool) {
+  if tasks.sleep(time) is not :woke or has_gone() { fail Refusal(:busy, "try again later") }
 }

@@ -16,6 +16,8 @@ import ./refusal { Refusal }
 import ./state { database, State }
 import ./terms
 
+const max_tries_to_discard = 100
+
 pub data Session { user: Text, open_week: WeekKey? = none }
 
 pub data Reply { text: Text, is_last: Bool = false }
@@ -58,6 +60,7 @@ pub fn Session.respond(edit self, line: [u8], body: Body, has_gone: fn() -> Bool
       @open_week = key
       "OK {state.stage(key).name}"
     }
+    :command(:discard) => @discard(has_gone)
     :command(command) => @save_at_pace(command, has_gone)
     :query(query) => {
       state = database.state()
@@ -98,6 +101,20 @@ fn Session.save_at_pace(self, command: Command, has_gone: fn() -> Bool) -> Text 
       continue
     }
   }
+}
+
+// The store has each change do a share of rewriting its log, and in full memory a large row's share
+// doesn't fit. DISCARD is the cure for full memory, so it waits for the rewrite to move on.
+fn Session.discard(self, has_gone: fn() -> Bool) -> Text {
+  for _ in 0..max_tries_to_discard {
+    return tasks.isolated(() => @save_at_pace(:discard, has_gone)) catch tasks.StopReport(stop) {
+      if stop.reason is not :memory { break }
+      pace.pause(100ms, has_gone)
+      continue
+    }
+  }
+
+  panic("DISCARD was stopped")
 }
 
 fn Session.save_within(self, allowed: Int, command: Command) -> Text {

@@ -107,6 +107,16 @@ def most_weeks_and_adjustments(admin):
         admin.expect("ADJUST", "OK adjusting" if week < 109 else "ERR full")
 
 
+def most_contracts_are_cleared(admin):
+    admin.expect("CLIENT jp Asia/Tokyo 00:00 1 JPY", "OK")
+    admin.expect("PROJECT moved acme admin", "OK")
+    for year in range(1999, 2101):
+        for month in range(1, 13):
+            admin.expect(f"CONTRACT moved {year}-{month:02}", "OK", [f"rate p{i} 6000" for i in range(100)])
+    assert admin.ask("PROJECT moved jp admin") == ["OK cleared"]
+    assert admin.ask("PROJECT moved acme admin") == ["OK"]
+
+
 def invoice_of_everything(admin, project, period):
     """Bills all of a project's history at once, and again after voiding that, with the longest reference."""
     for row in admin.expect(f"UNBILLED {project} {period}", "OK"):
@@ -162,6 +172,7 @@ with new_server() as server:
     most_people_for_a_whole_period(admin)
     smallest_changes_in_a_large_firm(admin)
     most_weeks_and_adjustments(admin)
+    most_contracts_are_cleared(admin)
     for project, period in [("big", "2027-02"), ("team0", "2027-03"), ("long", "2099-12")]:
         invoice_of_everything(admin, project, period)
 

@@ -143,7 +143,7 @@ Times are whole minutes on the firm's clock (UTC+7), and a week is named by its 
 | `REPRINT project number` | Repeats BILL's reply, with ` void` at the end if the invoice is void. |
 | `BILLS project` | Lists the invoices, with who issued or voided each, and the project's billed and unbilled totals. |
 
-A refused request changes nothing. After `ERR unsure` or no reply, a change may have been saved or may be about to be, so wait a few seconds and look before you send it again. The server closes the connection after `ERR` with `login`, `unknown`, `too-long`, `not-saved` or `unsure`.
+A refused request changes nothing. After `ERR unsure` or no reply, a change may have been saved or may be about to be, so wait and look before you send it again. A few seconds is enough, except as the next section says. The server closes the connection after `ERR` with `login`, `unknown`, `too-long`, `not-saved` or `unsure`.
 
 ### Sending requests together
 They're carried out in order, and each reply is sent as soon as its request is done. If you close just your sending side and read on, they're all done and answered.
@@ -153,7 +153,7 @@ If you hang up, the server drops the rest once it can tell, which is when your m
 - Any that begin while that request's reply travels to your machine and the refusal comes back. On a local network that's seldom more than one.
 - All that had arrived, if no refusal comes back, as when the network is cut or a tunnel goes on taking the replies.
 
-So after hanging up, look until the week stops changing. It's safest to send CLOSE or POST only after reading the earlier replies.
+So after hanging up, allow for that wait, and see that the week has stopped changing before you DISCARD or edit it. It's safest to send CLOSE or POST only after reading the earlier replies.
 
 ## How a minute is charged
 1. **By the firm's calendar,** it's `holiday` or `rest-day` work on those days. Otherwise it's `regular` until the person has worked a normal day, or a normal week of regular minutes, on all projects together. After that it's `overtime`. Any of them may be at `night`.
@@ -179,9 +179,10 @@ If a change to another week or to the terms alters what a closed week comes to, 
 - **No client gets another's terms.** A change that gives a project another client leaves it with no reference and no contract. No change of terms removes those of any other project, or changes a draft.
 - **Only the admin** sets the terms, sets or removes a reference, or issues or voids an invoice.
 - **Only a project's lead or the admin** can edit, close or correct its weeks, or ask about its weeks and invoices. Working on a week changes no terms, and no other week's entries. CLOSE and POST can still add adjustments to other weeks, even another project's. What a reply gives away about other projects is only tested, and so are signing in and OPEN's own check.
+- **No reply is held back for a later request,** and no request is begun after sending a reply has failed. Noticing sooner that a caller has gone is only tested.
 
 **Where all those proofs stop**
-- They're about what is saved. Reading a request and printing a reply are only tested, and that includes an invoice's rows and its reference.
+- All but the last are about what is saved. Reading a request and printing a reply are only tested, and that includes an invoice's rows and its reference.
 - They don't promise that a valid request is accepted, or that SUBMIT, DROP and CUT make just the edit that was asked for. Both are only tested.
 - Turning dates into minutes is only tested, including the minute at which a client's day begins in its time zone. That minute decides which day and period some work is billed in.
 - They assume that Stet's store works, and that the built-in time zone database doesn't change. If a new build moves a zone's clocks, a closed week follows only when it's next repriced.
@@ -198,7 +199,9 @@ If a change to another week or to the terms alters what a closed week comes to, 
 - Random histories of edits, gaps, closes, corrections and changes of terms are compared with a plain minute-by-minute model, down to each INVOICE's total. They're drawn around both clock changes, a skipped day, short months and a year's end, and one client has two projects.
 - Such histories are also mixed with BILL, VOID and REFERENCE, and the replies about invoices are compared with a model that marks each line by itself.
 - Another project's rates, caps, amounts, notes, drafts, invoices and reference change no reply to a lead. The test runs a history twice with different secrets, and compares the replies to every kind of request, including refusals. It doesn't compare how long they take, or the postings' times. NOTES.md says what a lead does learn.
-- Reading requests and writing replies, users who act at once, crashes, the quotas and the pace of saving.
+- What each command counts against the limit on saving is compared with what the store writes for it, in random histories. The pace is also timed on the built server.
+- DISCARD in full memory, on the built server. slow/ has the test of that during a rewrite of the store's log, which has to be run by hand.
+- Reading requests and writing replies, users who act at once, callers who hang up, crashes and the quotas.
 
 ## The code
 - **main, talk, session and access** start the server, read requests and say who may make them. **pace** limits how fast a user writes to the disk. **protocol, bodies and words** parse them.

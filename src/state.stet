@@ -72,7 +72,8 @@ pub State is saved_state.Stored {
       and after.invoices.voided.all_old_rows(before.invoices.voided, _ => false)
     tx.guard_rule("an invoice never changes, except for being marked void", are_kept)
 
-    // Those three are also proved of every command. The tests that break a rule skip the proof.
+    // Those three are also proved of every command, along with some rules that aren't checked here.
+    // The tests that break a rule skip the proof.
     if not tx.skips_proof {
       proved require after.books.follows(before.books)
       proved require if before.is_consistent() { after.is_consistent() }

@@ -52,9 +52,5 @@ None.
 - ISSUES gives each entry at most one overlap in its own sheet and one with another project, so resolving those may show more.
 - A person's breaks are dropped with their last entry. Work that's submitted during a break is billed.
 - Commands may be in either case, and blank lines after LOGIN are skipped. A caller has a minute to sign in, and may then be silent for 30. A request and its body have 10 minutes to arrive.
-- Dates are from 2000 to 2099, a rate is at most 1,000,000,000, and a percentage at most 1,000.
-- A line is at most 512 bytes, and a body 10,000 lines. A project's week holds 10,000 entries and breaks, for 1,000 people. A project may have 100 weeks in progress. It has no storage total, and no limit on its invoices.
 - Each command on a week saves the whole week again, and CLOSE and POST also save all the lines of each week that they adjust. A user may save about 10 MB a second, after the first 50, over all their connections. That's two edits a second on the largest week.
 - A command that would go over that waits before it's carried out, and holds up no other user. DISCARD doesn't count. A refused command still counts for about what it would have saved in its own week. Setting the terms and billing don't count.
-- A user can't POST to a week once they've caused 1,000 of its adjustments, directly or not. Other users still can.
-- One change of terms may reach 2,000 closed weeks, with 200,000 lines. To go further back, set the same terms from a later date first. A holiday, one week's rules and one period's contract can't be divided, so they have no such limit.

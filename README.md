@@ -10,11 +10,6 @@ A TCP server where project leads submit and close weeks of work. It divides the 
 
 `TOKENS` gives each user a token. The user `admin` sets the terms, and the others are leads. The books are saved in the `--data` folder. The protocol is plain text, so reach it from other machines through a VPN or a TLS tunnel.
 
-### Memory
-The books are all kept in memory, as well as on the disk, and closed weeks and invoices are never removed. They take about 5 KB for each week of one person's ordinary work, so five years of 100 people is about 140 MB. Adjustments add to that, and invoices add very little. The largest draft takes about 5 MB.
-
-The limit is `STET_MEMORY`, as in `STET_MEMORY=2G`, or else the container's or the machine's memory. The log warns when half of it is used. At three quarters, everyone's changes that add data get `ERR not-saved`, including BILL and VOID. From a little before that, a large request may have its connection reset, and so may a change that arrives while the store is rewriting its log. Nothing is lost, and small queries are still answered. DISCARD still works on a draft of any size, and frees its memory. The lasting cure is to start the server again with more, at least twice what the books take. With less than they take, it can't answer at all.
-
 ## A session
 Lines that begin with `>` are sent. First the admin sets the terms:
 
@@ -100,6 +95,8 @@ After any reference, the reply has a row for each statement or adjustment that g
 
 BILL is `ERR unresolved` while a week that has a minute in the period, by the client's calendar, is open or being adjusted. That includes untouched weeks, from the earliest that WEEKS lists, so close those empty. Otherwise, it's `ERR empty` if there's no line to take.
 
+When an invoiced hour moves to another project, the first client's credit goes out only at their project's next BILL. Until then, both clients may hold an invoice for that hour, so send that BILL even if the project has ended.
+
 Books from before BILL existed open with every line unbilled, so a project's first invoice also takes whatever was sent by hand. Once an invoice is issued, those older builds won't open the books.
 
 ### References
@@ -119,7 +116,7 @@ Times are whole minutes on the firm's clock (UTC+7), and a week is named by its 
 | `LOGIN token`, `QUIT` | Begins and ends a connection. |
 | **For the admin** | |
 | `RULES monday` | Sets the overtime rules from that week until the next set. All nine lines above are required. The last four give the percentage by day and at night. |
-| `CLIENT name zone day-starts period-starts currency` | Sets a client's time zone, the time at which its days begin, and the day of the month on which its billing periods begin. |
+| `CLIENT name zone day-starts period-starts currency` | Sets a client's time zone, the time at which its days begin, and the day of the month on which its billing periods begin. Its projects keep their rates and references, so a mistyped currency can be mended until a week is closed. |
 | `HOLIDAY [client] date yes\|no` | Adds or removes a holiday of the firm's, or of a client's. |
 | `PROJECT name client lead` | Creates a project, or gives it another lead or client. Another client removes its reference and all its contracts for good, and the reply is `OK cleared` if it had any. Its drafts stay. |
 | `CONTRACT project period` | Sets the contract from that period until the next one. It has a `rate person amount` for each person, and may have `day-cap H:MM`, `period-cap H:MM` and `holiday-extra percent`. |
@@ -145,6 +142,14 @@ Times are whole minutes on the firm's clock (UTC+7), and a week is named by its 
 
 A refused request changes nothing. After `ERR unsure` or no reply, a change may have been saved or may be about to be, so wait and look before you send it again. A few seconds is enough, except as the next section says. The server closes the connection after `ERR` with `login`, `unknown`, `too-long`, `not-saved` or `unsure`.
 
+### Changing the terms
+CONTRACT replaces the whole contract, so a cap that's left out is removed. No command reads the terms back, so keep a copy of what you send.
+
+RULES and CONTRACT hold only until the next ones that have been set. So terms that were set in stages have to be corrected in each stage.
+
+### Closing a week
+CLOSE freezes the draft as it is then, even after a refused SUBMIT or someone else's edit. So read the replies to your edits, and look at PREVIEW just before you close. After that, a mistake can only be mended by an adjustment.
+
 ### Sending requests together
 They're carried out in order, and each reply is sent as soon as its request is done. If you close just your sending side and read on, they're all done and answered.
 
@@ -161,7 +166,29 @@ So after hanging up, allow for that wait, and see that the week has stopped chan
 3. **By the contract,** it's `over-cap` and free once the person has used that client day's cap, or everyone together has used the period's. Caps count minutes, in the order they were worked.
 4. A person's minutes that agree in all this on one day make a line. Its amount is minutes ÷ 60 × rate × percent ÷ 100, rounded once, with a half going up.
 
-If a change to another week or to the terms alters what a closed week comes to, that week gets an adjustment in the same save. NOTES.md has the finer rules and the quotas.
+If a change to another week or to the terms alters what a closed week comes to, that week gets an adjustment in the same save. NOTES.md has the finer rules.
+
+## Limits
+### Sizes and quotas
+- Dates are from 2000 to 2099, a rate is at most 1,000,000,000, and a percentage is at most 1,000.
+- A line is at most 512 bytes, and a body is at most 10,000 lines.
+- A project's week holds 10,000 entries and breaks, for 1,000 people. A project may have 100 weeks in progress.
+- A user can't POST to a week once they've caused 1,000 of its adjustments, directly or not. Other users still can.
+- A user's commands on weeks are slowed down once they save more than about 10 MB a second. NOTES.md says what counts toward this limit on saving.
+- One change of terms may reach 2,000 closed weeks, with 200,000 lines. To go further back, set the same terms in stages, beginning with the latest. A holiday, one week's rules and one period's contract can't be divided, so this quota doesn't apply to them.
+- Any one change saves at most 256 MB, even if it can't be divided. So one week's RULES for 60,000 people can be `ERR not-saved`.
+
+### Memory
+The books are all kept in memory, as well as on the disk, and closed weeks and invoices are never removed. They take about 5 KB for each week of one person's ordinary work, so five years of 100 people is about 140 MB. Adjustments add to that, and invoices add very little. The largest draft takes about 5 MB. A project has no storage total, so one lead's drafts can fill the memory.
+
+The limit is `STET_MEMORY`, as in `STET_MEMORY=2G`, or else the container's or the machine's memory. The log warns when half of it is used. At three quarters, everyone's changes that add data get `ERR not-saved`, including BILL and VOID. From a little before that, a large request may have its connection reset, and so may a change that arrives while the store is rewriting its log. Nothing is lost, and small queries are still answered. DISCARD still works on a draft of any size, and frees its memory. The lasting cure is to start the server again with more, at least twice what the books take. With less than they take, it can't answer at all.
+
+A large change of terms can need more than twice the books' memory. If it runs out, it gets no reply, and changes nothing. Set the terms in stages, or give the server more memory.
+
+### The data folder
+Don't move the data folder while the server runs. It may go on confirming changes for some seconds, and a copy that's put in the folder's place won't have them.
+
+A crash loses nothing that was confirmed. But after a crash, a journal whose end has been cut off, as by an incomplete copy, opens without its last change, and only the log says so. If that change was a BILL, its invoice number will be used again.
 
 ## What's proved, checked and tested
 **Proved.** These rules hold on a new server, and every command keeps them.

@@ -97,14 +97,10 @@ BILL is `ERR unresolved` while a week that has a minute in the period, by the cl
 
 When an invoiced hour moves to another project, the first client's credit goes out only at their project's next BILL. Until then, both clients may hold an invoice for that hour, so send that BILL even if the project has ended.
 
-Books from before BILL existed open with every line unbilled, so a project's first invoice also takes whatever was sent by hand. Once an invoice is issued, those older builds won't open the books.
-
 ### References
 A project may have a reference, such as the client's purchase order number. After `REFERENCE web PO-4471`, BILL's reply begins with `* reference PO-4471`. UNBILLED has that row after any `waiting` rows, even if there's nothing to bill, so check it there first.
 
 An invoice keeps the reference that it was issued with, or its lack of one, so REPRINT is always a true copy. If one went out with the wrong reference or with none, set the right one, VOID the invoice and BILL again.
-
-New projects have no reference, and nor do the projects and invoices in older books. Builds from before REFERENCE won't open books that have one.
 
 ## The protocol
 A request is one line of UTF-8. RULES, CONTRACT and SUBMIT are followed by a body, which ends with a line that has just a dot. A reply is any number of lines that begin with `* `, and then `OK …` or `ERR code explanation`. src/refusal.stet explains the codes.
@@ -161,7 +157,7 @@ If you hang up, the server drops the rest once it can tell, which is when your m
 So after hanging up, allow for that wait, and see that the week has stopped changing before you DISCARD or edit it. It's safest to send CLOSE or POST only after reading the earlier replies.
 
 ## How a minute is charged
-1. **By the firm's calendar,** it's `holiday` or `rest-day` work on those days. Otherwise it's `regular` until the person has worked a normal day, or a normal week of regular minutes, on all projects together. After that it's `overtime`. Any of them may be at `night`.
+1. **By the firm's calendar,** it's `holiday` or `rest-day` work on those days. Otherwise it's `regular` until the person has worked a normal day, or a normal week of regular minutes, on all projects together. After that it's `overtime`, so the client who got the end of the day pays for it. Any of them may be at `night`.
 2. **By the client's calendar,** it's in one day and one billing period, which is named by the month in which it begins. On a `client-holiday`, the contract's extra is added to the percentage.
 3. **By the contract,** it's `over-cap` and free once the person has used that client day's cap, or everyone together has used the period's. Caps count minutes, in the order they were worked.
 4. A person's minutes that agree in all this on one day make a line. Its amount is minutes ÷ 60 × rate × percent ÷ 100, rounded once, with a half going up.
@@ -189,6 +185,12 @@ A large change of terms can need more than twice the books' memory. If it runs o
 Don't move the data folder while the server runs. It may go on confirming changes for some seconds, and a copy that's put in the folder's place won't have them.
 
 A crash loses nothing that was confirmed. But after a crash, a journal whose end has been cut off, as by an incomplete copy, opens without its last change, and only the log says so. If that change was a BILL, its invoice number will be used again.
+
+### Books from older builds
+- An upgrade reprices nothing. If its time zone database moves a client's clocks in a closed week, the difference goes into that week's next adjustment.
+- Books from before BILL existed open with every line unbilled, so a project's first invoice also takes whatever was sent by hand. Once an invoice is issued, those older builds won't open the books.
+- Projects and invoices from before REFERENCE existed have no reference, and those older builds won't open books that have one.
+- A project that was given another client before PROJECT cleared the terms still has those that it inherited.
 
 ## What's proved, checked and tested
 **Proved.** These rules hold on a new server, and every command keeps them.

@@ -1,7 +1,6 @@
 // Runs random edits, closes, corrections and changes of terms on the server's state and the model.
 import random { Rng }
 import time
-import server/saved_state
 import ./billing
 import ./bodies { Submission }
 import ./calendar { Calendar }
@@ -15,8 +14,8 @@ import ./overtime { Rules }
 import ./protocol { Edit, Setting }
 import ./queries
 import ./refusal { Code }
-import ./samples { clock, date, vietnam }
-import ./state { Client, Project }
+import ./samples { clock, date, one_of, vietnam }
+import ./state { Client, may_be_saved, Project }
 import ./terms
 import ./week { midnight, Week }
 
@@ -50,9 +49,9 @@ const landmarks: List<(Text, Text)> = [
   ("2027-08-01", "America/New_York"),    // This month reaches into six weeks.
 ]
 
-fn World.one_of<T: Copy>(edit self, choices: [T]) -> T { choices[@rng.below(choices.size)] }
-
-fn World.day(edit self) -> time.Date { days_after(@one_of(@busy_dates), @rng.below(3) - 1) }
+fn World.day(edit self) -> time.Date {
+  days_after(one_of(edit @rng, @busy_dates), @rng.below(3) - 1)
+}
 
 fn World.monday(edit self) -> Week { @day().monday() }
 
@@ -67,9 +66,9 @@ fn World.rules(edit self) -> Rules {
     ..vietnam(),
     normal_day: @rng.below(30),
     normal_week: @rng.below(50),
-    rest_days: [@one_of([2, 5, 7])],
-    night_starts: clock(@one_of(["22:00", "00:00"])),
-    longest_break: @one_of([0, 5, 50, 24 * 60]),
+    rest_days: [one_of(edit @rng, [2, 5, 7])],
+    night_starts: clock(one_of(edit @rng, ["22:00", "00:00"])),
+    longest_break: one_of(edit @rng, [0, 5, 50, 24 * 60]),
   }
 }
 
@@ -99,12 +98,14 @@ fn World.set(edit self, setting: Setting) {
 // Acme has two of the projects, and its calendar decides which dates are busy.
 fn World.new(seed: u64) -> World {
   var world = World { rng: random.new(seed) }
-  (landmark, zone) = world.one_of(landmarks)
+  (landmark, zone) = one_of(edit world.rng, landmarks)
   for client in clients {
     calendar = Calendar {
-      zone: if client == "acme" { zone } else { world.one_of(landmarks).1 },
-      day_starts: clock(world.one_of(["00:00", "01:30", "02:30", "06:00", "18:00", "23:30"])),
-      period_starts: world.one_of([1, 1, 8, 14, 26, 29, 30, 31]),
+      zone: if client == "acme" { zone } else { one_of(edit world.rng, landmarks).1 },
+      day_starts: clock(one_of(edit world.rng, [
+        "00:00", "01:30", "02:30", "06:00", "18:00", "23:30",
+      ])),
+      period_starts: one_of(edit world.rng, [1, 1, 8, 14, 26, 29, 30, 31]),
     }
 
     world.set(:client(client, Client { calendar, currency: "USD" }))
@@ -130,16 +131,16 @@ fn World.new(seed: u64) -> World {
 fn World.entry(edit self, monday: Week) -> Submission {
   day = @day_in(monday)
   boundary = if @rng.below(2) == 0 {
-    midnight(day) + @one_of([0, 6, 22, 24]) * 60
+    midnight(day) + one_of(edit @rng, [0, 6, 22, 24]) * 60
   } else {
-    client = @one_of(clients)
+    client = one_of(edit @rng, clients)
     model.day_start(@model.calendars[client], days_after(day, -@rng.below(2)))
   }
 
-  start = boundary - @rng.below(20) + @one_of([0, 0, 0, -60, 60])
+  start = boundary - @rng.below(20) + one_of(edit @rng, [0, 0, 0, -60, 60])
   span = Span { start, end: start + 1 + @rng.below(25) }
   Submission {
-    person: @one_of(people),
+    person: one_of(edit @rng, people),
     span: span.overlap(week.week_span(monday)) else return @entry(monday),
     note: "",
   }
@@ -152,12 +153,11 @@ fn refusal_of(request: fn() -> Text fails Refusal) -> Code? {
 
 // Makes a request as the store would. It has to be refused just if the model says so.
 fn World.request(edit self, expected: Code?, change: fn(edit State) -> Text fails Refusal) {
-  var after = copy @state, tx = saved_state.fake_tx("", Moment.epoch())
+  var after = copy @state
   expect refusal_of(() => change(edit after)) == expected
   if expected is not none { return }
 
-  saved_state.run_rules(@state, after, edit tx)
-  expect tx.broken_rule is none
+  expect may_be_saved(@state, after)
   @state = after
 }
 
@@ -189,10 +189,10 @@ fn World.discard(edit self, key: WeekKey) {
 // An edit in or just beside one of the entries. It may name an entry that isn't there.
 fn World.random_edit(edit self, key: WeekKey) -> Edit {
   sheet = @model_sheet(key)
-  id = @one_of(sheet.entries.keys() + [sheet.last_id])
-  (minute, person) = @one_of(sheet.entries.get(id) else [(midnight(key.1), "lan")])
+  id = one_of(edit @rng, sheet.entries.keys() + [sheet.last_id])
+  (minute, person) = one_of(edit @rng, sheet.entries.get(id) else [(midnight(key.1), "lan")])
   start = minute + @rng.below(5) - 2
-  span = Span { start, end: start + 1 + @rng.below(@one_of([3, 30])) }
+  span = Span { start, end: start + 1 + @rng.below(one_of(edit @rng, [3, 30])) }
   match @rng.below(8) {
     0 => :drop(id)
     1 | 2 => :split(id, start)
@@ -289,12 +289,20 @@ fn World.step(edit self) {
     0 => @set(:rules(@monday(), @rules()))
     1 => @set(:firm_holiday(@day(), @rng.below(3) > 0))
     2 => @set(
-      :client_holiday(@one_of(clients), days_after(@day(), -@rng.below(2)), @rng.below(3) > 0)
+      :client_holiday(
+        one_of(edit @rng, clients),
+        days_after(@day(), -@rng.below(2)),
+        @rng.below(3) > 0,
+      )
     )
     3 => @set(
-      :contract(@one_of(projects), days_after(@day(), -@one_of([0, 7])).year_month(), @contract())
+      :contract(
+        one_of(edit @rng, projects),
+        days_after(@day(), -one_of(edit @rng, [0, 7])).year_month(),
+        @contract(),
+      )
     )
-    else => @visit((@one_of(projects), @monday()))
+    else => @visit((one_of(edit @rng, projects), @monday()))
   }
 }
 
@@ -345,10 +353,10 @@ test "a POST is refused just when its own user has caused 1,000 of that week's a
   monday = world.monday()
   for project in ["app", "web"] {
     key: WeekKey = (project, monday)
-    _ = close(edit world.state, key, world.one_of(users), Moment.epoch())
+    _ = close(edit world.state, key, one_of(edit world.rng, users), Moment.epoch())
 
     // These stand for POSTs, knock-on adjustments and changes of terms alike.
-    caused = Map.of(users, user => (user, world.one_of([0, 0, 1, 999, 1_000])))
+    caused = Map.of(users, user => (user, one_of(edit world.rng, [0, 0, 1, 999, 1_000])))
     for user, count in caused {
       cause = Cause { user, at: Moment.epoch(), reason: "earlier" }
       for _ in 0..count { _ = post(edit world.state, key, cause, Lines {}) }
@@ -378,7 +386,7 @@ fn World.posted_lines(self, project: Name) -> List<PostedLine> {
 }
 
 fn World.period(edit self) -> Period {
-  days_after(@day(), @one_of([-31, -7, 0, 0, 31])).year_month()
+  days_after(@day(), one_of(edit @rng, [-31, -7, 0, 0, 31])).year_month()
 }
 
 fn World.model_waiting(self, project: Name, period: Period) -> List<Week> {
@@ -426,7 +434,7 @@ fn World.void_invoice(edit self, project: Name) {
 }
 
 fn World.set_reference(edit self, project: Name) {
-  text = @one_of(["none", "PO-1", "PO-2", "Hợp đồng 3"])
+  text = one_of(edit @rng, ["none", "PO-1", "PO-2", "Hợp đồng 3"])
   @model_invoices[project].set_reference(text)
   reference = if text == "none" { none } else { Note.of(text) }
   @request(none, state => billing.set_reference(edit state, "admin", project, reference))
@@ -453,14 +461,14 @@ test "invoices are the model's, however they're mixed with corrections and voids
   set_time_limit(120s)
   var world = World(seed)
   for _ in 0..60 {
-    project = world.one_of(projects)
+    project = one_of(edit world.rng, projects)
     match world.rng.below(6) {
       0 | 1 => world.issue_invoice(project, world.period())
       2 => world.void_invoice(project)
       else => world.step()
     }
 
-    if world.rng.below(4) == 0 { world.set_reference(world.one_of(projects)) }
+    if world.rng.below(4) == 0 { world.set_reference(one_of(edit world.rng, projects)) }
     world.check_bills(project, world.period())
   }
 }

@@ -1,7 +1,6 @@
-import server/saved_state
 import ./portions { Portion }
 import ./samples { date }
-import ./state { State }
+import ./state { may_be_saved, State }
 
 fn cause() -> Cause { Cause { user: "admin", at: Moment.epoch(), reason: "" } }
 
@@ -20,15 +19,14 @@ test "an invoice can't be changed or removed, or stop being void" {
   _ = before.invoices.issue("web", invoice_for([5]))
   before.invoices.void(key, cause())
 
-  var after = copy before, tx = saved_state.fake_tx("", Moment.epoch())
+  var after = copy before
   match each(0..3) {
     0 => after.invoices.issued.put(key, invoice_for([6]))
     1 => after.invoices.issued.remove(key)
     else => after.invoices.voided.remove(key)
   }
 
-  saved_state.run_rules(before, after, edit tx)
-  expect tx.broken_rule is not none
+  expect not may_be_saved(before, after)
 }
 
 test "a total may be too large for an Int" {

@@ -5,7 +5,7 @@ import server/scenarios {
   checkpoint, power_loss, send_sigterm, set_disk_fault, start, wait, write_bytes,
 }
 import ./protocol { Verb }
-import ./samples { date, january, vietnam_text }
+import ./samples { date, january, one_of, vietnam_text }
 import ./week { show_span }
 
 with scenarios
@@ -1377,8 +1377,6 @@ test "at every stage, a former lead is refused every request, and changes nothin
     expect send("tuan", "OPEN web 2027-01-04") == before[0]
   })
 }
-
-fn one_of<T: Copy>(edit rng: Rng, choices: [T]) -> T { choices[rng.below(choices.size)] }
 
 fn some_hours(edit rng: Rng) -> Text {
   from_hour = one_of(edit rng, [0, 4, 8, 10, 14, 19])

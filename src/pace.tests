@@ -3,7 +3,7 @@ import random { Rng }
 import system { FakeDisk, FakeEnv }
 import server/saved_state
 import ./bodies { Body }
-import ./samples { date, vietnam_text }
+import ./samples { date, one_of, vietnam_text }
 import ./session { Session }
 import ./state { database }
 import ./week { days_after, midnight, show_minute, Week }
@@ -50,8 +50,6 @@ fn check_command(edit session: Session, request: Str) {
     }
   }
 }
-
-fn one_of<T: Copy>(edit rng: Rng, choices: [T]) -> T { choices[rng.below(choices.size)] }
 
 // Entries of one minute. A project has every third minute, so it overlaps with no other.
 fn submission(edit rng: Rng, people: [Text], project: Int, monday: Week) -> Text {

@@ -1,4 +1,5 @@
 // Values that several modules' tests use.
+import random { Rng }
 import time
 import ./contract { Rate }
 import ./lines { Label }
@@ -6,6 +7,8 @@ import ./minutes { Minute, Span }
 import ./names { Name }
 import ./overtime { Percents, Rules }
 import ./week { minute_at }
+
+pub fn one_of<T: Copy>(edit rng: Rng, choices: [T]) -> T { choices[rng.below(choices.size)] }
 
 pub fn date(text: Str) -> time.Date { time.Date.read(text) else panic("{text} isn't a date") }
 

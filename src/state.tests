@@ -6,6 +6,13 @@ import ./drafts
 import ./minutes { Allowance }
 import ./samples { clock, date, january, vietnam }
 
+// Whether a change passes the checks that the store runs at every save.
+pub fn may_be_saved(before: State, after: State) -> Bool {
+  var tx = saved_state.fake_tx("", Moment.epoch())
+  saved_state.run_rules(before, after, edit tx)
+  tx.broken_rule is none
+}
+
 fn web() -> WeekKey { ("web", date("2027-01-04")) }
 
 fn post(edit state: State, lines: Lines) {
@@ -38,10 +45,9 @@ fn closed_state() -> State {
 fn is_allowed(make_edit: fn(edit State)) -> Bool { is_allowed_in(closed_state(), make_edit) }
 
 fn is_allowed_in(before: State, make_edit: fn(edit State)) -> Bool {
-  var after = copy before, tx = saved_state.fake_tx("", Moment.epoch())
+  var after = copy before
   make_edit(edit after)
-  saved_state.run_rules(before, after, edit tx)
-  tx.broken_rule is none
+  may_be_saved(before, after)
 }
 
 fn relabeled(person: Name, minutes: Size) -> Lines {

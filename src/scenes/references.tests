@@ -1,0 +1,178 @@
+// The reference that a project's invoices quote.
+import tasks
+import server/scenarios { power_loss, start, wait }
+import /src/main { sign_in }
+import ./requests { send, send_all, undated }
+import ./setups { first_invoice, with_one_invoice, with_projects, with_readme_session }
+
+with scenarios
+
+const unbilled_january: Str = """
+  * statement 2027-02-01 amount=12000
+  * charge lan regular period=2027-01 minutes=240 rate=3000 percent=100 amount=12000
+  OK 12000 USD
+  """
+
+const reference_row: Str = "* reference PO-4471 / Hợp đồng 12"
+
+fn a_refused_reference_isnt_set() {
+  for project in ["web", "nope"] {
+    expect send("hoa", "REFERENCE {project} PO-4471")
+      == "ERR forbidden only the admin sets references"
+  }
+
+  expect send("admin", "REFERENCE nope PO-4471") == "ERR missing there's no project nope"
+  expect send("admin", "REFERENCE web") == "ERR syntax expected REFERENCE project text|none"
+  expect send("admin", "REFERENCE web PO\t4471")
+    == "ERR syntax expected text without control characters"
+  expect send("admin", "UNBILLED web 2027-01") == unbilled_january
+}
+
+fn a_reference_is_set_and_removed() {
+  expect send("admin", "REFERENCE web PO-4417") == "OK"
+  expect send("admin", "UNBILLED web 2027-01") == "* reference PO-4417\n{unbilled_january}"
+  expect send("admin", "REFERENCE web none") == "OK"
+  expect send("admin", "UNBILLED web 2027-01") == unbilled_january
+  expect send("admin", "REFERENCE web none") == "OK"
+}
+
+fn a_reference_is_replaced_and_adjusts_nothing() {
+  adjustments = send("hoa", "ADJUSTMENTS")
+  expect send("admin", "REFERENCE web PO-4417") == "OK"
+  expect send("admin", "REFERENCE web PO-4471 / Hợp đồng 12") == "OK"
+  expect send("hoa", "ADJUSTMENTS") == adjustments
+  expect send("hoa", "UNBILLED web 2027-02") == """
+    * waiting 2027-02-08 open
+    * waiting 2027-02-15 open
+    * waiting 2027-02-22 open
+    * waiting 2027-03-01 open
+    {reference_row}
+    * statement 2027-02-01 amount=33000
+    * adjustment 1 2027-02-01 amount=-4500
+    * charge lan regular period=2027-01 minutes=240 rate=3000 percent=100 amount=12000
+    * charge lan overtime period=2027-02 minutes=60 rate=3000 percent=150 amount=4500
+    * charge lan regular period=2027-02 minutes=240 rate=3000 percent=100 amount=12000
+    OK 28500 USD
+    """
+}
+
+fn the_invoice_quotes_the_reference() {
+  expect send("admin", "BILL web 2027-01") == "{reference_row}\n{first_invoice}"
+  expect send("hoa", "REPRINT web 1") == "{reference_row}\n{first_invoice}"
+}
+
+fn a_reference_alone_isnt_billed() {
+  expect send("admin", "BILL web 2027-01") == "ERR empty there's nothing to bill"
+  expect undated("admin", "BILLS web") == """
+    * invoice 1 period=2027-01 amount=12000 by=admin
+    OK billed=12000 unbilled=16500 USD
+    """
+  expect send("admin", "UNBILLED web 2027-01") == "{reference_row}\nOK 0 USD"
+}
+
+fn each_project_has_its_own_reference() {
+  expect send("admin", "PROJECT app acme hoa") == "OK"
+  expect send("admin", "UNBILLED app 2027-01") == "OK 0 USD"
+  expect send("admin", "REFERENCE app PO-9000") == "OK"
+  expect send("admin", "UNBILLED app 2027-01") == "* reference PO-9000\nOK 0 USD"
+  expect send("admin", "UNBILLED web 2027-01") == "{reference_row}\nOK 0 USD"
+}
+
+fn a_reference_outlives_its_lead_and_a_power_loss() {
+  expect send("admin", "PROJECT web acme tuan") == "OK"
+  power_loss()
+  start([])
+  sign_in("new lead", "tuan")
+  expect send("new lead", "UNBILLED web 2027-01") == "{reference_row}\nOK 0 USD"
+  expect send("new lead", "REPRINT web 1") == "{reference_row}\n{first_invoice}"
+
+  sign_in("old lead", "hoa")
+  for request in ["UNBILLED web 2027-01", "REPRINT web 1"] {
+    expect send("old lead", request) == "ERR forbidden you don't lead web"
+  }
+}
+
+test "a project's reference is set, checked and quoted" {
+  with_readme_session(() => {
+    a_refused_reference_isnt_set()
+    a_reference_is_set_and_removed()
+    a_reference_is_replaced_and_adjusts_nothing()
+    the_invoice_quotes_the_reference()
+    a_reference_alone_isnt_billed()
+    each_project_has_its_own_reference()
+    a_reference_outlives_its_lead_and_a_power_loss()
+  })
+}
+
+test "an invoice keeps the reference that it was issued with, or its lack of one" {
+  with_readme_session(() => {
+    (first, row) = each(("none", ""), ("PO-1", "* reference PO-1\n"))
+    (second, next_row) = each(("none", ""), ("PO-2", "* reference PO-2\n"))
+    send_all("admin", ["REFERENCE web {first}", "BILL web 2027-01", "REFERENCE web {second}"])
+    expect send("hoa", "REPRINT web 1") == "{row}{first_invoice}"
+
+    expect send("admin", "VOID web 1 wrong order number") == "OK void 1"
+    expect send("admin", "BILL web 2027-01")
+      == next_row + first_invoice.replace("invoice 1", "invoice 2")
+    expect send("hoa", "REPRINT web 1") == "{row}{first_invoice} void"
+  })
+}
+
+test "a reference is the rest of the line, and only the admin's `none` removes it" {
+  with_projects(() => {
+    for text in ["None", "NONE", "none yet", "web  web", "."] {
+      expect send("admin", "reference  web  {text} \r") == "OK"
+      expect send("hoa", "REFERENCE web none").starts_with("ERR forbidden")
+      expect send("admin", "REFERENCE web  \r").starts_with("ERR syntax")
+      expect send("hoa", "UNBILLED web 2027-01") == "* reference {text}\nOK 0 USD"
+    }
+
+    expect send("admin", "REFERENCE nope none") == "ERR missing there's no project nope"
+    expect send("admin", "REFERENCE web  none \r") == "OK"
+    expect send("hoa", "UNBILLED web 2027-01") == "OK 0 USD"
+  })
+}
+
+test "a new contract leaves a project's reference as it is, and a new client removes it" {
+  with_projects(() => {
+    send_all("admin", ["REFERENCE web PO-1", "CONTRACT web 2026-12\nrate lan 1\n."])
+    expect send("hoa", "UNBILLED web 2027-01") == "* reference PO-1\nOK 0 USD"
+    send_all("admin", ["PROJECT web sakura hoa"])
+    expect send("hoa", "UNBILLED web 2027-01") == "OK 0 JPY"
+  })
+}
+
+test "whatever fails, a reference that was confirmed is on the next invoice, and on no earlier one" {
+  with_one_invoice(() => {
+    (text, changed) =
+      each(("PO-2", "* reference PO-2"), ("none", "* adjustment 1 2027-01-04 amount=6000"))
+    first = send("admin", "REPRINT web 1")
+    expect send("admin", "REFERENCE web PO-1") == "OK"
+    is_confirmed = simulate(() => send("admin", "REFERENCE web {text}")) == "OK"
+
+    // A save that wasn't confirmed may still be under way.
+    if not is_confirmed { wait(10s, jumps: 10) }
+    sign_in("later", "admin")
+    (heading, _) = send("later", "BILL web 2027-01").cut('\n')
+    expect heading == changed or (not is_confirmed and heading == "* reference PO-1")
+    expect send("later", "REPRINT web 1") == first
+  })
+}
+
+test "an invoice that's issued while its reference changes is reprinted as it was sent" {
+  with_one_invoice(() => {
+    expect send("admin", "REFERENCE web PO-1") == "OK"
+    requests = ["REFERENCE web PO-2", "BILL web 2027-01", "REFERENCE web PO-3"]
+    for index in 0..requests.size { sign_in("admin{index}", "admin") }
+
+    replies = simulate(only: [], () => {
+      tasks.map_index(requests.size, index => send("admin{index}", requests[index]))
+    })
+
+    expect replies[0] == "OK" and replies[2] == "OK"
+    expect replies[1].starts_with("* reference PO-")
+    expect send("hoa", "REPRINT web 2") == replies[1]
+    expect send("hoa", "UNBILLED web 2027-01") is "* reference PO-2\nOK 0 USD"
+      | "* reference PO-3\nOK 0 USD"
+  })
+}

@@ -1,12 +1,12 @@
 // Runs the real main on a simulated network, disk and clock. The tests that do so are in scenes/,
 // by subject, apart from these few about the process itself.
-import server/scenarios { checkpoint, send_sigterm, set_disk_fault }
+import server/scenarios { checkpoint, send_sigterm, set_disk_fault, start }
 import ./scenes/requests { send }
 import ./scenes/setups { acme }
 
 with scenarios
 
-pub const users: List<Text> = ["admin", "hoa", "tuan"]
+const users: List<Text> = ["admin", "hoa", "tuan"]
 
 // Starts the server, and signs each user in on a connection that has their name.
 pub fn with_server(scenario: fn()) {
@@ -16,6 +16,15 @@ pub fn with_server(scenario: fn()) {
 
     scenario()
   })
+}
+
+// Does the same after a kill or a power loss.
+pub fn start_again() {
+  start([])
+  for user in users {
+    scenarios.close(user)
+    sign_in(user, user)
+  }
 }
 
 fn token_of(user: Str) -> Text { "the-test-token-of-{user}" }

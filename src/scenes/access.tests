@@ -4,7 +4,7 @@ import server/scenarios
 import /src/main { with_server }
 import /src/protocol { Verb }
 import /src/samples { one_of, vietnam_text }
-import ./requests { lan, send, submit, undated }
+import ./requests { lan, send, send_all, submit, undated }
 import ./setups { acme, close_rest_of_january, with_projects }
 
 with scenarios
@@ -140,8 +140,7 @@ fn change_secrets_of_app(edit secrets: Rng) {
     """
   holiday = "HOLIDAY sakura 2027-01-04 {one_of(edit secrets, ["yes", "no"])}"
   reference = "REFERENCE app {one_of(edit secrets, ["none", "PO-1", "PO-2"])}"
-  for request in [contract, holiday, reference] { expect send("admin", request).starts_with("OK") }
-
+  send_all("admin", [contract, holiday, reference])
   for _ in 0..secrets.below(3) {
     _ = send("admin", "BILL app 2027-01\nVOID app {secrets.below(4)} slip {secrets.below(1_000)}")
   }

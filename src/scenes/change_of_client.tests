@@ -1,9 +1,9 @@
 // A project that's given another client.
 import tasks
-import server/scenarios { start, wait }
-import /src/main { sign_in, users, with_server }
+import server/scenarios
+import /src/main { start_again, with_server }
 import /src/samples { vietnam_text }
-import ./requests { lan, last_line, send, send_all }
+import ./requests { lan, last_line, send, send_all, sign_in_after_faults }
 import ./setups { acme, with_projects }
 
 with scenarios
@@ -40,12 +40,7 @@ fn the_same_client_or_a_refusal_clears_nothing() {
 fn another_client_clears_the_terms_and_leaves_the_draft() {
   expect send("admin", "PROJECT app jp tuan") == "OK cleared"
   scenarios.kill()
-  start([])
-  for user in users {
-    scenarios.close(user)
-    sign_in(user, user)
-  }
-
+  start_again()
   expect send("tuan", "OPEN app 2027-01-25") == "OK open"
   expect send("tuan", "ENTRIES") == "* entry 1 {lan(25, 8, 12)}\nOK 1"
   expect send("tuan", "CLOSE").starts_with("ERR no-terms")
@@ -113,9 +108,7 @@ test "whatever fails, a project's client and its terms change together" {
   with_app_for_acme(() => {
     is_confirmed = simulate(() => send("admin", "PROJECT app jp tuan")) == "OK cleared"
 
-    // A save that wasn't confirmed may still be under way.
-    if not is_confirmed { wait(10s, jumps: 10) }
-    sign_in("later", "tuan")
+    sign_in_after_faults("tuan", is_confirmed)
     preview = last_line(send("later", "OPEN app 2027-01-25\nPREVIEW"))
     unbilled = send("later", "UNBILLED app 2026-12")
     if is_confirmed or unbilled.ends_with("JPY") {

@@ -1,8 +1,9 @@
 // Closing and correcting weeks.
 import tasks
-import server/scenarios { set_disk_fault, wait }
-import /src/main { sign_in }
-import ./requests { close_week, lan, last_line, send, submit, undated }
+import server/scenarios { set_disk_fault }
+import ./requests {
+  close_week, lan, last_line, send, send_all, sign_in_after_faults, submit, undated,
+}
 import ./setups { with_projects }
 
 with scenarios
@@ -65,10 +66,7 @@ test "when two leads close the same hour at once, only one bills it" {
 
 test "a project's weeks are listed with their stages" {
   with_projects(() => {
-    for request in ["CLOSE", "ADJUST", "OPEN web 2027-01-18", "CLOSE", "OPEN web 2027-01-11"] {
-      expect send("hoa", request).starts_with("OK")
-    }
-
+    send_all("hoa", ["CLOSE", "ADJUST", "OPEN web 2027-01-18", "CLOSE", "OPEN web 2027-01-11"])
     _ = submit("hoa", [lan(11, 8, 9)])
     expect send("hoa", "WEEKS web")
       == "* week 2027-01-04 adjusting\n* week 2027-01-11 open\n* week 2027-01-18 closed\nOK 3"
@@ -126,13 +124,11 @@ test "each command is refused at the wrong stage" {
 test "an hour is free for another project only once its removal is posted" {
   with_projects(() => {
     expect close_week("hoa", [lan(4, 8, 9)]) == "OK closed 6000 USD"
-    for request in ["ADJUST", "DROP 1"] { expect send("hoa", request).starts_with("OK") }
-
+    send_all("hoa", ["ADJUST", "DROP 1"])
     expect close_week("tuan", [lan(4, 8, 9)]).starts_with("ERR unresolved")
     expect send("tuan", "ISSUES") == "* overlap {lan(4, 8, 9)} entry 1 project web\nOK 1"
     expect send("hoa", "DISCARD") == "OK closed"
-    for request in ["ADJUST", "DROP 1"] { expect send("hoa", request).starts_with("OK") }
-
+    send_all("hoa", ["ADJUST", "DROP 1"])
     expect send("hoa", "POST wrong project") == "OK adjustment 1 -6000 USD"
     expect send("tuan", "CLOSE") == "OK closed 6000 JPY"
 
@@ -176,10 +172,7 @@ test "closing another project's morning makes an afternoon that's already billed
       OK 30000 USD
       """
 
-    for request in ["ADJUST", "DROP 1", "POST ill"] {
-      expect send("tuan", request).starts_with("OK")
-    }
-
+    send_all("tuan", ["ADJUST", "DROP 1", "POST ill"])
     expect last_line(send("hoa", "ADJUSTMENTS")) == "OK 24000 USD"
   })
 }
@@ -220,15 +213,13 @@ fn check_saved_together(close: fn() -> Text) {
   with_projects(() => {
     expect close_week("hoa", [lan(4, 14, 18)]) == "OK closed 24000 USD"
     expect submit("tuan", [lan(4, 7, 13)]) == "OK entries 1 to 1"
-    reply = close()
+    is_confirmed = close().starts_with("OK")
 
-    // A save that wasn't confirmed may still be under way, and mustn't land between the two reads.
-    if not reply.starts_with("OK") { wait(10s, jumps: 10) }
-    sign_in("later", "admin")
+    sign_in_after_faults("admin", is_confirmed)
     stage = send("later", "OPEN app 2027-01-04")
     expect send("later", "OPEN web 2027-01-04") == "OK closed"
     total = last_line(send("later", "ADJUSTMENTS"))
-    if reply.starts_with("OK") { expect stage == "OK closed" }
+    if is_confirmed { expect stage == "OK closed" }
     expect (stage, total) is ("OK closed", "OK 30000 USD") | ("OK open", "OK 24000 USD")
   })
 }

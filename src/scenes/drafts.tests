@@ -1,6 +1,6 @@
 // Editing a week's entries, and resolving its overlaps and gaps.
-import server/scenarios { power_loss, start, write_bytes }
-import /src/main { sign_in }
+import server/scenarios { power_loss, write_bytes }
+import /src/main { start_again }
 import ./requests { lan, send, submit }
 import ./setups { with_projects }
 
@@ -15,18 +15,17 @@ test "a lead submits entries and edits them, and the draft outlives a power fail
     expect send("hoa", "BREAK {lan(4, 12, 14)}") == "OK"
 
     power_loss()
-    start([])
-    sign_in("later", "hoa")
-    expect send("later", "OPEN web 2027-01-04") == "OK open"
-    expect send("later", "ENTRIES") == """
+    start_again()
+    expect send("hoa", "OPEN web 2027-01-04") == "OK open"
+    expect send("hoa", "ENTRIES") == """
       * entry 1 lan 2027-01-04T08:00 2027-01-04T09:00 login page
       * entry 4 lan 2027-01-04T09:00 2027-01-04T12:00 login page
       * entry 3 lan 2027-01-04T14:00 2027-01-04T18:00 login page
       * break lan 2027-01-04T12:00 2027-01-04T14:00
       OK 4
       """
-    expect send("later", "DISCARD") == "OK open"
-    expect send("later", "ENTRIES") == "OK 0"
+    expect send("hoa", "DISCARD") == "OK open"
+    expect send("hoa", "ENTRIES") == "OK 0"
   })
 }
 

@@ -1,9 +1,11 @@
 // INVOICE's live sums, and the numbered invoices that BILL issues.
 import tasks
-import server/scenarios { power_loss, start, wait }
+import server/scenarios { power_loss, start }
 import /src/main { sign_in }
 import /src/samples { vietnam_text }
-import ./requests { close_week, lan, last_line, send, send_all, submit, undated }
+import ./requests {
+  close_week, lan, last_line, race_as_admin, send, send_all, sign_in_after_faults, submit, undated,
+}
 import ./setups {
   close_rest_of_january, first_invoice, with_one_invoice, with_projects, with_readme_session,
 }
@@ -15,10 +17,7 @@ test "a week that spans two billing periods is on both invoices" {
     expect close_week("hoa", [lan(4, 8, 9)]) == "OK closed 6000 USD"
     expect send("hoa", "OPEN web 2027-02-01") == "OK open"
     expect close_week("hoa", ["lan 2027-02-01T10:00 2027-02-01T15:00"]) == "OK closed 30000 USD"
-    for request in ["ADJUST", "CUT 1 2027-02-01T10:00 2027-02-01T10:30", "POST late"] {
-      expect send("hoa", request).starts_with("OK")
-    }
-
+    send_all("hoa", ["ADJUST", "CUT 1 2027-02-01T10:00 2027-02-01T10:30", "POST late"])
     expect send("hoa", "INVOICE web 2027-01") == """
       * statement 2027-01-04 amount=6000
       * statement 2027-02-01 amount=12000
@@ -294,11 +293,9 @@ test "whatever fails, an invoice is issued or voided whole, and no number is los
     )
     first = send("admin", "REPRINT web 1")
     reply = simulate(() => send("admin", request))
-
-    // A save that wasn't confirmed may still be under way.
     is_confirmed = last_line(reply).starts_with("OK")
-    if not is_confirmed { wait(10s, jumps: 10) }
-    sign_in("later", "admin")
+
+    sign_in_after_faults("admin", is_confirmed)
     totals = last_line(send("later", "BILLS web"))
     expect totals == done or (not is_confirmed and totals == "OK billed=6000 unbilled=6000 USD")
 
@@ -315,12 +312,7 @@ test "BILLs, VOIDs and a change of rate at the same time bill each line once" {
   with_one_invoice(() => {
     (bill, void) = ("BILL web 2027-01", "VOID web 1 slip")
     requests = [bill, void, bill, "CONTRACT web 2027-01\nrate lan 5000\n.", void, bill]
-    for index in 0..requests.size { sign_in("admin{index}", "admin") }
-
-    replies = simulate(only: [], () => {
-      tasks.map_index(requests.size, index => send("admin{index}", requests[index]))
-    })
-
+    replies = race_as_admin(requests)
     expect replies.count(reply => reply == "OK void 1") == 1
 
     issued = (replies + [send("admin", bill)]).filter(reply => reply.contains("OK invoice"))

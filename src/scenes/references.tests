@@ -1,8 +1,7 @@
 // The reference that a project's invoices quote.
-import tasks
-import server/scenarios { power_loss, start, wait }
+import server/scenarios { power_loss, start }
 import /src/main { sign_in }
-import ./requests { send, send_all, undated }
+import ./requests { race_as_admin, send, send_all, sign_in_after_faults, undated }
 import ./setups { first_invoice, with_one_invoice, with_projects, with_readme_session }
 
 with scenarios
@@ -150,9 +149,7 @@ test "whatever fails, a reference that was confirmed is on the next invoice, and
     expect send("admin", "REFERENCE web PO-1") == "OK"
     is_confirmed = simulate(() => send("admin", "REFERENCE web {text}")) == "OK"
 
-    // A save that wasn't confirmed may still be under way.
-    if not is_confirmed { wait(10s, jumps: 10) }
-    sign_in("later", "admin")
+    sign_in_after_faults("admin", is_confirmed)
     (heading, _) = send("later", "BILL web 2027-01").cut('\n')
     expect heading == changed or (not is_confirmed and heading == "* reference PO-1")
     expect send("later", "REPRINT web 1") == first
@@ -163,12 +160,7 @@ test "an invoice that's issued while its reference changes is reprinted as it wa
   with_one_invoice(() => {
     expect send("admin", "REFERENCE web PO-1") == "OK"
     requests = ["REFERENCE web PO-2", "BILL web 2027-01", "REFERENCE web PO-3"]
-    for index in 0..requests.size { sign_in("admin{index}", "admin") }
-
-    replies = simulate(only: [], () => {
-      tasks.map_index(requests.size, index => send("admin{index}", requests[index]))
-    })
-
+    replies = race_as_admin(requests)
     expect replies[0] == "OK" and replies[2] == "OK"
     expect replies[1].starts_with("* reference PO-")
     expect send("hoa", "REPRINT web 2") == replies[1]

@@ -5,7 +5,7 @@ import /src/main { with_server }
 import /src/protocol { Verb }
 import /src/samples { one_of, vietnam_text }
 import ./requests { lan, send, send_all, submit, undated }
-import ./setups { acme, close_rest_of_january, with_projects }
+import ./setups { acme, close_rest_of_january, with_one_invoice, with_projects }
 
 with scenarios
 
@@ -28,6 +28,15 @@ test "a lead who loses a project can't use a week that they had open" {
     expect send("admin", "PROJECT web acme tuan") == "OK"
     for request in ["ENTRIES", "DISCARD", "OPEN web 2027-01-04"] {
       expect send("hoa", request) == "ERR forbidden you don't lead web"
+    }
+  })
+}
+
+test "a lead can't see another project's invoices, even if it has the same client" {
+  with_one_invoice(() => {
+    send_all("admin", ["PROJECT shop acme tuan"])
+    for request in ["BILLS web", "UNBILLED web 2027-01", "REPRINT web 1", "REPRINT web 9"] {
+      expect send("tuan", request) == "ERR forbidden you don't lead web"
     }
   })
 }

@@ -8,7 +8,7 @@ import ./setups { acme, with_projects }
 
 with scenarios
 
-// Tuan has four hours in a draft of app's. It and app2 have acme's rates and order numbers.
+// Tuan's app and Hoa's app2 have acme's rates and order numbers, and four hours each in a draft.
 fn with_app_for_acme(scenario: fn()) {
   with_server(() => {
     send_all("admin", [
@@ -29,58 +29,61 @@ fn with_app_for_acme(scenario: fn()) {
   })
 }
 
-fn the_same_client_or_a_refusal_clears_nothing() {
-  expect send("admin", "PROJECT app acme hoa") == "OK"
-  expect send("admin", "PROJECT app acme tuan") == "OK"
-  expect send("admin", "PROJECT app nope tuan") == "ERR missing there's no client nope"
-  expect last_line(send("tuan", "PREVIEW")) == "OK 12000 USD"
-  expect send("tuan", "UNBILLED app 2027-01").ends_with("* reference ACME-PO-1\nOK 0 USD")
+test "naming the same client, or one that doesn't exist, clears nothing" {
+  with_app_for_acme(() => {
+    expect send("admin", "PROJECT app acme hoa") == "OK"
+    expect send("admin", "PROJECT app acme tuan") == "OK"
+    expect send("admin", "PROJECT app nope tuan") == "ERR missing there's no client nope"
+    expect last_line(send("tuan", "PREVIEW")) == "OK 12000 USD"
+    expect send("tuan", "UNBILLED app 2027-01").ends_with("* reference ACME-PO-1\nOK 0 USD")
+  })
 }
 
-fn another_client_clears_the_terms_and_leaves_the_draft() {
-  expect send("admin", "PROJECT app jp tuan") == "OK cleared"
-  scenarios.kill()
-  start_again()
-  expect send("tuan", "OPEN app 2027-01-25") == "OK open"
-  expect send("tuan", "ENTRIES") == "* entry 1 {lan(25, 8, 12)}\nOK 1"
-  expect send("tuan", "CLOSE").starts_with("ERR no-terms")
-  expect send("tuan", "UNBILLED app 2027-01") == "* waiting 2027-01-25 open\nOK 0 JPY"
+test "another client clears the terms for good, and leaves the draft" {
+  with_app_for_acme(() => {
+    expect send("admin", "PROJECT app jp tuan") == "OK cleared"
+    scenarios.kill()
+    start_again()
+    expect send("tuan", "OPEN app 2027-01-25") == "OK open"
+    expect send("tuan", "ENTRIES") == "* entry 1 {lan(25, 8, 12)}\nOK 1"
+    expect send("tuan", "CLOSE").starts_with("ERR no-terms")
+    expect send("tuan", "UNBILLED app 2027-01") == "* waiting 2027-01-25 open\nOK 0 JPY"
+  })
 }
 
-fn going_back_brings_nothing_back() {
-  expect send("admin", "PROJECT app acme tuan") == "OK"
-  expect send("tuan", "CLOSE").starts_with("ERR no-terms")
-  expect send("admin", "PROJECT app jp tuan") == "OK"
-}
-
-fn the_new_client_is_billed_on_its_own_terms() {
-  expect send("admin", "CONTRACT app 2027-01\nrate lan 4500\n.") == "OK"
-  expect send("tuan", "CLOSE") == "OK closed 18000 JPY"
-  expect send("admin", "BILL app 2027-01") == """
-    * statement 2027-01-25 amount=18000
-    * charge lan regular period=2027-01 minutes=240 rate=4500 percent=100 amount=18000
-    OK invoice 1 18000 JPY
-    """
-
-  expect send("admin", "REFERENCE app JP-7") == "OK"
-  expect send("admin", "PROJECT app acme tuan").starts_with("ERR closed")
-  expect send("admin", "UNBILLED app 2027-01") == "* reference JP-7\nOK 0 JPY"
-  send_all("tuan", ["OPEN app 2027-02-08", "SUBMIT\nlan 2027-02-08T08:00 2027-02-08T09:00\n."])
-  expect last_line(send("tuan", "PREVIEW")) == "OK 4500 JPY"
-}
-
-fn the_old_clients_other_project_keeps_its_terms() {
-  expect last_line(send("hoa", "OPEN app2 2027-01-18\nPREVIEW")) == "OK 8000 USD"
-  expect send("hoa", "UNBILLED app2 2027-01").ends_with("* reference ACME-PO-2\nOK 0 USD")
+test "going back to the first client brings no terms back" {
+  with_app_for_acme(() => {
+    expect send("admin", "PROJECT app jp tuan") == "OK cleared"
+    expect send("admin", "PROJECT app acme tuan") == "OK"
+    expect send("tuan", "CLOSE").starts_with("ERR no-terms")
+    expect send("admin", "PROJECT app jp tuan") == "OK"
+  })
 }
 
 test "a client isn't invoiced at another client's rates, or with their order number" {
   with_app_for_acme(() => {
-    the_same_client_or_a_refusal_clears_nothing()
-    another_client_clears_the_terms_and_leaves_the_draft()
-    going_back_brings_nothing_back()
-    the_new_client_is_billed_on_its_own_terms()
-    the_old_clients_other_project_keeps_its_terms()
+    expect send("admin", "PROJECT app jp tuan") == "OK cleared"
+    expect send("admin", "CONTRACT app 2027-01\nrate lan 4500\n.") == "OK"
+    expect send("tuan", "CLOSE") == "OK closed 18000 JPY"
+    expect send("admin", "BILL app 2027-01") == """
+      * statement 2027-01-25 amount=18000
+      * charge lan regular period=2027-01 minutes=240 rate=4500 percent=100 amount=18000
+      OK invoice 1 18000 JPY
+      """
+
+    expect send("admin", "REFERENCE app JP-7") == "OK"
+    expect send("admin", "PROJECT app acme tuan").starts_with("ERR closed")
+    expect send("admin", "UNBILLED app 2027-01") == "* reference JP-7\nOK 0 JPY"
+    send_all("tuan", ["OPEN app 2027-02-08", "SUBMIT\nlan 2027-02-08T08:00 2027-02-08T09:00\n."])
+    expect last_line(send("tuan", "PREVIEW")) == "OK 4500 JPY"
+  })
+}
+
+test "the first client's other project keeps its terms" {
+  with_app_for_acme(() => {
+    expect send("admin", "PROJECT app jp tuan") == "OK cleared"
+    expect last_line(send("hoa", "PREVIEW")) == "OK 8000 USD"
+    expect send("hoa", "UNBILLED app2 2027-01").ends_with("* reference ACME-PO-2\nOK 0 USD")
   })
 }
 

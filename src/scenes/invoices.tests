@@ -1,13 +1,13 @@
 // INVOICE's live sums, and the numbered invoices that BILL issues.
-import tasks
-import server/scenarios { power_loss, start }
-import /src/main { sign_in }
+import server/scenarios { power_loss }
+import /src/main { start_again }
 import /src/samples { vietnam_text }
 import ./requests {
   close_week, lan, last_line, race_as_admin, send, send_all, sign_in_after_faults, submit, undated,
 }
 import ./setups {
-  close_rest_of_january, first_invoice, with_one_invoice, with_projects, with_readme_session,
+  close_empty_weeks, close_rest_of_january, first_invoice, with_one_invoice, with_projects,
+  with_readme_session,
 }
 
 with scenarios
@@ -29,155 +29,120 @@ test "a week that spans two billing periods is on both invoices" {
   })
 }
 
-// ## Two months of one project
+// ## Billing a period
 
-const second_invoice: Str = """
-  * statement 2027-02-01 amount=21000
-  * adjustment 1 2027-02-01 amount=-4500
-  * adjustment 2 2027-02-01 amount=-4500
-  * charge lan regular period=2027-01 minutes=-60 rate=3000 percent=100 amount=-3000
-  * charge lan regular period=2027-02 minutes=300 rate=3000 percent=100 amount=15000
-  OK invoice 2 12000 USD
-  """
-
-fn the_admin_bills_january_once() {
-  expect send("hoa", "BILL web 2027-01") == "ERR forbidden only the admin issues invoices"
-  expect send("admin", "BILL web 2027-01") == first_invoice
-  expect send("admin", "BILL web 2027-01") == "ERR empty there's nothing to bill"
+test "only the admin bills a period, and its lines are billed once" {
+  with_readme_session(() => {
+    expect send("hoa", "BILL web 2027-01") == "ERR forbidden only the admin issues invoices"
+    expect send("admin", "BILL web 2027-01") == first_invoice
+    expect send("admin", "BILL web 2027-01") == "ERR empty there's nothing to bill"
+  })
 }
 
 // The morning of 1 March is still February in New York.
-fn february_waits_for_its_weeks() {
-  expect send("admin", "BILL web 2027-02")
-    == "ERR unresolved UNBILLED lists 4 to close or post first"
-  expect send("hoa", "UNBILLED web 2027-02") == """
-    * waiting 2027-02-08 open
-    * waiting 2027-02-15 open
-    * waiting 2027-02-22 open
-    * waiting 2027-03-01 open
-    * statement 2027-02-01 amount=21000
-    * adjustment 1 2027-02-01 amount=-4500
-    * charge lan overtime period=2027-02 minutes=60 rate=3000 percent=150 amount=4500
-    * charge lan regular period=2027-02 minutes=240 rate=3000 percent=100 amount=12000
-    OK 16500 USD
-    """
-}
-
-fn a_late_correction_goes_on_februarys_invoice() {
-  for monday in ["2027-02-08", "2027-02-15", "2027-02-22", "2027-03-01"] {
-    send_all("hoa", ["OPEN web {monday}", "CLOSE"])
-  }
-
-  send_all("hoa", ["OPEN web 2027-02-01", "ADJUST", "CUT 1 2027-02-01T08:00 2027-02-01T09:00"])
-  expect send("admin", "BILL web 2027-02").starts_with("ERR unresolved")
-  expect send("admin", "UNBILLED web 2027-02")
-    .starts_with("* waiting 2027-02-01 adjusting\n* statement")
-  send_all("hoa", ["POST Lan came at nine"])
-  expect send("admin", "BILL web 2027-02") == second_invoice
-  expect send("admin", "REPRINT web 1") == first_invoice
-  expect last_line(send("admin", "INVOICE web 2027-01")) == "OK 9000 USD"
-}
-
-fn a_lower_rate_gives_a_credit() {
-  expect send("admin", "CONTRACT web 2027-02\nrate lan 2400\n.") == "OK adjusted 1"
-  expect send("admin", "BILL web 2027-02") == """
-    * adjustment 3 2027-02-01 amount=-3000
-    * charge lan regular period=2027-02 minutes=300 rate=2400 percent=100 amount=12000
-    * charge lan regular period=2027-02 minutes=-300 rate=3000 percent=100 amount=-15000
-    OK invoice 3 -3000 USD
-    """
-}
-
-fn a_void_invoices_lines_are_billed_again() {
-  expect send("hoa", "VOID web 2 wrong address") == "ERR forbidden only the admin voids invoices"
-  expect send("admin", "VOID web 2 ") == "ERR syntax expected VOID project number reason"
-  expect send("admin", "VOID web 2 wrong\taddress").starts_with("ERR syntax")
-  expect send("admin", "VOID shop 2 slip") == "ERR missing there's no project shop"
-  expect send("admin", "VOID web 2 wrong address") == "OK void 2"
-  expect send("admin", "VOID web 2 again") == "ERR closed invoice 2 is already void"
-  expect send("admin", "VOID web 9 slip") == "ERR missing there's no invoice 9"
-  expect send("admin", "REPRINT web 2") == "{second_invoice} void"
-  expect undated("admin", "BILLS web") == """
-    * invoice 1 period=2027-01 amount=12000 by=admin
-    * invoice 2 period=2027-02 amount=12000 by=admin void by=admin wrong address
-    * invoice 3 period=2027-02 amount=-3000 by=admin
-    OK billed=9000 unbilled=12000 USD
-    """
-  expect last_line(send("admin", "BILL web 2027-01")) == "OK invoice 4 -3000 USD"
-  expect send("admin", "BILL web 2027-02") == """
-    * statement 2027-02-01 amount=21000
-    * adjustment 1 2027-02-01 amount=-4500
-    * adjustment 2 2027-02-01 amount=-1500
-    * charge lan regular period=2027-02 minutes=300 rate=3000 percent=100 amount=15000
-    OK invoice 5 15000 USD
-    """
-  expect last_line(send("admin", "BILLS web")) == "OK billed=21000 unbilled=0 USD"
-}
-
-fn a_knock_on_adjustment_names_no_other_project() {
-  send_all("admin", [
-    "PROJECT app acme tuan",
-    "CONTRACT app 2027-01\nrate lan 4000\nrate tu 1000\n.",
-  ])
-  send_all("tuan", ["OPEN app 2027-02-01"])
-  expect close_week("tuan", ["lan 2027-02-01T07:00 2027-02-01T09:00"]) == "OK closed 8000 USD"
-  for request in ["BILLS web", "UNBILLED web 2027-02", "REPRINT web 1", "REPRINT web 9"] {
-    expect send("tuan", request) == "ERR forbidden you don't lead web"
-  }
-
-  expect send("hoa", "UNBILLED web 2027-02") == """
-    * adjustment 4 2027-02-01 amount=2400
-    * charge lan overtime period=2027-02 minutes=120 rate=2400 percent=150 amount=7200
-    * charge lan regular period=2027-02 minutes=-120 rate=2400 percent=100 amount=-4800
-    OK 2400 USD
-    """
-}
-
-fn a_charge_isnt_rounded_again() {
-  send_all("tuan", ["OPEN app 2027-01-25"])
-  minutes = [25, 26, 27].map(day => "tu 2027-01-{day}T09:00 2027-01-{day}T09:01")
-  expect close_week("tuan", minutes) == "OK closed 51 USD"
-  expect send("admin", "BILL app 2027-01") == """
-    * statement 2027-01-25 amount=51
-    * statement 2027-02-01 amount=8000
-    * charge lan regular period=2027-01 minutes=120 rate=4000 percent=100 amount=8000
-    * charge tu regular period=2027-01 minutes=3 rate=1000 percent=100 amount=51
-    OK invoice 1 8051 USD
-    """
-}
-
-fn reprints(connection: Str) -> List<Text> {
-  ["web 1", "web 2", "web 3", "web 4", "web 5", "app 1"].map(
-    each => send(connection, "REPRINT {each}")
-  )
-}
-
-fn the_numbers_go_on_after_a_power_loss() {
-  before = reprints("admin")
-  power_loss()
-  start([])
-  connections = ["one", "other"]
-  for connection in connections { sign_in(connection, "admin") }
-
-  expect reprints("one") == before
-  expect last_line(send("one", "BILLS web")) == "OK billed=21000 unbilled=2400 USD"
-  replies = simulate(only: [], () => {
-    tasks.map(connections, connection => last_line(send(connection, "BILL web 2027-02")))
-  })
-
-  expect replies.sorted() == ["ERR empty there's nothing to bill", "OK invoice 6 2400 USD"]
-}
-
-test "two months are billed, and late corrections are carried forward" {
+test "a period isn't billed until all its weeks are closed" {
   with_readme_session(() => {
-    the_admin_bills_january_once()
-    february_waits_for_its_weeks()
-    a_late_correction_goes_on_februarys_invoice()
-    a_lower_rate_gives_a_credit()
-    a_void_invoices_lines_are_billed_again()
-    a_knock_on_adjustment_names_no_other_project()
-    a_charge_isnt_rounded_again()
-    the_numbers_go_on_after_a_power_loss()
+    expect send("admin", "BILL web 2027-01") == first_invoice
+    expect send("admin", "BILL web 2027-02")
+      == "ERR unresolved UNBILLED lists 4 to close or post first"
+    expect send("hoa", "UNBILLED web 2027-02") == """
+      * waiting 2027-02-08 open
+      * waiting 2027-02-15 open
+      * waiting 2027-02-22 open
+      * waiting 2027-03-01 open
+      * statement 2027-02-01 amount=21000
+      * adjustment 1 2027-02-01 amount=-4500
+      * charge lan overtime period=2027-02 minutes=60 rate=3000 percent=150 amount=4500
+      * charge lan regular period=2027-02 minutes=240 rate=3000 percent=100 amount=12000
+      OK 16500 USD
+      """
+  })
+}
+
+test "a correction holds up BILL until it's posted, and then goes on the next period's invoice" {
+  with_readme_session(() => {
+    expect send("admin", "BILL web 2027-01") == first_invoice
+    close_empty_weeks("web", "2027-02-08", "2027-03-01")
+
+    // This takes an hour off January, so February's hour of overtime becomes regular.
+    send_all("hoa", ["ADJUST", "CUT 1 2027-02-01T08:00 2027-02-01T09:00"])
+    expect send("admin", "BILL web 2027-02").starts_with("ERR unresolved")
+    expect send("admin", "UNBILLED web 2027-02")
+      .starts_with("* waiting 2027-02-01 adjusting\n* statement")
+
+    send_all("hoa", ["POST Lan came at nine"])
+    expect send("admin", "BILL web 2027-02") == """
+      * statement 2027-02-01 amount=21000
+      * adjustment 1 2027-02-01 amount=-4500
+      * adjustment 2 2027-02-01 amount=-4500
+      * charge lan regular period=2027-01 minutes=-60 rate=3000 percent=100 amount=-3000
+      * charge lan regular period=2027-02 minutes=300 rate=3000 percent=100 amount=15000
+      OK invoice 2 12000 USD
+      """
+    expect send("admin", "REPRINT web 1") == first_invoice
+    expect last_line(send("admin", "INVOICE web 2027-01")) == "OK 9000 USD"
+  })
+}
+
+// Lan has worked at 3000 an hour, for one hour of New York's January and five of its February. All
+// six are on web's first invoice.
+fn with_two_periods_on_one_invoice(scenario: fn()) {
+  with_projects(() => {
+    send_all("admin", ["CONTRACT web 2027-01\nrate lan 3000\n."])
+    send_all("hoa", ["OPEN web 2027-02-01"])
+    expect close_week("hoa", ["lan 2027-02-01T11:00 2027-02-01T17:00"]) == "OK closed 18000 USD"
+    close_empty_weeks("web", "2027-02-08", "2027-03-01")
+    expect last_line(send("admin", "BILL web 2027-02")) == "OK invoice 1 18000 USD"
+    scenario()
+  })
+}
+
+test "a lower rate for hours that were invoiced gives a credit" {
+  with_two_periods_on_one_invoice(() => {
+    expect send("admin", "CONTRACT web 2027-02\nrate lan 2400\n.") == "OK adjusted 1"
+    expect send("admin", "BILL web 2027-02") == """
+      * adjustment 1 2027-02-01 amount=-3000
+      * charge lan regular period=2027-02 minutes=300 rate=2400 percent=100 amount=12000
+      * charge lan regular period=2027-02 minutes=-300 rate=3000 percent=100 amount=-15000
+      OK invoice 2 -3000 USD
+      """
+  })
+}
+
+// ## Voiding
+
+test "VOID needs the admin, a reason, and an invoice that isn't void yet" {
+  with_one_invoice(() => {
+    expect send("hoa", "VOID web 1 wrong address") == "ERR forbidden only the admin voids invoices"
+    expect send("admin", "VOID web 1 ") == "ERR syntax expected VOID project number reason"
+    expect send("admin", "VOID web 1 wrong\taddress").starts_with("ERR syntax")
+    expect send("admin", "VOID shop 1 slip") == "ERR missing there's no project shop"
+    expect send("admin", "VOID web 1 wrong address") == "OK void 1"
+    expect send("admin", "VOID web 1 again") == "ERR closed invoice 1 is already void"
+    expect send("admin", "VOID web 9 slip") == "ERR missing there's no invoice 9"
+  })
+}
+
+test "a void invoice's lines can be billed again a period at a time, and a later one's can't" {
+  with_two_periods_on_one_invoice(() => {
+    first = send("admin", "REPRINT web 1")
+    send_all("hoa", ["ADJUST", "CUT 1 2027-02-01T16:00 2027-02-01T17:00", "POST left early"])
+    expect last_line(send("admin", "BILL web 2027-02")) == "OK invoice 2 -3000 USD"
+
+    expect send("admin", "VOID web 1 wrong address") == "OK void 1"
+    expect send("admin", "REPRINT web 1") == "{first} void"
+    expect undated("admin", "BILLS web") == """
+      * invoice 1 period=2027-02 amount=18000 by=admin void by=admin wrong address
+      * invoice 2 period=2027-02 amount=-3000 by=admin
+      OK billed=-3000 unbilled=18000 USD
+      """
+    expect last_line(send("admin", "BILL web 2027-01")) == "OK invoice 3 3000 USD"
+    expect send("admin", "BILL web 2027-02") == """
+      * statement 2027-02-01 amount=15000
+      * charge lan regular period=2027-02 minutes=300 rate=3000 percent=100 amount=15000
+      OK invoice 4 15000 USD
+      """
+    expect last_line(send("admin", "BILLS web")) == "OK billed=15000 unbilled=0 USD"
   })
 }
 
@@ -227,6 +192,46 @@ test "free lines and lines that cancel out are billed, but a posting with no lin
     for number in [0, 3, Int.max_value()] {
       expect send("hoa", "REPRINT web {number}") == "ERR missing there's no invoice {number}"
     }
+  })
+}
+
+test "a knock-on adjustment is billed without naming the other project" {
+  with_projects(() => {
+    expect close_week("hoa", [lan(4, 14, 18)]) == "OK closed 24000 USD"
+    close_rest_of_january("web")
+    send_all("admin", ["BILL web 2027-01"])
+
+    // Six earlier hours on app make two of web's four overtime.
+    expect close_week("tuan", [lan(4, 7, 13)]) == "OK closed 36000 JPY"
+    expect send("hoa", "UNBILLED web 2027-01") == """
+      * adjustment 1 2027-01-04 amount=6000
+      * charge lan overtime period=2027-01 minutes=120 rate=6000 percent=150 amount=18000
+      * charge lan regular period=2027-01 minutes=-120 rate=6000 percent=100 amount=-12000
+      OK 6000 USD
+      """
+  })
+}
+
+test "a client's second project numbers its own invoices, and a charge isn't rounded again" {
+  with_one_invoice(() => {
+    send_all("admin", [
+      "PROJECT shop acme tuan",
+      "CONTRACT shop 2027-01\nrate lan 4000\nrate tu 1000\n.",
+    ])
+    send_all("tuan", ["OPEN shop 2027-02-01"])
+    expect close_week("tuan", ["lan 2027-02-01T07:00 2027-02-01T09:00"]) == "OK closed 8000 USD"
+
+    // Each of these minutes is rounded up to 17, though three together would come to 50.
+    send_all("tuan", ["OPEN shop 2027-01-25"])
+    minutes = [25, 26, 27].map(day => "tu 2027-01-{day}T09:00 2027-01-{day}T09:01")
+    expect close_week("tuan", minutes) == "OK closed 51 USD"
+    expect send("admin", "BILL shop 2027-01") == """
+      * statement 2027-01-25 amount=51
+      * statement 2027-02-01 amount=8000
+      * charge lan regular period=2027-01 minutes=120 rate=4000 percent=100 amount=8000
+      * charge tu regular period=2027-01 minutes=3 rate=1000 percent=100 amount=51
+      OK invoice 1 8051 USD
+      """
   })
 }
 
@@ -284,6 +289,27 @@ test "charges are sorted by person and then by kind, as text, and free ones are 
 }
 
 // ## Failures and races
+
+test "invoices outlive a power loss, and one of two BILLs at once then gets the next number" {
+  with_one_invoice(() => {
+    send_all("admin", ["VOID web 1 slip"])
+    expect last_line(send("admin", "BILL web 2027-01")) == "OK invoice 2 12000 USD"
+    send_all("hoa", ["ADJUST", "SUBMIT\n{lan(6, 8, 9)}\n.", "POST a third hour"])
+    expect close_week("tuan", [lan(7, 8, 9)]) == "OK closed 6000 JPY"
+    close_rest_of_january("app")
+    send_all("admin", ["BILL app 2027-01"])
+    reprints = ["REPRINT web 1", "REPRINT web 2", "REPRINT app 1"]
+    before = reprints.map(request => send("admin", request))
+
+    power_loss()
+    start_again()
+    expect reprints.map(request => send("admin", request)) == before
+    expect last_line(send("admin", "BILLS web")) == "OK billed=12000 unbilled=6000 USD"
+    replies = race_as_admin(["BILL web 2027-01", "BILL web 2027-01"])
+    expect replies.map(reply => last_line(reply)).sorted()
+      == ["ERR empty there's nothing to bill", "OK invoice 3 6000 USD"]
+  })
+}
 
 test "whatever fails, an invoice is issued or voided whole, and no number is lost" {
   with_one_invoice(() => {

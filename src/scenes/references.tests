@@ -1,6 +1,6 @@
 // The reference that a project's invoices quote.
-import server/scenarios { power_loss, start }
-import /src/main { sign_in }
+import server/scenarios { power_loss }
+import /src/main { start_again }
 import ./requests { race_as_admin, send, send_all, sign_in_after_faults, undated }
 import ./setups { first_invoice, with_one_invoice, with_projects, with_readme_session }
 
@@ -12,94 +12,97 @@ const unbilled_january: Str = """
   OK 12000 USD
   """
 
-const reference_row: Str = "* reference PO-4471 / Hợp đồng 12"
+const reference: Str = "PO-4471 / Hợp đồng 12"
 
-fn a_refused_reference_isnt_set() {
-  for project in ["web", "nope"] {
-    expect send("hoa", "REFERENCE {project} PO-4471")
-      == "ERR forbidden only the admin sets references"
-  }
-
-  expect send("admin", "REFERENCE nope PO-4471") == "ERR missing there's no project nope"
-  expect send("admin", "REFERENCE web") == "ERR syntax expected REFERENCE project text|none"
-  expect send("admin", "REFERENCE web PO\t4471")
-    == "ERR syntax expected text without control characters"
-  expect send("admin", "UNBILLED web 2027-01") == unbilled_january
-}
-
-fn a_reference_is_set_and_removed() {
-  expect send("admin", "REFERENCE web PO-4417") == "OK"
-  expect send("admin", "UNBILLED web 2027-01") == "* reference PO-4417\n{unbilled_january}"
-  expect send("admin", "REFERENCE web none") == "OK"
-  expect send("admin", "UNBILLED web 2027-01") == unbilled_january
-  expect send("admin", "REFERENCE web none") == "OK"
-}
-
-fn a_reference_is_replaced_and_adjusts_nothing() {
-  adjustments = send("hoa", "ADJUSTMENTS")
-  expect send("admin", "REFERENCE web PO-4417") == "OK"
-  expect send("admin", "REFERENCE web PO-4471 / Hợp đồng 12") == "OK"
-  expect send("hoa", "ADJUSTMENTS") == adjustments
-  expect send("hoa", "UNBILLED web 2027-02") == """
-    * waiting 2027-02-08 open
-    * waiting 2027-02-15 open
-    * waiting 2027-02-22 open
-    * waiting 2027-03-01 open
-    {reference_row}
-    * statement 2027-02-01 amount=33000
-    * adjustment 1 2027-02-01 amount=-4500
-    * charge lan regular period=2027-01 minutes=240 rate=3000 percent=100 amount=12000
-    * charge lan overtime period=2027-02 minutes=60 rate=3000 percent=150 amount=4500
-    * charge lan regular period=2027-02 minutes=240 rate=3000 percent=100 amount=12000
-    OK 28500 USD
-    """
-}
-
-fn the_invoice_quotes_the_reference() {
-  expect send("admin", "BILL web 2027-01") == "{reference_row}\n{first_invoice}"
-  expect send("hoa", "REPRINT web 1") == "{reference_row}\n{first_invoice}"
-}
-
-fn a_reference_alone_isnt_billed() {
-  expect send("admin", "BILL web 2027-01") == "ERR empty there's nothing to bill"
-  expect undated("admin", "BILLS web") == """
-    * invoice 1 period=2027-01 amount=12000 by=admin
-    OK billed=12000 unbilled=16500 USD
-    """
-  expect send("admin", "UNBILLED web 2027-01") == "{reference_row}\nOK 0 USD"
-}
-
-fn each_project_has_its_own_reference() {
-  expect send("admin", "PROJECT app acme hoa") == "OK"
-  expect send("admin", "UNBILLED app 2027-01") == "OK 0 USD"
-  expect send("admin", "REFERENCE app PO-9000") == "OK"
-  expect send("admin", "UNBILLED app 2027-01") == "* reference PO-9000\nOK 0 USD"
-  expect send("admin", "UNBILLED web 2027-01") == "{reference_row}\nOK 0 USD"
-}
-
-fn a_reference_outlives_its_lead_and_a_power_loss() {
-  expect send("admin", "PROJECT web acme tuan") == "OK"
-  power_loss()
-  start([])
-  sign_in("new lead", "tuan")
-  expect send("new lead", "UNBILLED web 2027-01") == "{reference_row}\nOK 0 USD"
-  expect send("new lead", "REPRINT web 1") == "{reference_row}\n{first_invoice}"
-
-  sign_in("old lead", "hoa")
-  for request in ["UNBILLED web 2027-01", "REPRINT web 1"] {
-    expect send("old lead", request) == "ERR forbidden you don't lead web"
-  }
-}
-
-test "a project's reference is set, checked and quoted" {
+test "a refused reference isn't set" {
   with_readme_session(() => {
-    a_refused_reference_isnt_set()
-    a_reference_is_set_and_removed()
-    a_reference_is_replaced_and_adjusts_nothing()
-    the_invoice_quotes_the_reference()
-    a_reference_alone_isnt_billed()
-    each_project_has_its_own_reference()
-    a_reference_outlives_its_lead_and_a_power_loss()
+    for project in ["web", "nope"] {
+      expect send("hoa", "REFERENCE {project} PO-4471")
+        == "ERR forbidden only the admin sets references"
+    }
+
+    expect send("admin", "REFERENCE nope PO-4471") == "ERR missing there's no project nope"
+    expect send("admin", "REFERENCE web") == "ERR syntax expected REFERENCE project text|none"
+    expect send("admin", "REFERENCE web PO\t4471")
+      == "ERR syntax expected text without control characters"
+    expect send("admin", "UNBILLED web 2027-01") == unbilled_january
+  })
+}
+
+test "a reference is set and removed" {
+  with_readme_session(() => {
+    expect send("admin", "REFERENCE web PO-4417") == "OK"
+    expect send("admin", "UNBILLED web 2027-01") == "* reference PO-4417\n{unbilled_january}"
+    expect send("admin", "REFERENCE web none") == "OK"
+    expect send("admin", "UNBILLED web 2027-01") == unbilled_january
+    expect send("admin", "REFERENCE web none") == "OK"
+  })
+}
+
+test "a reference is replaced, and adjusts nothing" {
+  with_readme_session(() => {
+    adjustments = send("hoa", "ADJUSTMENTS")
+    expect send("admin", "REFERENCE web PO-4417") == "OK"
+    expect send("admin", "REFERENCE web {reference}") == "OK"
+    expect send("hoa", "ADJUSTMENTS") == adjustments
+    expect send("hoa", "UNBILLED web 2027-02") == """
+      * waiting 2027-02-08 open
+      * waiting 2027-02-15 open
+      * waiting 2027-02-22 open
+      * waiting 2027-03-01 open
+      * reference {reference}
+      * statement 2027-02-01 amount=33000
+      * adjustment 1 2027-02-01 amount=-4500
+      * charge lan regular period=2027-01 minutes=240 rate=3000 percent=100 amount=12000
+      * charge lan overtime period=2027-02 minutes=60 rate=3000 percent=150 amount=4500
+      * charge lan regular period=2027-02 minutes=240 rate=3000 percent=100 amount=12000
+      OK 28500 USD
+      """
+  })
+}
+
+test "an invoice quotes the reference" {
+  with_readme_session(() => {
+    send_all("admin", ["REFERENCE web {reference}"])
+    expect send("admin", "BILL web 2027-01") == "* reference {reference}\n{first_invoice}"
+    expect send("hoa", "REPRINT web 1") == "* reference {reference}\n{first_invoice}"
+  })
+}
+
+test "a reference alone makes no invoice, and BILLS doesn't show it" {
+  with_readme_session(() => {
+    send_all("admin", ["REFERENCE web {reference}", "BILL web 2027-01"])
+    expect send("admin", "BILL web 2027-01") == "ERR empty there's nothing to bill"
+    expect undated("admin", "BILLS web") == """
+      * invoice 1 period=2027-01 amount=12000 by=admin
+      OK billed=12000 unbilled=16500 USD
+      """
+    expect send("admin", "UNBILLED web 2027-01") == "* reference {reference}\nOK 0 USD"
+  })
+}
+
+test "each project has its own reference" {
+  with_readme_session(() => {
+    send_all("admin", ["REFERENCE web {reference}", "BILL web 2027-01"])
+    expect send("admin", "PROJECT app acme hoa") == "OK"
+    expect send("admin", "UNBILLED app 2027-01") == "OK 0 USD"
+    expect send("admin", "REFERENCE app PO-9000") == "OK"
+    expect send("admin", "UNBILLED app 2027-01") == "* reference PO-9000\nOK 0 USD"
+    expect send("admin", "UNBILLED web 2027-01") == "* reference {reference}\nOK 0 USD"
+  })
+}
+
+test "a reference outlives its project's lead, and a power loss" {
+  with_readme_session(() => {
+    send_all("admin", ["REFERENCE web {reference}", "BILL web 2027-01"])
+    expect send("admin", "PROJECT web acme tuan") == "OK"
+    power_loss()
+    start_again()
+    expect send("tuan", "UNBILLED web 2027-01") == "* reference {reference}\nOK 0 USD"
+    expect send("tuan", "REPRINT web 1") == "* reference {reference}\n{first_invoice}"
+    for request in ["UNBILLED web 2027-01", "REPRINT web 1"] {
+      expect send("hoa", request) == "ERR forbidden you don't lead web"
+    }
   })
 }
 

@@ -28,11 +28,15 @@ pub fn with_projects(scenario: fn()) {
   })
 }
 
-// Closes the weeks after that of 4 January which hold up either client's period of 2027-01.
-pub fn close_rest_of_january(project: Str) {
-  for monday in week.mondays(date("2027-01-11"), date("2027-02-15")) {
+pub fn close_empty_weeks(project: Str, first_monday: Str, last_monday: Str) {
+  for monday in week.mondays(date(first_monday), date(last_monday)) {
     send_all("admin", ["OPEN {project} {monday}", "CLOSE"])
   }
+}
+
+// Closes the weeks after that of 4 January which hold up either client's period of 2027-01.
+pub fn close_rest_of_january(project: Str) {
+  close_empty_weeks(project, "2027-01-11", "2027-02-15")
 }
 
 // Web's first invoice has an hour of Lan's, and a second hour is still unbilled.
@@ -46,7 +50,9 @@ pub fn with_one_invoice(scenario: fn()) {
   })
 }
 
-// The session in README.md, which leaves Hoa with the week of 1 February open.
+// README.md's example, up to its invoice. Hoa has closed and corrected the week of 1 February, and
+// still has it open. At 3000 an hour, Lan has four hours in New York's January and five in its
+// February, of which the last is overtime.
 pub fn with_readme_session(scenario: fn()) {
   with_server(() => {
     send_all("admin", [
@@ -73,6 +79,7 @@ pub fn with_readme_session(scenario: fn()) {
   })
 }
 
+// What BILL then gives for January.
 pub const first_invoice: Str = """
   * statement 2027-02-01 amount=12000
   * charge lan regular period=2027-01 minutes=240 rate=3000 percent=100 amount=12000

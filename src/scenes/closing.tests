@@ -4,7 +4,7 @@ import server/scenarios { set_disk_fault }
 import ./requests {
   close_week, lan, last_line, send, send_all, sign_in_after_faults, submit, undated,
 }
-import ./setups { with_projects }
+import ./setups { with_one_project, with_projects }
 
 with scenarios
 
@@ -50,6 +50,17 @@ test "a week with an issue, or with no rate, isn't closed and books nothing" {
     expect send("hoa", "CLOSE") == refusal
     _ = submit("tuan", [lan(4, 8, 9)])
     expect send("tuan", "CLOSE") == "OK closed 6000 JPY"
+  })
+}
+
+test "a CLOSE that's sent with a refused SUBMIT freezes the week without its entries" {
+  with_one_project(() => {
+    expect send("hoa", "SUBMIT\nlan 2027-01-25T20:00 2027-01-25T24:00\n.\nCLOSE") == """
+      ERR syntax line 1: expected a time of day such as 06:00
+      OK closed 0 USD
+      """
+    send_all("hoa", ["ADJUST", "SUBMIT\nlan 2027-01-25T20:00 2027-01-26T00:00\n."])
+    expect send("hoa", "POST late") == "OK adjustment 1 13800 USD"
   })
 }
 

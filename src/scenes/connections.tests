@@ -1,11 +1,11 @@
 // Signing in, and how requests are read and answered.
 import random
 import server/scenarios { set_disk_fault, wait, write_bytes }
-import /src/main { with_server }
+import /src/main { sign_in, with_server }
 import /src/samples { date, one_of, vietnam_text }
 import /src/week
-import ./requests { close_week, lan, send }
-import ./setups { acme, with_projects }
+import ./requests { close_week, lan, send, submit }
+import ./setups { acme, with_one_project, with_projects }
 
 with scenarios
 
@@ -79,6 +79,37 @@ test "a body that's too long closes the connection" {
     reply = write_bytes("admin", "RULES 2027-01-04\n{"\n".repeat(10_001)}.\n", 10s)
     expect reply.bytes() == "ERR too-long the request is over the size limit\n"
     expect reply.is_closed()
+  })
+}
+
+test "a request that isn't UTF-8 is refused" {
+  with_one_project(() => {
+    bad_byte: List<u8> = [0xFF]
+    submission = concat(["SUBMIT\n{lan(25, 8, 9)}\n\n{lan(25, 9, 10)} ", bad_byte, "\n.\n"])
+    expect write_bytes("hoa", submission, 10s).bytes() == "ERR syntax line 3: expected UTF-8\n"
+    expect send("hoa", "ENTRIES") == "OK 0"
+    expect write_bytes("hoa", concat(["WEEKS ", bad_byte, "\n"]), 10s).bytes()
+      == "ERR syntax expected UTF-8\n"
+
+    reply = write_bytes("hoa", concat([bad_byte, "\n"]), 10s)
+    expect reply.bytes() == "ERR unknown there's no such command\n"
+    expect reply.is_closed()
+  })
+}
+
+test "a line may have 512 bytes, however few characters they make" {
+  with_one_project(() => {
+    longest = "{lan(25, 8, 9)} ".pad_end(512, 'x')
+    expect submit("hoa", [longest]) == "OK entries 1 to 1"
+
+    too_long = "{lan(25, 10, 11)} ".pad_end(511, 'x') + "é"
+    reply = write_bytes("hoa", "SUBMIT\n{lan(25, 9, 10)}\n{too_long}\n.\n", 10s)
+    expect reply.bytes() == "ERR too-long the request is over the size limit\n"
+    expect reply.is_closed()
+
+    sign_in("later", "hoa")
+    expect send("later", "OPEN web 2027-01-25") == "OK open"
+    expect send("later", "ENTRIES") == "* entry 1 {longest}\nOK 1"
   })
 }
 

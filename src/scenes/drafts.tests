@@ -1,8 +1,8 @@
 // Editing a week's entries, and resolving its overlaps and gaps.
 import server/scenarios { power_loss, write_bytes }
 import /src/main { start_again }
-import ./requests { lan, send, submit }
-import ./setups { with_projects }
+import ./requests { close_week, lan, send, submit }
+import ./setups { with_one_project, with_projects }
 
 with scenarios
 
@@ -40,6 +40,24 @@ test "a lead resolves an overlap and a gap" {
     expect send("hoa", "CUT 2 2027-01-04T10:00 2027-01-04T11:00") == "OK"
     expect send("hoa", "BREAK {lan(4, 12, 15)}") == "OK"
     expect send("hoa", "ISSUES") == "OK 0"
+  })
+}
+
+test "a break that's confirmed twice is listed once, and work during it is charged" {
+  with_one_project(() => {
+    expect submit("hoa", [lan(25, 8, 10), lan(25, 14, 16)]) == "OK entries 1 to 2"
+    for _ in 0..2 { expect send("hoa", "BREAK {lan(25, 10, 14)}") == "OK" }
+
+    expect send("hoa", "ENTRIES") == """
+      * entry 1 {lan(25, 8, 10)}
+      * entry 2 {lan(25, 14, 16)}
+      * break {lan(25, 10, 14)}
+      OK 3
+      """
+    expect close_week("hoa", [lan(25, 11, 12)]) == "OK closed 15000 USD"
+    for request in ["ISSUES", "PREVIEW"] {
+      expect send("hoa", request) == "ERR closed the week is closed, so ADJUST it first"
+    }
   })
 }
 

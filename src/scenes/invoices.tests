@@ -6,8 +6,8 @@ import ./requests {
   close_week, lan, last_line, race_as_admin, send, send_all, sign_in_after_faults, submit, undated,
 }
 import ./setups {
-  close_empty_weeks, close_rest_of_january, first_invoice, with_one_invoice, with_projects,
-  with_readme_session,
+  close_empty_weeks, close_rest_of_january, first_invoice, with_one_invoice, with_one_project,
+  with_projects, with_readme_session,
 }
 
 with scenarios
@@ -106,6 +106,24 @@ test "a lower rate for hours that were invoiced gives a credit" {
       * charge lan regular period=2027-02 minutes=-300 rate=3000 percent=100 amount=-15000
       OK invoice 2 -3000 USD
       """
+  })
+}
+
+test "an invoiced hour that moves to another project is credited at the first one's next BILL" {
+  with_one_project(() => {
+    send_all("admin", ["PROJECT app acme tuan", "CONTRACT app 2026-12\nrate lan 3000\n."])
+    for project in ["web", "app"] { send_all("admin", ["OPEN {project} 2027-02-01", "CLOSE"]) }
+
+    expect close_week("hoa", [lan(26, 8, 9)]) == "OK closed 3000 USD"
+    expect last_line(send("admin", "BILL web 2027-01")) == "OK invoice 1 3000 USD"
+
+    send_all("hoa", ["ADJUST", "DROP 1", "POST wrong project"])
+    send_all("tuan", ["OPEN app 2027-01-25"])
+    expect close_week("tuan", [lan(26, 8, 9)]) == "OK closed 3000 USD"
+    expect last_line(send("admin", "BILL app 2027-01")) == "OK invoice 1 3000 USD"
+
+    expect last_line(send("admin", "BILLS web")) == "OK billed=3000 unbilled=-3000 USD"
+    expect last_line(send("admin", "BILL web 2027-01")) == "OK invoice 2 -3000 USD"
   })
 }
 

@@ -6,6 +6,20 @@ import ./requests { close_week, lan, last_line, send, send_all, submit }
 
 pub const acme = "CLIENT acme America/New_York 00:00 1 USD"
 
+// Hoa leads web, and has the week of 25 January open. An hour of Lan's costs 3000.
+pub fn with_one_project(scenario: fn()) {
+  with_server(() => {
+    send_all("admin", [
+      "RULES 2000-01-03\n{vietnam_text}\n.",
+      acme,
+      "PROJECT web acme hoa",
+      "CONTRACT web 2026-12\nrate lan 3000\n.",
+    ])
+    expect send("hoa", "OPEN web 2027-01-25") == "OK open"
+    scenario()
+  })
+}
+
 // Hoa leads web and Tuan leads app, and each has the week of 4 January open. Every rate makes a
 // regular minute cost 100.
 pub fn with_projects(scenario: fn()) {

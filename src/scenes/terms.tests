@@ -2,8 +2,8 @@
 import server/scenarios
 import /src/main { with_server }
 import /src/samples { vietnam_text }
-import ./requests { close_week, lan, last_line, send }
-import ./setups { acme, with_projects }
+import ./requests { close_week, lan, last_line, send, send_all }
+import ./setups { acme, with_one_project, with_projects }
 
 with scenarios
 
@@ -57,6 +57,30 @@ test "a corrected rate or rule, or a forgotten holiday, makes an adjustment" {
     }
 
     expect send("hoa", "STATEMENT") == statement
+  })
+}
+
+test "the rules may have no rest day" {
+  with_one_project(() => {
+    expect close_week("hoa", [lan(31, 8, 10)]) == "OK closed 12000 USD"
+    rules = vietnam_text.replace("rest-days sun", "rest-days")
+    expect send("admin", "RULES 2027-01-25\n{rules}\n.") == "OK adjusted 1"
+    expect last_line(send("hoa", "ADJUSTMENTS")) == "OK 6000 USD"
+  })
+}
+
+test "CONTRACT removes a cap that it leaves out, and leaves a later contract in force" {
+  with_one_project(() => {
+    send_all("admin", [
+      "CONTRACT web 2027-02\nrate lan 300\n.",
+      "CONTRACT web 2027-01\nrate lan 3000\nperiod-cap 1:00\n.",
+    ])
+    expect close_week("hoa", [lan(25, 8, 12)]) == "OK closed 3000 USD"
+    expect send("admin", "CONTRACT web 2027-01\nrate lan 3000\nrate tam 3000\n.") == "OK adjusted 1"
+    expect last_line(send("hoa", "ADJUSTMENTS")) == "OK 12000 USD"
+
+    send_all("hoa", ["OPEN web 2027-02-08", "SUBMIT\nlan 2027-02-08T08:00 2027-02-08T09:00\n."])
+    expect last_line(send("hoa", "PREVIEW")) == "OK 300 USD"
   })
 }
 

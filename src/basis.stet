@@ -11,7 +11,7 @@ import ./state { Client, Holiday, Project }
 import ./timeline { Timeline }
 import ./week { Week }
 
-// The rows that a week is billed from. Entries and drafts aren't among them.
+// The rows that a week is priced from. Entries and drafts aren't among them.
 pub spec data Basis {
   clients: SpecMap<Name, Client>,
   projects: SpecMap<Name, Project>,
@@ -35,7 +35,7 @@ pub spec fn Basis.comes_to(self, key: WeekKey, lines: Lines) -> Bool {
 }
 
 // Whether the minute counts toward one of the lines that the week comes to.
-pub spec fn Basis.bills(self, key: WeekKey, person: Name, minute: Int) -> Bool {
+pub spec fn Basis.charges_for(self, key: WeekKey, person: Name, minute: Int) -> Bool {
   any terms: Terms, worker: Worker {
     @has_worker(key, worker)
       and terms.label_of(worker, minute) is some(label)

@@ -1,4 +1,4 @@
-// Turns a draft into billed work, and keeps every closed week's total right as others change.
+// Turns a draft into closed work, and keeps every closed week's total right as others change.
 part splitting
 
 import time
@@ -25,7 +25,7 @@ const max_adjustments = 1_000
 // Freezes the week's statement, and returns the reply.
 pub fn close(edit state: State, key: WeekKey, user: Str, now: Moment) -> Text {
   if state.stage(key) is not :open { fail Refusal(:closed, "the week is already closed") }
-  (_, amount) = bill_draft(edit state, key, Cause { user, at: now, reason: "" })
+  (_, amount) = post_draft(edit state, key, Cause { user, at: now, reason: "" })
   "OK closed {amount} {state.client_of(key.0).currency}"
 }
 
@@ -36,11 +36,11 @@ pub fn post_adjustment(edit state: State, key: WeekKey, cause: Cause) -> Text {
     fail Refusal(:full, "you've already adjusted this week {max_adjustments} times")
   }
 
-  (number, amount) = bill_draft(edit state, key, cause)
+  (number, amount) = post_draft(edit state, key, cause)
   "OK adjustment {number} {amount} {state.client_of(key.0).currency}"
 }
 
-// The lines that would be posted if the draft were billed now.
+// The lines that CLOSE or POST would now make of the draft.
 pub fn preview(state: State, key: WeekKey) -> Lines {
   var trial = copy state
 
@@ -49,7 +49,7 @@ pub fn preview(state: State, key: WeekKey) -> Lines {
 }
 
 // Returns the posting's number and its amount.
-fn bill_draft(edit state: State, key: WeekKey, cause: Cause) -> (Int, Int) {
+fn post_draft(edit state: State, key: WeekKey, cause: Cause) -> (Int, Int) {
   claim state.books.follows(old state.books)
   claim state.edits_only(key, old state)
   claim if succeeds and (old state).is_consistent() { state.is_consistent() }
@@ -85,11 +85,11 @@ fn people_affected(state: State, key: WeekKey) -> Set<Name> {
     every person: Name { result.has(person) == is_affected(state, key, person) }
   }
 
-  Set.of(state.people_billed(key) + state.draft(key).people())
+  Set.of(state.closed_people(key) + state.draft(key).people())
 }
 
 spec fn is_affected(state: State, key: WeekKey, person: Name) -> Bool {
-  (state.closed_sheets.row(key) is some(billed) and billed.cards.has(person))
+  (state.closed_sheets.row(key) is some(closed) and closed.cards.has(person))
     or (state.drafts.row(key) is some(draft) and draft.cards.has(person))
 }
 
@@ -139,7 +139,7 @@ fn dependent_weeks(state: State, key: WeekKey, people: Set<Name>) -> List<WeekKe
   found.keys()
 }
 
-// Adds an adjustment to each of these closed weeks that no longer comes to what was billed. A
+// Adds an adjustment to each of these closed weeks that no longer comes to what was posted. A
 // project's weeks have to be in order, since each is given what the earlier ones left of a cap.
 pub fn reprice(edit state: State, weeks: [WeekKey], cause: Cause) {
   claim state.books.follows(old state.books)

@@ -59,9 +59,9 @@ pub spec fn State.basis(self) -> Basis {
   }
 }
 
-// **Billing once.** A line counts the minutes that `label_of` gives its label, so within a week a
+// **Charging once.** A line counts the minutes that `label_of` gives its label, so within a week a
 // minute is on one line. This says that it can't also count in another week or project.
-pub proof fn no_minute_is_billed_twice(
+pub proof fn no_minute_is_charged_twice(
   state: State,
   person: Name,
   minute: Int,
@@ -69,7 +69,8 @@ pub proof fn no_minute_is_billed_twice(
   other: WeekKey,
 ) {
   require state.is_consistent()
-  require state.basis().bills(one, person, minute), state.basis().bills(other, person, minute)
+  require state.basis().charges_for(one, person, minute),
+    state.basis().charges_for(other, person, minute)
   claim one == other
 
   prove state.basis().is_booked(one, person, minute)

@@ -13,15 +13,15 @@ pub data Contract {
   holiday_extra: Percent = 0,     // added to the percentage on the client's holidays
 }
 
-// One person's work on one of the client's days. It's billable from the day's start until `end`.
+// One person's work on one of the client's days. It's chargeable from the day's start until `end`.
 pub data Stint { person: Name, work: MinuteSet, end: Minute }
 
 pub fn Stint.size(self, day: Span) -> Int { @work.count_between(day.start, @end) }
 
 fn Stint.ended_by(self, time: Minute) -> Stint { Stint { ..self, end: min(@end, time) } }
 
-// How many of the stint's minutes are billable, and earlier than `time`.
-pub spec fn billable(stint: Stint, day: Span, time: Int) -> Int {
+// How many of the stint's minutes are chargeable, and earlier than `time`.
+pub spec fn chargeable(stint: Stint, day: Span, time: Int) -> Int {
   stint.work.minutes_before(min(stint.end, time)) - stint.work.minutes_before(day.start)
 }
 
@@ -29,7 +29,7 @@ pub spec fn billable(stint: Stint, day: Span, time: Int) -> Int {
 // that they were worked, and if the last few were worked at once, in the order of the list.
 pub fn share_allowance(stints: [Stint], day: Span, allowance: Allowance) -> List<Stint> {
   // **Caps.** What's left of a cap is never exceeded.
-  claim result.sum(stint => billable(stint, day, stint.end)) <= allowance
+  claim result.sum(stint => chargeable(stint, day, stint.end)) <= allowance
 
   // Nobody is left out, or gets minutes that an earlier cap had cut off.
   claim result.size == stints.size
@@ -43,8 +43,8 @@ pub fn share_allowance(stints: [Stint], day: Span, allowance: Allowance) -> List
   var spare = allowance - size_by(stints, day, cutoff), shares = List<Stint>()
   for at, stint in stints {
     invariant spare >= 0
-    invariant shares.sum(share => billable(share, day, share.end)) + spare
-      == allowance - stints[at..].sum(each => billable(each, day, cutoff))
+    invariant shares.sum(share => chargeable(share, day, share.end)) + spare
+      == allowance - stints[at..].sum(each => chargeable(each, day, cutoff))
 
     shorter = stint.ended_by(cutoff)
     longer = stint.ended_by(cutoff + 1)
@@ -61,7 +61,7 @@ pub fn share_allowance(stints: [Stint], day: Span, allowance: Allowance) -> List
 }
 
 fn size_by(stints: [Stint], day: Span, time: Minute) -> Int {
-  claim result == stints.sum(stint => billable(stint, day, time))
+  claim result == stints.sum(stint => chargeable(stint, day, time))
 
   stints.sum(stint => stint.work.count_between(day.start, min(stint.end, time)))
 }

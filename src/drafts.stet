@@ -31,7 +31,7 @@ pub fn edit_draft(edit state: State, key: WeekKey, change: Edit) -> Text {
   reply
 }
 
-// Enters adjustment mode, in which the draft begins as the entries that were last billed.
+// Enters adjustment mode, in which the draft begins as the week's closed entries.
 pub fn adjust(edit state: State, key: WeekKey) -> Text {
   claim if succeeds and (old state).is_consistent() { state.is_consistent() }
 

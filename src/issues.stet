@@ -1,4 +1,4 @@
-// The overlaps and gaps that a lead has to resolve before a week can be billed.
+// The overlaps and gaps that a lead has to resolve before a week can be closed or posted.
 import ./minutes { Allowance, MinuteSet, Span }
 import ./names { Name }
 import ./sheet { Timecard }
@@ -7,7 +7,7 @@ import ./week { date_of, day_span, show_span }
 
 pub type Problem =
   | overlap(entry: Int, other_entry: Int)
-  | clash(entry: Int, project: Name)  // Another project has already billed this time.
+  | clash(entry: Int, project: Name)  // Another project has already closed this time.
   | gap
 
 pub data Issue { person: Name, span: Span, problem: Problem }

@@ -18,7 +18,7 @@ test "an overlap is found even with other entries in between" {
     == [(january(4, 9, 10), :overlap(2, 1)), (january(4, 16, 17), :overlap(3, 1))]
 }
 
-test "an entry clashes with time that another project has billed" {
+test "an entry clashes with time that another project has closed" {
   expect found([january(4, 8, 12)], [january(4, 6, 8), january(4, 11, 14)])
     == [(january(4, 11, 12), :clash(1, "app"))]
 }

@@ -12,7 +12,7 @@ pub type TotalPercent = Int where 0 <= it <= 2_000
 pub data Label {
   person: Name,
   worked_on: time.Date,  // by the firm's calendar
-  billed_on: time.Date,  // by the client's
+  billed_on: time.Date,  // by the client's billing calendar, whenever it's invoiced
   period: Period,
   kind: Kind,
   is_night: Bool,
@@ -97,13 +97,13 @@ pub spec fn amount_if_in(line: MapEntry<Label, Charge>, period: Period) -> Int {
 
 pub spec fn total(lines: Lines) -> Int { lines.charges.values().sum(charge => charge.amount) }
 
-// The lines that turn what was billed into what should have been.
-pub fn difference(billed: Lines, corrected: Lines) -> Lines {
-  // **Adjustments.** What was billed plus the difference is the corrected total, line by line.
-  claim total(billed) + total(result) == total(corrected)
+// The lines that turn what was posted into what should have been.
+pub fn difference(posted: Lines, corrected: Lines) -> Lines {
+  // **Adjustments.** What was posted plus the difference is the corrected total, line by line.
+  claim total(posted) + total(result) == total(corrected)
   claim every label: Label {
-    billed.charge(label).amount + result.charge(label).amount == corrected.charge(label).amount
-      and billed.charge(label).minutes + result.charge(label).minutes
+    posted.charge(label).amount + result.charge(label).amount == corrected.charge(label).amount
+      and posted.charge(label).minutes + result.charge(label).minutes
         == corrected.charge(label).minutes
   }
 
@@ -111,7 +111,7 @@ pub fn difference(billed: Lines, corrected: Lines) -> Lines {
   claim every _, charge in result.charges { charge != Charge {} }
 
   var charges = copy corrected.charges
-  for label, before in billed.charges {
+  for label, before in posted.charges {
     after = charges.get(label) else Charge {}
     charges[label] = Charge {
       minutes: after.minutes - before.minutes,

@@ -9,9 +9,9 @@ test "a line is rounded to the nearest unit, with a half going up" {
 }
 
 test "a difference has only what was added, changed or removed" {
-  billed = lines([(label("an"), 60), (label("lan"), 60), (label("minh"), 60)])
+  posted = lines([(label("an"), 60), (label("lan"), 60), (label("minh"), 60)])
   corrected = lines([(label("an"), 60), (label("lan"), 45), (label("thu"), 5)])
-  expect difference(billed, corrected).charges == Map.of_pairs([
+  expect difference(posted, corrected).charges == Map.of_pairs([
     (label("lan"), Charge { minutes: -15, amount: -1_500 }),
     (label("minh"), Charge { minutes: -60, amount: -6_000 }),
     (label("thu"), Charge { minutes: 5, amount: 500 }),

@@ -1,4 +1,4 @@
-// A slow, plain model of billing, written from README.md. It looks at one minute at a time, prices
+// A slow, plain model of pricing, written from README.md. It looks at one minute at a time, prices
 // everything from the start, and calls none of the server's code.
 import time
 import tzdata
@@ -28,8 +28,8 @@ pub type LineKey = (Text, time.Date, Label)
 
 pub fn firm_date(minute: Int) -> time.Date { time.date(Moment.from_seconds(minute * 60)) }
 
-// Replaces a project's work in a week. Returns false if a minute would then be billed twice.
-pub fn Model.bill(edit self, project: Str, monday: time.Date, work: [(Int, Text)]) -> Bool {
+// Replaces a project's work in a week. Returns false if a minute would then be booked twice.
+pub fn Model.book(edit self, project: Str, monday: time.Date, work: [(Int, Text)]) -> Bool {
   var owners = copy @owners
   owners.retain((key, owner) => owner != project or firm_date(key.0).monday() != monday)
   for key in work {
@@ -85,7 +85,7 @@ pub fn Model.lines(self) -> Map<LineKey, (Int, Int)> {
     latest = @contracts.keys().filter(key => key.0 == project and key.1 <= period).max()
     contract = @contracts[latest else panic("there's a contract")]
     is_client_holiday = @client_holidays.has((client, billed_on))
-    is_billable = fits(
+    is_chargeable = fits(
       edit counts,
       "day cap {project} {person} {billed_on}",
       contract.day_cap,
@@ -102,7 +102,7 @@ pub fn Model.lines(self) -> Map<LineKey, (Int, Int)> {
       kind,
       is_night,
       is_client_holiday,
-      is_over_cap: not is_billable,
+      is_over_cap: not is_chargeable,
       rate: contract.rates[person],
       percent: base + if is_client_holiday { contract.holiday_extra } else { 0 },
     }

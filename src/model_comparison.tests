@@ -237,10 +237,10 @@ fn World.rewrite(edit self, key: WeekKey) {
   }
 }
 
-fn World.bill_model(edit self, key: WeekKey) -> Code? {
+fn World.post_in_model(edit self, key: WeekKey) -> Code? {
   if @model_closed.has(key) and not @model_drafts.has(key) { return :not_adjusting }
   sheet = @model_sheet(key)
-  if not @model_gaps(key).is_empty() or not @model.bill(key.0, key.1, sheet.work()) {
+  if not @model_gaps(key).is_empty() or not @model.book(key.0, key.1, sheet.work()) {
     return :unresolved
   }
 
@@ -250,10 +250,10 @@ fn World.bill_model(edit self, key: WeekKey) -> Code? {
 }
 
 // Closes a week, or posts its correction.
-fn World.bill(edit self, key: WeekKey) {
+fn World.post_draft(edit self, key: WeekKey) {
   before = copy @state
   is_correction = @model_closed.has(key)
-  refusal = @bill_model(key)
+  refusal = @post_in_model(key)
   cause = Cause { user: "hoa", at: Moment.epoch(), reason: "corrected" }
   @request(refusal, state => {
     if is_correction { return closing.post_adjustment(edit state, key, cause) }
@@ -278,7 +278,7 @@ fn World.visit(edit self, key: WeekKey) {
   match @rng.below(10) {
     0 => {}
     1 => @discard(key)
-    else => @bill(key)
+    else => @post_draft(key)
   }
 
   var entries = Map<Int, List<PersonMinute>>()
@@ -327,8 +327,8 @@ fn World.posted(self) -> Map<LineKey, (Int, Int)> {
   sums
 }
 
-// No proof reaches as far as a reply, so this reads each invoice's total from one.
-fn World.check_invoices(self) {
+// No proof reaches as far as a reply, so this reads each period's total from INVOICE's.
+fn World.check_period_totals(self) {
   var totals = Map<(Text, time.YearMonth), Int>()
   for (project, _, label), (_, amount) in @model.lines() {
     totals.get_or_insert((project, label.period), 0) += amount
@@ -339,7 +339,7 @@ fn World.check_invoices(self) {
   }
 }
 
-test "statements plus adjustments are what the model bills for all the work, from scratch" (
+test "statements plus adjustments are what the model charges for all the work, from scratch" (
   seed: u64,
 ) {
   set_time_limit(120s)
@@ -349,7 +349,7 @@ test "statements plus adjustments are what the model bills for all the work, fro
     expect world.posted() == world.model.lines()
   }
 
-  world.check_invoices()
+  world.check_period_totals()
 }
 
 // ## Numbered invoices
@@ -388,7 +388,7 @@ fn World.issue_invoice(edit self, project: Name, period: Period) {
   for monday in @model_waiting(project, period) {
     if @rng.below(15) == 0 { continue }
     @discard((project, monday))
-    @bill((project, monday))
+    @post_draft((project, monday))
   }
 
   var refusal: Code? = :unresolved
@@ -419,7 +419,7 @@ fn World.set_reference(edit self, project: Name) {
   @request(none, state => billing.set_reference(edit state, "admin", project, reference))
 }
 
-fn World.check_bills(self, project: Name, period: Period) {
+fn World.check_numbered_invoices(self, project: Name, period: Period) {
   expected = @model_invoices[project]
   for index, invoice in expected.issued {
     expect queries.about_project(@state, project, :reprint(index + 1)) == invoice.reply
@@ -448,6 +448,6 @@ test "invoices are the model's, however they're mixed with corrections and voids
     }
 
     if world.rng.below(4) == 0 { world.set_reference(one_of(edit world.rng, projects)) }
-    world.check_bills(project, world.period())
+    world.check_numbered_invoices(project, world.period())
   }
 }

@@ -20,20 +20,20 @@ const bytes_per_item = 22        // an entry, a break, a timecard or a booking, 
 const bytes_per_line = 60        // apart from its person's name
 const bytes_per_posting = 1_000  // apart from its lines
 
-// What billing an ordinary entry adds: a booking, and a line or two that are each saved twice.
-const usual_bytes_to_bill = 250
+// What closing an ordinary entry adds: a booking, and a line or two that are each saved twice.
+const usual_bytes_to_post = 250
 
 // About what the command will save in its own week. Even a refused command uses up this much of the
 // allowance, so that a flood of them doesn't keep other users waiting.
 pub fn estimate(state: State, key: WeekKey, command: Command) -> Int {
   entries =
     state.drafts.read(key, sheet_bytes) else state.closed_sheets.read(key, sheet_bytes) else 0
-  billing = (state.drafts.read(key, sheet => sheet.size()) else 0) * usual_bytes_to_bill
+  posting = (state.drafts.read(key, sheet => sheet.size()) else 0) * usual_bytes_to_post
   match command {
     :discard => 0
     :change(:submit(added)) => entries + added.sum(entry => 2 * bytes_per_item + entry.note.size)
     :change(_) | :adjust => entries
-    :close | :post(_) => entries + max(billing, corrected_bytes(state, key))
+    :close | :post(_) => entries + max(posting, corrected_bytes(state, key))
   }
 }
 
@@ -45,7 +45,7 @@ pub fn measure(before: State, after: State, key: WeekKey, command: Command) -> I
     :change(_) | :adjust => after.drafts.read(key, sheet_bytes) else panic("it saved a draft")
     :close | :post(_) => {
       entries = after.closed_sheets.read(key, sheet_bytes) else panic("the week is closed")
-      people = Set.of(before.people_billed(key) + after.people_billed(key)).keys()
+      people = Set.of(before.closed_people(key) + after.closed_people(key)).keys()
       timelines = people.sum(person => timeline_bytes(after.timeline(key.1, person)))
       charges = after.books.postings.total_change(before.books.postings, posting => {
         bytes_per_posting + lines_bytes(posting.lines) + corrected_bytes(after, posting.week)

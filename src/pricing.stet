@@ -4,7 +4,7 @@ part proofs/pricing
 
 import time
 import ./calendar { ClientDay, fill_week, Period }
-import ./contract { billable, Contract, share_allowance, Stint }
+import ./contract { chargeable, Contract, share_allowance, Stint }
 import ./lines { Label, Lines, minutes_in, minutes_on }
 import ./minutes { Allowance, counts_each_minute_once, Minute, MinuteSet }
 import ./names { Name }
@@ -242,7 +242,7 @@ fn price_day(
     invariant grew_within_day_cap(old usage, usage, billing.day.date, contract.day_cap)
     invariant usage.in_period(billing.day.period)
       == (old usage).in_period(billing.day.period)
-        + stints[..at].sum(each => billable(each, span, each.end))
+        + stints[..at].sum(each => chargeable(each, span, each.end))
     invariant every i in at..present.size {
       usage.on_day(present[i].name, billing.day.date)
         == (old usage).on_day(present[i].name, billing.day.date)
@@ -319,12 +319,12 @@ fn capped_stints(
   usage: Usage,
 ) -> List<Stint> {
   claim if contract.period_cap is some(cap) {
-    usage.in_period(day.period) + result.sum(each => billable(each, day.span, each.end)) <= cap
+    usage.in_period(day.period) + result.sum(each => chargeable(each, day.span, each.end)) <= cap
   }
 
   claim every stint in result {
     if contract.day_cap is some(cap) {
-      usage.on_day(stint.person, day.date) + billable(stint, day.span, stint.end) <= cap
+      usage.on_day(stint.person, day.date) + chargeable(stint, day.span, stint.end) <= cap
     }
   }
 

@@ -12,7 +12,7 @@ import ./state { Client, Project }
 import ./week { Week }
 import ./words
 
-// A change to the terms that work is billed under.
+// A change to the terms that work is priced under.
 pub type Setting =
   | rules(from: Week, rules: Rules)
   | firm_holiday(date: time.Date, is_holiday: Bool)

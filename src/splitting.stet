@@ -22,8 +22,8 @@ pub fn same_minutes_same_charge(state: State, key: WeekKey, one_way: Sheet, anot
   second_lines = book_and_price(edit second, key) catch _ { return true }
 
   proof same_members_sorted(one_way.people(), another.people(), (a, b) => a < b)
-  prove first.people_billed(key) == second.people_billed(key)
-  prove every person in first.people_billed(key) {
+  prove first.closed_people(key) == second.closed_people(key)
+  prove every person in first.closed_people(key) {
     first.worker(key, person) == second.worker(key, person)
   } by {
     same_bookings_same_worker(first, second, key, person)

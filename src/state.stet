@@ -33,10 +33,10 @@ pub type State {
   pub overtime_rules: store.Table<Week, Rules> = store.Table(),
   pub contracts: store.Table<(Name, Period), Contract> = store.Table(),
 
-  // What leads are working on. Nothing is billed from here.
+  // What leads are working on. Nothing is priced from here.
   pub drafts: store.Table<WeekKey, Sheet> = store.Table(),
 
-  // Closed work: the entries as they were last billed, each person's minutes, and the charges.
+  // Closed work: the entries as they were last posted, each person's minutes, and the charges.
   pub closed_sheets: store.Table<WeekKey, Sheet> = store.Table(),
   pub timelines: store.Table<(Week, Name), Timeline> = store.Table(),
   pub books: Books = Books(),
@@ -89,10 +89,10 @@ pub State is saved_state.Stored {
       },
     )
     booked = after.timelines.total_change(before.timelines, timeline => timeline.all_work().size())
-    billed = after.books.corrected.total_change(before.books.corrected, lines => lines.minutes())
+    on_lines = after.books.corrected.total_change(before.books.corrected, lines => lines.minutes())
     tx.guard_rule(
       "the lines have just the minutes that are booked",
-      each_week_matches and booked == billed,
+      each_week_matches and booked == on_lines,
     )
 
     keeps_caps = after.periods_changed_since(before)
@@ -103,10 +103,10 @@ pub State is saved_state.Stored {
 
 // Whether each person has as many minutes on the lines as their timeline gives the project.
 fn State.has_booked(self, key: WeekKey, lines: Lines) -> Bool {
-  var billed = Map<Name, Int>()
-  for label, charge in lines.charges { billed.get_or_insert(label.person, 0) += charge.minutes }
+  var on_lines = Map<Name, Int>()
+  for label, charge in lines.charges { on_lines.get_or_insert(label.person, 0) += charge.minutes }
 
-  billed.all((person, minutes) => @timeline(key.1, person).work_on(key.0).size() == minutes)
+  on_lines.all((person, minutes) => @timeline(key.1, person).work_on(key.0).size() == minutes)
 }
 
 // Each project's billing periods in which a line or the contract has changed.
@@ -267,7 +267,7 @@ pub fn State.latest_sheet(self, key: WeekKey) -> Sheet {
   @drafts.get(key) else @closed_sheets.get(key) else Sheet {}
 }
 
-pub fn State.people_billed(self, key: WeekKey) -> List<Name> {
+pub fn State.closed_people(self, key: WeekKey) -> List<Name> {
   @closed_sheets.read(key, sheet => sheet.people()) else []
 }
 
@@ -279,7 +279,7 @@ pub fn State.workers(self, key: WeekKey) -> List<Worker> {
   claim are_valid_workers(result)
   claim if @books_closed_entries() { @basis().has_workers(key, result) }
 
-  @people_billed(key).map(name => @worker(key, name))
+  @closed_people(key).map(name => @worker(key, name))
 }
 
 pub fn State.worker(self, key: WeekKey, name: Name) -> Worker {

@@ -51,8 +51,8 @@ fn is_allowed_in(before: State, make_edit: fn(edit State)) -> Bool {
 }
 
 fn relabeled(person: Name, minutes: Size) -> Lines {
-  billed = closed_state().books.corrected.get(web()) else panic("the week is closed")
-  label = lines.Label { ..billed.charges.keys()[0], person }
+  posted = closed_state().books.corrected.get(web()) else panic("the week is closed")
+  label = lines.Label { ..posted.charges.keys()[0], person }
   Lines { charges: Map.of_pairs([(label, label.charge_for(minutes))]) }
 }
 
@@ -63,7 +63,7 @@ test "the lines can't have more, fewer or other minutes than are booked" {
   expect not is_allowed(state => post(edit state, Lines {}))
 }
 
-test "billed minutes can't be freed for another project to bill" {
+test "closed minutes can't be freed for another project to charge for" {
   expect not is_allowed(state => state.timelines.remove((web().1, "lan")))
 }
 

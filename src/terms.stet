@@ -1,4 +1,4 @@
-// The commands that set the terms which work is billed under. Closed weeks that they reach get an
+// The commands that set the terms which work is priced under. Closed weeks that they reach get an
 // adjustment in the same change.
 import time
 import ./access
@@ -107,7 +107,10 @@ fn apply(edit state: State, setting: Setting) -> Bool {
     :firm_holiday(date, true) => state.firm_holidays.put(date, Holiday {})
     :firm_holiday(date, false) => state.firm_holidays.remove(date)
     :client(name, client) => {
-      if state.clients.get(name) != some(client) { check_unbilled(state, projects_of(state, name)) }
+      if state.clients.get(name) != some(client) {
+        check_no_closed_weeks(state, projects_of(state, name))
+      }
+
       state.clients.put(name, client)
     }
     :client_holiday(client, date, is_holiday) => {
@@ -121,7 +124,7 @@ fn apply(edit state: State, setting: Setting) -> Bool {
     :project(name, project) => {
       _ = state.client(project.client)
       is_new_client = state.projects.get(name)?.client != some(project.client)
-      if is_new_client { check_unbilled(state, [name]) }
+      if is_new_client { check_no_closed_weeks(state, [name]) }
       state.projects.put(name, project)
       if is_new_client { return clear_terms(edit state, name) }
     }
@@ -144,7 +147,7 @@ fn clear_terms(edit state: State, project: Name) -> Bool {
 
 // An adjustment has to be in the same currency and periods, and to the same client, as its
 // statement.
-fn check_unbilled(state: State, projects: [Name]) {
+fn check_no_closed_weeks(state: State, projects: [Name]) {
   claim if succeeds {
     every key: WeekKey {
       if projects.has(key.0) { state.books.corrected.row(key) is none }

@@ -10,8 +10,8 @@ fn set_as_admin(edit state: State, setting: Setting) {
 
 // One client's projects have each closed this week. Its lines are only there to be counted.
 fn firm(monday: Week, projects: Size, lines_each: Size) -> State {
-  var state = State {}, billed = Lines {}
-  for rate in 0..lines_each { billed.charges[label("lan", rate)] = Charge { minutes: 1 } }
+  var state = State {}, posted = Lines {}
+  for rate in 0..lines_each { posted.charges[label("lan", rate)] = Charge { minutes: 1 } }
 
   calendar = Calendar { zone: "UTC", day_starts: clock("00:00"), period_starts: 1 }
   set_as_admin(edit state, :rules(monday, vietnam()))
@@ -19,7 +19,7 @@ fn firm(monday: Week, projects: Size, lines_each: Size) -> State {
   cause = Cause { user: "hoa", at: Moment.epoch(), reason: "" }
   for number in 0..projects {
     set_as_admin(edit state, :project("p{number}", Project { client: "acme", lead: "hoa" }))
-    _ = state.books.post(("p{number}", monday), "acme", "USD", cause, billed)
+    _ = state.books.post(("p{number}", monday), "acme", "USD", cause, posted)
   }
 
   state

@@ -23,7 +23,7 @@ pub spec fn Timeline.has(self, minute: Int) -> Bool {
   any booking in @bookings { booking.span.start <= minute < booking.span.end }
 }
 
-// **Billing once.** No minute is in two bookings, whether of one project or of two.
+// **Charging once.** No minute is in two bookings, whether of one project or of two.
 pub proof fn no_minute_is_booked_twice(timeline: Timeline, minute: Int, i: Size, j: Size) {
   require i < j < timeline.bookings.size
   claim not (timeline.bookings[i].span.has(minute) and timeline.bookings[j].span.has(minute))

@@ -122,7 +122,7 @@ fn some_hours(edit rng: Rng) -> Text {
 
 // Tuan replaces his week's closed work. Hoa may learn Lan's hours in it, and nothing that's drawn
 // from `secrets`: the notes, the reason, and the hours of Thu, who never works for Hoa.
-fn bill_app(lans_hours: Str, edit secrets: Rng) {
+fn replace_work_on_app(lans_hours: Str, edit secrets: Rng) {
   for request in ["DISCARD", "ADJUST"] { _ = send("tuan", request) }
 
   for line in send("tuan", "ENTRIES").lines() {
@@ -170,7 +170,7 @@ fn seen_by_hoa(seed: u64, seed_of_secrets: u64) -> List<Text> {
 
     for _ in 0..4 {
       change_secrets_of_app(edit secrets)
-      if rng.below(4) > 0 { bill_app(some_hours(edit rng), edit secrets) }
+      if rng.below(4) > 0 { replace_work_on_app(some_hours(edit rng), edit secrets) }
       change_secrets_of_app(edit secrets)
       _ = send("admin", "BILL web 2027-01\nVOID web {rng.below(4)} slip")
 

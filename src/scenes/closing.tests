@@ -64,7 +64,7 @@ test "a CLOSE that's sent with a refused SUBMIT freezes the week without its ent
   })
 }
 
-test "when two leads close the same hour at once, only one bills it" {
+test "when two leads close the same hour at once, only one gets it" {
   with_projects(() => {
     leads = ["hoa", "tuan"]
     for lead in leads { expect submit(lead, [lan(4, 8, 9)]) == "OK entries 1 to 1" }
@@ -173,7 +173,7 @@ test "an adjustment that's posted twice at once is posted once" {
 
 // ## Weeks that depend on each other
 
-test "closing another project's morning makes an afternoon that's already billed overtime" {
+test "closing another project's morning makes an afternoon that's already closed overtime" {
   with_projects(() => {
     expect close_week("hoa", [lan(4, 14, 18)]) == "OK closed 24000 USD"
     expect close_week("tuan", [lan(4, 7, 13)]) == "OK closed 36000 JPY"

@@ -2,7 +2,7 @@
 // edits, closes, corrections, changes of terms and invoices.
 import random { Rng }
 import time
-import ./billing
+import ./invoice_commands
 import ./bodies { Submission }
 import ./books { Cause, WeekKey }
 import ./calendar { Calendar, Period }
@@ -398,7 +398,7 @@ fn World.issue_invoice(edit self, project: Name, period: Period) {
 
   expected = @model_invoices[project].issued.last()?.reply
   @request(refusal, state => {
-    reply = billing.bill(edit state, "admin", Moment.epoch(), project, period)
+    reply = invoice_commands.bill(edit state, "admin", Moment.epoch(), project, period)
     expect some(reply) == expected
     reply
   })
@@ -409,14 +409,14 @@ fn World.void_invoice(edit self, project: Name) {
   number = @rng.below(@model_invoices[project].issued.size + 2)
   cause = Cause { user: "admin", at: Moment.epoch(), reason: "slip" }
   refusal = @model_invoices[project].void(number)
-  @request(refusal, state => billing.void(edit state, project, number, cause))
+  @request(refusal, state => invoice_commands.void(edit state, project, number, cause))
 }
 
 fn World.set_reference(edit self, project: Name) {
   text = one_of(edit @rng, ["none", "PO-1", "PO-2", "Hợp đồng 3"])
   @model_invoices[project].set_reference(text)
   reference = if text == "none" { none } else { Note.of(text) }
-  @request(none, state => billing.set_reference(edit state, "admin", project, reference))
+  @request(none, state => invoice_commands.set_reference(edit state, "admin", project, reference))
 }
 
 fn World.check_numbered_invoices(self, project: Name, period: Period) {

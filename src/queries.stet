@@ -1,5 +1,5 @@
 // The commands that only read. A reply's lines each begin with "* ", until the last.
-part bills
+part invoice_replies
 
 import ./books { Books, Cause, Posting, WeekKey }
 import ./calendar { Period }
@@ -44,7 +44,7 @@ pub fn about_week(state: State, key: WeekKey, query: Query) -> Text {
 pub fn about_project(state: State, project: Name, report: Report) -> Text {
   match report {
     :weeks => weeks(state, project)
-    :invoice(period) => invoice(state, project, period)
+    :invoice(period) => period_total(state, project, period)
     :unbilled(period) => unbilled(state, project, period)
     :reprint(number) => reprint(state, project, number)
     :bills => bills(state, project)
@@ -89,8 +89,8 @@ fn weeks(state: State, project: Name) -> Text {
   listing(keys.map(key => "week {key.1} {state.stage(key).name}"), "{keys.size}")
 }
 
-// What each statement and adjustment charges in one of the client's billing periods.
-fn invoice(state: State, project: Name, period: Period) -> Text {
+// INVOICE's reply: what each statement and adjustment charges in one of the client's periods.
+fn period_total(state: State, project: Name, period: Period) -> Text {
   var items = List<Text>(), total = 0
   (first, last) = calendar.firm_dates_around(period)
   for key in state.books.closed_weeks(project, first.monday(), last) {

@@ -3,7 +3,7 @@ import cores
 import tasks
 import server/rules
 import ./access { may_use }
-import ./billing
+import ./invoice_commands
 import ./bodies { Body }
 import ./books { Cause, WeekKey }
 import ./closing
@@ -32,7 +32,7 @@ pub fn Session.respond(edit self, line: [u8], body: Body, has_gone: fn() -> Bool
   claim before queries.about_project(state, project, _) { may_use(state, old @user, project) }
   claim before queries.reprint(state, project, _) { may_use(state, old @user, project) }
   claim before terms.set(_, user, _, _) { user == old @user }
-  claim before billing.set_reference(_, user, _, _) { user == old @user }
+  claim before invoice_commands.set_reference(_, user, _, _) { user == old @user }
   claim @user == old @user
 
   // The same goes for each command, whether or not it comes through `carry_out`.
@@ -69,14 +69,14 @@ pub fn Session.respond(edit self, line: [u8], body: Body, has_gone: fn() -> Bool
     }
     :reference(project, reference) => database.change(
       rules.no_caller(),
-      (state, _) => billing.set_reference(edit state, @user, project, reference),
+      (state, _) => invoice_commands.set_reference(edit state, @user, project, reference),
     )
     :bill(project, period) => database.change(
       rules.no_caller(),
-      (state, tx) => billing.bill(edit state, @user, tx.now, project, period),
+      (state, tx) => invoice_commands.bill(edit state, @user, tx.now, project, period),
     )
     :void(project, number, reason) => database.change(rules.no_caller(), (state, tx) => {
-      billing.void(edit state, project, number, Cause { user: @user, at: tx.now, reason })
+      invoice_commands.void(edit state, project, number, Cause { user: @user, at: tx.now, reason })
     })
     :report(project, report) => {
       state = database.state()

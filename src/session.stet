@@ -16,14 +16,9 @@ import ./refusal { Refusal }
 import ./state { database, State }
 import ./terms
 
-const max_tries_to_discard = 100
-
 pub data Session { user: Text, open_week: WeekKey? = none }
 
 pub data Reply { text: Text, is_last: Bool = false }
-
-// A command would save this much more than its user has waited for.
-type Shortfall { bytes: Int }
 
 // A command that has to wait is given up if its caller `has_gone` meanwhile.
 pub fn Session.respond(edit self, line: [u8], body: Body, has_gone: fn() -> Bool) -> Reply {
@@ -60,8 +55,10 @@ pub fn Session.respond(edit self, line: [u8], body: Body, has_gone: fn() -> Bool
       @open_week = key
       "OK {state.stage(key).name}"
     }
-    :command(:discard) => @discard(has_gone)
-    :command(command) => @save_at_pace(command, has_gone)
+    :command(command) => {
+      key = @permitted_week(database.state())
+      pace.save(@user, key, command, has_gone, (state, now) => @carry_out(edit state, command, now))
+    }
     :query(query) => {
       state = database.state()
       key = @permitted_week(state)
@@ -89,44 +86,6 @@ pub fn Session.respond(edit self, line: [u8], body: Body, has_gone: fn() -> Bool
   Reply { text }
 }
 
-// Only carrying a command out shows what it saves. If that's more than its user has waited for,
-// nothing is saved, and it's carried out afresh once they've waited for the rest.
-fn Session.save_at_pace(self, command: Command, has_gone: fn() -> Bool) -> Text {
-  var allowed = 0, needed = @estimate(command)
-  loop {
-    pace.wait_to_save(@user, needed, has_gone)
-    allowed += needed
-    return @save_within(allowed, command) catch Shortfall(shortfall) {
-      needed = shortfall.bytes
-      continue
-    }
-  }
-}
-
-// The store has each change do a share of rewriting its log, and in full memory a large row's share
-// doesn't fit. DISCARD is the cure for full memory, so it waits for the rewrite to move on.
-fn Session.discard(self, has_gone: fn() -> Bool) -> Text {
-  for _ in 0..max_tries_to_discard {
-    return tasks.isolated(() => @save_at_pace(:discard, has_gone)) catch tasks.StopReport(stop) {
-      if stop.reason is not :memory { break }
-      pace.pause(100ms, has_gone)
-      continue
-    }
-  }
-
-  panic("DISCARD was stopped")
-}
-
-fn Session.save_within(self, allowed: Int, command: Command) -> Text {
-  database.change(rules.no_caller(), (state, tx) => {
-    before = copy state
-    reply = @carry_out(edit state, command, tx.now)
-    bytes = pace.measure(before, state, @permitted_week(state), command)
-    if bytes > allowed { fail Shortfall { bytes: bytes - allowed } }
-    reply
-  })
-}
-
 fn Session.carry_out(self, edit state: State, command: Command, now: Moment) -> Text {
   // **Access.** A command needs the project's lead or the admin. It changes none of the terms, no
   // reference, and no other week's entries.
@@ -146,11 +105,6 @@ fn Session.carry_out(self, edit state: State, command: Command, now: Moment) -> 
     :post(reason) =>
       closing.post_adjustment(edit state, key, Cause { user: @user, at: now, reason })
   }
-}
-
-fn Session.estimate(self, command: Command) -> Int {
-  state = database.state()
-  pace.estimate(state, @permitted_week(state), command)
 }
 
 // The project may have been given to another lead since its week was opened.

@@ -57,6 +57,8 @@ pub fn Sheet.people(self) -> List<Name> {
   @cards.keys().sorted()
 }
 
+// The number of entries and breaks. Summing `@cards.values()` would copy the whole sheet, and
+// pacing calls this when there may be no memory for that.
 pub fn Sheet.size(self) -> Int {
   var size = 0
   for _, card in @cards { size += card.entries.size + card.breaks.size }

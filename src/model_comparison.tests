@@ -15,7 +15,7 @@ import ./model_invoices { has_minute_in, ModelInvoices, PostedLine }
 import ./model_sheet { each_minute, ModelSheet, PersonMinute }
 import ./names { Name, Note }
 import ./overtime { Rules }
-import ./protocol { Edit, Setting }
+import ./protocol { Edit, PriceChange, Setting }
 import ./queries
 import ./refusal { Code, Refusal }
 import ./samples { clock, date, one_of, vietnam }
@@ -89,13 +89,21 @@ fn World.contract(edit self) -> Contract {
 fn World.set(edit self, setting: Setting) {
   @request(none, state => terms.set(edit state, "admin", Moment.epoch(), setting))
   match setting {
+    :client(name, client) => @model.calendars[name] = client.calendar
+    :project(name, project) => @model.clients[name] = project.client
+    :prices(change) => @change_prices_in_model(change)
+  }
+}
+
+fn World.change_prices(edit self, change: PriceChange) { @set(:prices(change)) }
+
+fn World.change_prices_in_model(edit self, change: PriceChange) {
+  match change {
     :rules(from, rules) => @model.rules[from] = rules
     :firm_holiday(day, true) => @model.firm_holidays.add(day)
     :firm_holiday(day, false) => @model.firm_holidays.swap_remove(day)
-    :client(name, client) => @model.calendars[name] = client.calendar
     :client_holiday(name, day, true) => @model.client_holidays.add((name, day))
     :client_holiday(name, day, false) => @model.client_holidays.swap_remove((name, day))
-    :project(name, project) => @model.clients[name] = project.client
     :contract(project, from, contract) => @model.contracts[(project, from)] = contract
   }
 }
@@ -122,11 +130,11 @@ pub fn World.new(seed: u64) -> World {
   world.busy_dates = [day, days_after(day.monday(), 7), this_period, next_period]
 
   long_before = days_after(day, -90)
-  world.set(:rules(long_before.monday(), world.rules()))
+  world.change_prices(:rules(long_before.monday(), world.rules()))
   for index, project in projects {
     world.model_invoices[project] = ModelInvoices {}
     world.set(:project(project, Project { client: clients[index % 2], lead: "hoa" }))
-    world.set(:contract(project, long_before.year_month(), world.contract()))
+    world.change_prices(:contract(project, long_before.year_month(), world.contract()))
   }
 
   world
@@ -293,16 +301,16 @@ fn World.visit(edit self, key: WeekKey) {
 
 fn World.step(edit self) {
   match @rng.below(10) {
-    0 => @set(:rules(@monday(), @rules()))
-    1 => @set(:firm_holiday(@day(), @rng.below(3) > 0))
-    2 => @set(
+    0 => @change_prices(:rules(@monday(), @rules()))
+    1 => @change_prices(:firm_holiday(@day(), @rng.below(3) > 0))
+    2 => @change_prices(
       :client_holiday(
         one_of(edit @rng, clients),
         days_after(@day(), -@rng.below(2)),
         @rng.below(3) > 0,
       )
     )
-    3 => @set(
+    3 => @change_prices(
       :contract(
         one_of(edit @rng, projects),
         days_after(@day(), -one_of(edit @rng, [0, 7])).year_month(),

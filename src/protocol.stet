@@ -14,11 +14,15 @@ import ./words
 
 // A change to the terms that work is priced under.
 pub type Setting =
+  | client(name: Name, client: Client)
+  | project(name: Name, project: Project)
+  | prices(PriceChange)
+
+// These terms may change after a week is closed, and so change what it comes to.
+pub type PriceChange =
   | rules(from: Week, rules: Rules)
   | firm_holiday(date: time.Date, is_holiday: Bool)
-  | client(name: Name, client: Client)
   | client_holiday(client: Name, date: time.Date, is_holiday: Bool)
-  | project(name: Name, project: Project)
   | contract(project: Name, from: Period, contract: Contract)
 
 // A change to the entries of the open week.
@@ -108,16 +112,18 @@ pub fn parse(line: [u8], body: Body) -> Request {
 
       :set(:client(words.name(name), Client { calendar, currency: words.currency(currency) }))
     }
-    (:rules, [monday]) => :set(:rules(words.monday(monday), bodies.overtime_rules(body)))
-    (:holiday, [date, answer]) => :set(:firm_holiday(words.date(date), words.yes_or_no(answer)))
+    (:rules, [monday]) => :set(:prices(:rules(words.monday(monday), bodies.overtime_rules(body))))
+    (:holiday, [date, answer]) =>
+      :set(:prices(:firm_holiday(words.date(date), words.yes_or_no(answer))))
     (:holiday, [client, date, answer]) =>
-      :set(:client_holiday(words.name(client), words.date(date), words.yes_or_no(answer)))
+      :set(:prices(:client_holiday(words.name(client), words.date(date), words.yes_or_no(answer))))
     (:project, [name, client, lead]) => :set(:project(words.name(name), Project {
       client: words.name(client),
       lead: words.name(lead),
     }))
-    (:contract, [project, period]) =>
-      :set(:contract(words.name(project), words.period(period), bodies.contract_terms(body)))
+    (:contract, [project, period]) => :set(
+      :prices(:contract(words.name(project), words.period(period), bodies.contract_terms(body)))
+    )
     (:open, [project, monday]) => :open((words.name(project), words.monday(monday)))
     (:submit, []) => :command(:change(:submit(bodies.submissions(body))))
     (:drop, [id]) => :command(:change(:drop(words.number(id))))

@@ -8,12 +8,12 @@ import ./calendar { firm_dates_around_day, Period }
 import ./closing
 import ./names { Name }
 import ./pricing { Terms }
-import ./protocol { Setting }
+import ./protocol { PriceChange, Setting }
 import ./refusal { Refusal }
-import ./state { Holiday, State }
+import ./state { Client, Holiday, Project, State }
 import ./week { days_after, Week }
 
-// Other leads wait while closed weeks are repriced, so a setting that could be made in stages may
+// Other leads wait while closed weeks are repriced, so a change that could be made in stages may
 // only reach this many.
 const max_repriced_weeks = 2_000
 const max_repriced_lines = 200_000
@@ -47,94 +47,52 @@ pub fn set(edit state: State, user: Str, now: Moment, setting: Setting) -> Text 
   }
 
   access.check_admin(user, "sets the terms")
-  has_cleared = apply(edit state, setting)
+  match setting {
+    :client(name, client) => set_client(edit state, name, client)
+    :project(name, project) => set_project(edit state, name, project)
+    :prices(change) => change_prices(edit state, user, now, change)
+  }
+}
+
+// ## Clients and projects
+
+fn set_client(edit state: State, name: Name, client: Client) -> Text {
+  claim if succeeds and (old state).is_consistent() { state.is_consistent() }
+
+  if state.clients.get(name) != some(client) {
+    check_no_closed_weeks(state, projects_of(state, name))
+  }
+
+  state.clients.put(name, client)
   prove every key: WeekKey {
-    if (old state).is_current(key) and not may_affect(state, setting, key) { state.is_current(key) }
+    if (old state).is_current(key) { state.is_current(key) }
   } by {
     if state.books.corrected.row(key) is not none {
       still_comes_to((old state).basis(), state.basis(), key)
     }
   }
 
-  (weeks, reason) = reach(state, setting) else return if has_cleared { "OK cleared" } else { "OK" }
-  if can_be_divided(state, setting) { check_quota(state, weeks) }
-  postings_before = state.books.postings.size()
-
-  // allow(slow-guard): the reason is one short line
-  closing.reprice(edit state, weeks, Cause { user, at: now, reason })
-  adjusted = state.books.postings.size() - postings_before
-  if adjusted == 0 { "OK" } else { "OK adjusted {adjusted}" }
+  "OK"
 }
 
-// A closed week whose terms the setting might change. `apply` is proved to change no other's, and
-// `reach` to find all of these.
-spec fn may_affect(state: State, setting: Setting, key: WeekKey) -> Bool {
-  (project, monday) = key
-  state.books.corrected.row(key) is not none
-    and state.projects.row(project) is some(row)
-    and match setting {
-      :rules(from, _) => from <= monday and every later: Week {
-        if from < later <= monday { state.overtime_rules.row(later) is none }
-      }
-      :firm_holiday(date, _) => 0 <= date.day_number() - monday.day_number() < 7
-      :client_holiday(client, date, _) =>
-        row.client == client and -2 <= date.day_number() - monday.day_number() <= 7
-      :contract(name, from, _) => name == project
-        and from.first_day().day_number() <= monday.day_number() + 7
-        and every later: Period {
-          if from < later and state.contracts.row((project, later)) is not none {
-            monday.day_number() - 2 <= later.last_day().day_number()
-          }
-        }
-      :client(_, _) | :project(_, _) => false
-    }
-}
+// A project's reference and contracts were agreed with its client, so another client gets none.
+fn set_project(edit state: State, name: Name, project: Project) -> Text {
+  claim if succeeds and (old state).is_consistent() { state.is_consistent() }
 
-// Returns whether it removed terms that were agreed with another client.
-fn apply(edit state: State, setting: Setting) -> Bool {
-  claim if succeeds {
-    every key: WeekKey, terms: Terms {
-      if state.books.corrected.row(key) is not none
-          and not may_affect(state, setting, key)
-          and (old state).basis().has_terms(key, terms) {
-        state.basis().has_terms(key, terms)
-      }
+  _ = state.client(project.client)
+  is_new_client = state.projects.get(name)?.client != some(project.client)
+  if is_new_client { check_no_closed_weeks(state, [name]) }
+  state.projects.put(name, project)
+  has_cleared = is_new_client and clear_terms(edit state, name)
+  prove every key: WeekKey {
+    if (old state).is_current(key) { state.is_current(key) }
+  } by {
+    if state.books.corrected.row(key) is not none {
+      still_comes_to((old state).basis(), state.basis(), key)
     }
   }
 
-  match setting {
-    :rules(from, rules) => state.overtime_rules.put(from, rules)
-    :firm_holiday(date, true) => state.firm_holidays.put(date, Holiday {})
-    :firm_holiday(date, false) => state.firm_holidays.remove(date)
-    :client(name, client) => {
-      if state.clients.get(name) != some(client) {
-        check_no_closed_weeks(state, projects_of(state, name))
-      }
-
-      state.clients.put(name, client)
-    }
-    :client_holiday(client, date, is_holiday) => {
-      _ = state.client(client)
-      if is_holiday {
-        state.client_holidays.put((client, date), Holiday {})
-      } else {
-        state.client_holidays.remove((client, date))
-      }
-    }
-    :project(name, project) => {
-      _ = state.client(project.client)
-      is_new_client = state.projects.get(name)?.client != some(project.client)
-      if is_new_client { check_no_closed_weeks(state, [name]) }
-      state.projects.put(name, project)
-      if is_new_client { return clear_terms(edit state, name) }
-    }
-    :contract(project, from, contract) => {
-      _ = state.project(project)
-      state.contracts.put((project, from), contract)
-    }
-  }
-
-  false
+  if has_cleared { "OK cleared" } else { "OK" }
 }
 
 // Removes the project's reference and contracts, and returns whether it had any.
@@ -174,13 +132,91 @@ fn projects_of(state: State, client: Name) -> List<Name> {
   })
 }
 
-// The closed weeks that a setting may affect, in order, and the reason to give their adjustments.
-fn reach(state: State, setting: Setting) -> (List<WeekKey>, Text)? {
-  claim every key: WeekKey {
-    if may_affect(state, setting, key) { result is some((weeks, _)) and weeks.has(key) }
+// ## Rules, holidays and contracts
+
+// The closed weeks that no longer come to what was posted get an adjustment in the same save.
+fn change_prices(edit state: State, user: Str, now: Moment, change: PriceChange) -> Text {
+  claim if succeeds and (old state).is_consistent() { state.is_consistent() }
+
+  apply(edit state, change)
+  prove every key: WeekKey {
+    if (old state).is_current(key) and not may_affect(state, change, key) { state.is_current(key) }
+  } by {
+    if state.books.corrected.row(key) is not none {
+      still_comes_to((old state).basis(), state.basis(), key)
+    }
   }
 
-  match setting {
+  (weeks, reason) = reach(state, change)
+  if can_be_divided(state, change) { check_quota(state, weeks) }
+  postings_before = state.books.postings.size()
+
+  // allow(slow-guard): the reason is one short line
+  closing.reprice(edit state, weeks, Cause { user, at: now, reason })
+  adjusted = state.books.postings.size() - postings_before
+  if adjusted == 0 { "OK" } else { "OK adjusted {adjusted}" }
+}
+
+// A closed week whose terms the change might alter. `apply` is proved to alter no other's, and
+// `reach` to find all of these.
+spec fn may_affect(state: State, change: PriceChange, key: WeekKey) -> Bool {
+  (project, monday) = key
+  state.books.corrected.row(key) is not none
+    and state.projects.row(project) is some(row)
+    and match change {
+      :rules(from, _) => from <= monday and every later: Week {
+        if from < later <= monday { state.overtime_rules.row(later) is none }
+      }
+      :firm_holiday(date, _) => 0 <= date.day_number() - monday.day_number() < 7
+      :client_holiday(client, date, _) =>
+        row.client == client and -2 <= date.day_number() - monday.day_number() <= 7
+      :contract(name, from, _) => name == project
+        and from.first_day().day_number() <= monday.day_number() + 7
+        and every later: Period {
+          if from < later and state.contracts.row((project, later)) is not none {
+            monday.day_number() - 2 <= later.last_day().day_number()
+          }
+        }
+    }
+}
+
+fn apply(edit state: State, change: PriceChange) {
+  claim if succeeds {
+    every key: WeekKey, terms: Terms {
+      if state.books.corrected.row(key) is not none
+          and not may_affect(state, change, key)
+          and (old state).basis().has_terms(key, terms) {
+        state.basis().has_terms(key, terms)
+      }
+    }
+  }
+
+  match change {
+    :rules(from, rules) => state.overtime_rules.put(from, rules)
+    :firm_holiday(date, true) => state.firm_holidays.put(date, Holiday {})
+    :firm_holiday(date, false) => state.firm_holidays.remove(date)
+    :client_holiday(client, date, is_holiday) => {
+      _ = state.client(client)
+      if is_holiday {
+        state.client_holidays.put((client, date), Holiday {})
+      } else {
+        state.client_holidays.remove((client, date))
+      }
+    }
+    :contract(project, from, contract) => {
+      _ = state.project(project)
+      state.contracts.put((project, from), contract)
+    }
+  }
+}
+
+// The closed weeks that a change may affect, in order, and the reason to give their adjustments.
+fn reach(state: State, change: PriceChange) -> (List<WeekKey>, Text) {
+  claim every key: WeekKey {
+    if may_affect(state, change, key) { result.0.has(key) }
+  }
+
+  match change {
     :rules(from, _) => {
       next = state.overtime_rules.all().keys().first_where(monday => monday > from)
       last = next.map(monday => days_after(monday, -1)) else week.last_date
@@ -198,7 +234,6 @@ fn reach(state: State, setting: Setting) -> (List<WeekKey>, Text)? {
       last = next.map(key => firm_dates_around_day(key.1.last_day()).1) else week.last_date
       (closed_weeks(state, [project], first, last), "contract from {from}")
     }
-    :client(_, _) | :project(_, _) => none
   }
 }
 
@@ -221,13 +256,13 @@ fn closed_weeks(
 }
 
 // Whether it holds for more than one week or period, so that a later part could be set first.
-fn can_be_divided(state: State, setting: Setting) -> Bool {
-  match setting {
+fn can_be_divided(state: State, change: PriceChange) -> Bool {
+  match change {
     :rules(from, _) =>
       Week.of(days_after(from, 7)) is some(next) and not state.overtime_rules.has(next)
     :contract(project, from, _) =>
       from.plus_months(1) is some(next) and not state.contracts.has((project, next))
-    :firm_holiday(_, _) | :client_holiday(_, _, _) | :client(_, _) | :project(_, _) => false
+    :firm_holiday(_, _) | :client_holiday(_, _, _) => false
   }
 }
 

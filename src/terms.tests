@@ -14,7 +14,7 @@ fn firm(monday: Week, projects: Size, lines_each: Size) -> State {
   for rate in 0..lines_each { posted.charges[label("lan", rate)] = Charge { minutes: 1 } }
 
   calendar = Calendar { zone: "UTC", day_starts: clock("00:00"), period_starts: 1 }
-  set_as_admin(edit state, :rules(monday, vietnam()))
+  set_as_admin(edit state, :prices(:rules(monday, vietnam())))
   set_as_admin(edit state, :client("acme", Client { calendar, currency: "USD" }))
   cause = Cause { user: "hoa", at: Moment.epoch(), reason: "" }
   for number in 0..projects {
@@ -33,7 +33,7 @@ test "however much a week holds, any of its terms can be set, if later ones are 
 
   mondays = week.mondays(monday, days_after(monday, 14)).reversed()
   periods = monday.year_month().through(days_after(monday, 62).year_month()).reversed()
-  changes: List<List<Setting>> = [
+  changes: List<List<PriceChange>> = [
     mondays.map(from => :rules(from, vietnam())),
     periods.map(from => :contract("p0", from, Contract { rates: Map() })),
     [:firm_holiday(monday, true)],
@@ -41,6 +41,6 @@ test "however much a week holds, any of its terms can be set, if later ones are 
   ]
   for stages in changes {
     var state = copy busy
-    for setting in stages { set_as_admin(edit state, setting) }
+    for change in stages { set_as_admin(edit state, :prices(change)) }
   }
 }

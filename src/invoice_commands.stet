@@ -1,35 +1,13 @@
-// The admin's commands on invoices.
+// BILL and VOID, the admin's commands on invoices.
 import ./access
 import ./books { Cause }
 import ./calendar { Period }
 import ./invoices { Invoice }
-import ./names { Name, Note }
+import ./names { Name }
 import ./portions { Portion }
 import ./queries
 import ./refusal { Refusal }
 import ./state { State }
-
-// Sets what the project's invoices quote from now on, or removes it. Returns the reply.
-pub fn set_reference(edit state: State, user: Str, project: Name, reference: Note?) -> Text {
-  claim succeeds == (user == "admin" and (old state).projects.row(project) is not none)
-  claim if succeeds { state.references.row(project) == reference }
-  claim state.references.differs_only_at((old state).references, project)
-  claim if (old state).is_consistent() { state.is_consistent() }
-
-  // It changes no amount, now or later, and makes no adjustment.
-  claim identical(state.books, (old state).books)
-    and identical(state.invoices, (old state).invoices)
-  claim identical(state.basis(), (old state).basis())
-
-  access.check_admin(user, "sets references")
-  _ = state.project(project)
-  match reference {
-    some(text) => state.references.put(project, text)
-    none => state.references.remove(project)
-  }
-
-  "OK"
-}
 
 // Issues an invoice of the unbilled lines of this period or earlier. Returns the reply.
 pub fn bill(edit state: State, user: Str, now: Moment, project: Name, period: Period) -> Text {

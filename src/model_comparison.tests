@@ -424,7 +424,7 @@ fn World.set_reference(edit self, project: Name) {
   text = one_of(edit @rng, ["none", "PO-1", "PO-2", "Hợp đồng 3"])
   @model_invoices[project].set_reference(text)
   reference = if text == "none" { none } else { Note.of(text) }
-  @request(none, state => invoice_commands.set_reference(edit state, "admin", project, reference))
+  @request(none, state => terms.set_reference(edit state, "admin", project, reference))
 }
 
 fn World.check_numbered_invoices(self, project: Name, period: Period) {

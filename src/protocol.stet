@@ -42,10 +42,10 @@ pub type Report = weeks | invoice(Period) | unbilled(Period) | reprint(number: I
 
 pub type Request =
   | set(Setting)
+  | reference(project: Name, reference: Note?)
   | open(WeekKey)
   | command(Command)
   | query(Query)
-  | reference(project: Name, reference: Note?)
   | bill(project: Name, period: Period)
   | void(project: Name, number: Int, reason: Note)
   | report(project: Name, report: Report)

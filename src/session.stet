@@ -27,7 +27,7 @@ pub fn Session.respond(edit self, line: [u8], body: Body, has_gone: fn() -> Bool
   claim before queries.about_project(state, project, _) { may_use(state, old @user, project) }
   claim before queries.reprint(state, project, _) { may_use(state, old @user, project) }
   claim before terms.set(_, user, _, _) { user == old @user }
-  claim before invoice_commands.set_reference(_, user, _, _) { user == old @user }
+  claim before terms.set_reference(_, user, _, _) { user == old @user }
   claim @user == old @user
 
   // The same goes for each command, whether or not it comes through `carry_out`.
@@ -49,6 +49,10 @@ pub fn Session.respond(edit self, line: [u8], body: Body, has_gone: fn() -> Bool
       rules.no_caller(),
       (state, tx) => terms.set(edit state, @user, tx.now, setting),
     )
+    :reference(project, reference) => database.change(
+      rules.no_caller(),
+      (state, _) => terms.set_reference(edit state, @user, project, reference),
+    )
     :open(key) => {
       state = database.state()
       access.check_lead(state, @user, key.0)
@@ -64,10 +68,6 @@ pub fn Session.respond(edit self, line: [u8], body: Body, has_gone: fn() -> Bool
       key = @permitted_week(state)
       in_slices(() => queries.about_week(state, key, query))
     }
-    :reference(project, reference) => database.change(
-      rules.no_caller(),
-      (state, _) => invoice_commands.set_reference(edit state, @user, project, reference),
-    )
     :bill(project, period) => database.change(
       rules.no_caller(),
       (state, tx) => invoice_commands.bill(edit state, @user, tx.now, project, period),
@@ -87,13 +87,12 @@ pub fn Session.respond(edit self, line: [u8], body: Body, has_gone: fn() -> Bool
 }
 
 fn Session.carry_out(self, edit state: State, command: Command, now: Moment) -> Text {
-  // **Access.** A command needs the project's lead or the admin. It changes none of the terms, no
-  // reference, and no other week's entries.
+  // **Access.** A command needs the project's lead or the admin. It changes none of the terms, and
+  // no other week's entries.
   claim if succeeds {
     @open_week is some(key)
       and may_use(old state, @user, key.0)
       and state.edits_only(key, old state)
-      and identical(state.references, (old state).references)
   }
 
   key = @permitted_week(state)

@@ -44,7 +44,8 @@ pub type State {
   // What has been sent to the clients.
   pub invoices: Invoices = Invoices(),
 
-  // What each project's next invoices will quote, such as the client's purchase order number.
+  // The one term that prices nothing: what each project's next invoices will quote, such as the
+  // client's purchase order number.
   pub references: store.Table<Name, Note> = store.Table(),
 }
 
@@ -157,6 +158,7 @@ pub spec fn State.has_terms_of(self, other: State) -> Bool {
     and identical(@client_holidays, other.client_holidays)
     and identical(@overtime_rules, other.overtime_rules)
     and identical(@contracts, other.contracts)
+    and identical(@references, other.references)
 }
 
 // **One client's terms.** A project that has just been given another client has no reference, and

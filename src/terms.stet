@@ -1,12 +1,12 @@
-// The commands that set the terms which work is priced under. Closed weeks that they reach get an
-// adjustment in the same change.
+// The admin's commands that set the terms. Work is priced under all of them but a project's
+// reference, which its invoices only quote.
 import time
 import ./access
 import ./basis { still_comes_to }
 import ./books { Cause, WeekKey }
 import ./calendar { firm_dates_around_day, Period }
 import ./closing
-import ./names { Name }
+import ./names { Name, Note }
 import ./pricing { Terms }
 import ./protocol { PriceChange, Setting }
 import ./refusal { Refusal }
@@ -52,6 +52,28 @@ pub fn set(edit state: State, user: Str, now: Moment, setting: Setting) -> Text 
     :project(name, project) => set_project(edit state, name, project)
     :prices(change) => change_prices(edit state, user, now, change)
   }
+}
+
+// Sets what the project's invoices quote from now on, or removes it. Returns the reply.
+pub fn set_reference(edit state: State, user: Str, project: Name, reference: Note?) -> Text {
+  claim succeeds == (user == "admin" and (old state).projects.row(project) is not none)
+  claim if succeeds { state.references.row(project) == reference }
+  claim state.references.differs_only_at((old state).references, project)
+  claim if (old state).is_consistent() { state.is_consistent() }
+
+  // It changes no amount, now or later, and makes no adjustment.
+  claim identical(state.books, (old state).books)
+    and identical(state.invoices, (old state).invoices)
+  claim identical(state.basis(), (old state).basis())
+
+  access.check_admin(user, "sets references")
+  _ = state.project(project)
+  match reference {
+    some(text) => state.references.put(project, text)
+    none => state.references.remove(project)
+  }
+
+  "OK"
 }
 
 // ## Clients and projects

@@ -1,5 +1,5 @@
 // One project's entries for one week, and the edits that a lead can make to them.
-import ./minutes { between, covers, Minute, MinuteSet, Span }
+import ./minutes { between, Minute, MinuteSet, Span }
 import ./names { Name, Note }
 import ./refusal { Refusal }
 

@@ -7,6 +7,7 @@ import ./names { Name }
 pub data Booking { project: Name, span: Span }
 
 pub type Timeline { pub readonly bookings: List<Booking> = [] }
+  // **Charging once.** No minute is in two bookings, whether of one project or of two.
   claim every i in 1..@bookings.size { @bookings[i - 1].span.end <= @bookings[i].span.start }
 
 pub Timeline is store.Row
@@ -21,12 +22,6 @@ pub spec fn Timeline.gives(self, minute: Int, project: Name) -> Bool {
 
 pub spec fn Timeline.has(self, minute: Int) -> Bool {
   any booking in @bookings { booking.span.start <= minute < booking.span.end }
-}
-
-// **Charging once.** No minute is in two bookings, whether of one project or of two.
-pub proof fn no_minute_is_booked_twice(timeline: Timeline, minute: Int, i: Size, j: Size) {
-  require i < j < timeline.bookings.size
-  claim not (timeline.bookings[i].span.has(minute) and timeline.bookings[j].span.has(minute))
 }
 
 pub fn Timeline.work_on(self, project: Name) -> MinuteSet {

@@ -1,8 +1,8 @@
 // Turns a draft into closed work, and keeps every closed week's total right as others change.
-part splitting
+part proofs/closing, proofs/splitting
 
 import time
-import ./basis { order_of_lines_is_ignored, others_work_is_ignored }
+import ./proofs/basis { order_of_lines_is_ignored, others_work_is_ignored }
 import ./books { Books, Cause, WeekKey }
 import ./calendar { Calendar, Period }
 import ./drafts
@@ -88,17 +88,6 @@ fn people_affected(state: State, key: WeekKey) -> Set<Name> {
   Set.of(state.closed_people(key) + state.draft(key).people())
 }
 
-spec fn is_affected(state: State, key: WeekKey, person: Name) -> Bool {
-  (state.closed_sheets.row(key) is some(closed) and closed.cards.has(person))
-    or (state.drafts.row(key) is some(draft) and draft.cards.has(person))
-}
-
-spec fn shares_people(state: State, key: WeekKey, people: Set<Name>, other: WeekKey) -> Bool {
-  other.1 == key.1 and any person: Name, minute: Int {
-    people.has(person) and state.basis().is_booked(other, person, minute)
-  }
-}
-
 // The closed weeks whose charges depend on this one's work: the project's later weeks, which share
 // its caps, and other projects' same week, which shares its people's overtime. Overtime has no
 // effect on a cap, so it goes no further than these.
@@ -156,7 +145,7 @@ pub fn reprice(edit state: State, weeks: [WeekKey], cause: Cause) {
 
 // Those weeks are now up to date, and so is each that was before.
 pub spec fn has_repriced(before: State, after: State, weeks: [WeekKey]) -> Bool {
-  not before.books_closed_entries() or every key: WeekKey {
+  not before.timelines_match_entries() or every key: WeekKey {
     if weeks.has(key) or before.is_current(key) { after.is_current(key) }
   }
 }
@@ -173,7 +162,7 @@ fn book_draft(edit state: State, key: WeekKey) {
     state.has_entries_in_their_weeks()
   }
 
-  claim if succeeds and (old state).books_closed_entries() { state.books_closed_entries() }
+  claim if succeeds and (old state).timelines_match_entries() { state.timelines_match_entries() }
   claim state.edits_only(key, old state)
   claim if succeeds and (old state).drafts.row(key) is some(draft) {
     identical(state.closed_sheets.row(key), some(draft))
@@ -226,7 +215,7 @@ fn book_draft(edit state: State, key: WeekKey) {
 
 // What the week's booked work comes to under the present terms.
 fn price(state: State, key: WeekKey) -> Lines {
-  claim if succeeds and state.books_closed_entries() { state.basis().comes_to(key, result) }
+  claim if succeeds and state.timelines_match_entries() { state.basis().comes_to(key, result) }
 
   // **Caps.** The lines fit in what the earlier weeks have left of the caps that are in force.
   claim if succeeds {
@@ -254,41 +243,6 @@ fn usage_before(books: Books, key: WeekKey) -> Usage {
   }
 
   usage
-}
-
-// The usage is just what the project is charged for in this many weeks before `key`.
-spec fn is_usage_of(usage: Usage, books: Books, key: WeekKey, weeks: Int) -> Bool {
-  has_periods = every period: Period {
-    usage.in_period(period)
-      == range_list(0, weeks).sum(n => lines_before(books, key, n + 1).charged_in(period))
-  }
-
-  has_periods and every person: Name, date: time.Date {
-    usage.on_day(person, date)
-      == range_list(0, weeks).sum(n => lines_before(books, key, n + 1).charged_on(person, date))
-  }
-}
-
-spec fn lines_before(books: Books, key: WeekKey, weeks: Int) -> Lines {
-  monday = Week.of(time.date_of_epoch_day(key.1.day_number() - 7 * weeks)) else return Lines {}
-  books.corrected.row((key.0, monday)) else Lines {}
-}
-
-// **Caps.** That's far enough back: two weeks with a day in one period are within reach.
-pub proof fn a_period_is_within_reach(calendar: Calendar, earlier: Week, later: Week) {
-  claim every one in calendar.days_in(earlier) {
-    every other in calendar.days_in(later) {
-      if one.period == other.period {
-        later.day_number() - earlier.day_number() <= 7 * cap_reach_weeks
-      }
-    }
-  }
-
-  prove every one: time.Date, other: time.Date, period: Period {
-    if calendar.is_in_period(one, period) and calendar.is_in_period(other, period) {
-      other.day_number() - one.day_number() < 31
-    }
-  }
 }
 
 fn post(edit state: State, key: WeekKey, cause: Cause, corrected: Lines) -> Int {

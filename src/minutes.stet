@@ -1,5 +1,6 @@
 // Stretches of time, and sets of minutes. Work is priced as a set of minutes, which doesn't
 // remember how it was entered.
+part proofs/minutes
 
 // Minutes since the start of 1970 on the firm's clock. The range ends in the year 2103.
 pub type Minute = Int where 0 <= it <= 70_000_000
@@ -124,28 +125,6 @@ pub spec fn MinuteSet.minutes_between(self, start: Int, end: Int) -> Int {
   @minutes_before(end) - @minutes_before(start)
 }
 
-// That's the same as counting them one at a time.
-pub proof fn counts_each_minute_once(set: MinuteSet, start: Int, end: Int) {
-  require start <= end
-  claim set.minutes_between(start, end) == range_list(start, end).count(minute => set.has(minute))
-  decreases end - start
-
-  if start < end {
-    counts_each_minute_once(set, start, end - 1)
-    one_more_minute(set.spans, end - 1)
-  }
-}
-
-proof fn one_more_minute(spans: [Span], minute: Int) {
-  require is_canonical(spans)
-  claim spans.sum(span => min(span.end, minute + 1) - min(span.start, minute + 1))
-    == spans.sum(span => min(span.end, minute) - min(span.start, minute))
-      + if covers(spans, minute) { 1 } else { 0 }
-  decreases spans.size
-
-  if spans.size > 0 { one_more_minute(spans[..spans.size - 1], minute) }
-}
-
 pub fn MinuteSet.count_between(self, start: Minute, end: Minute) -> Int {
   claim result == @minutes_between(start, end)
 
@@ -159,24 +138,4 @@ pub fn MinuteSet.end_of_allowance(self, window: Span, allowance: Allowance) -> M
   claim result == window.end or @minutes_between(window.start, result + 1) > allowance
 
   window.last_time(time => @count_between(window.start, time) <= allowance)
-}
-
-// **Splitting.** However the same minutes are cut into pieces, they make the very same set.
-pub proof fn same_minutes_make_the_same_set(one_way: [Span], another: [Span]) {
-  require every minute: Int { covers(one_way, minute) == covers(another, minute) }
-  claim MinuteSet.of(one_way).spans == MinuteSet.of(another).spans by {
-    canonical_form_is_unique(MinuteSet.of(one_way).spans, MinuteSet.of(another).spans)
-  }
-}
-
-pub proof fn canonical_form_is_unique(a: [Span], b: [Span]) {
-  require is_canonical(a), is_canonical(b)
-  require every minute: Int { covers(a, minute) == covers(b, minute) }
-  claim a == b
-  decreases a.size
-
-  // The first spans begin and end at the same minutes, and the rest follow by induction.
-  if a.size > 0 { prove covers(a, a[0].start) and not covers(a, a[0].end) }
-  if b.size > 0 { prove covers(b, b[0].start) and not covers(b, b[0].end) }
-  if a.size > 0 and b.size > 0 { canonical_form_is_unique(a[1..], b[1..]) }
 }

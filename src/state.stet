@@ -1,10 +1,10 @@
 // The saved data, and how to look things up in it.
-part consistency, save_rules
+part proofs/consistency, save_rules
 
 import time
 import server/saved_state
 import server/store
-import ./basis { are_rules_in_force, Basis, is_contract_in_force }
+import ./proofs/basis { are_rules_in_force, Basis, is_contract_in_force }
 import ./books { Books, WeekKey }
 import ./calendar { Calendar, Period }
 import ./cap_audit { CapAudit }
@@ -172,7 +172,7 @@ pub fn State.timeline(self, week: Week, person: Name) -> Timeline {
 
 pub fn State.workers(self, key: WeekKey) -> List<Worker> {
   claim are_valid_workers(result)
-  claim if @books_closed_entries() { @basis().has_workers(key, result) }
+  claim if @timelines_match_entries() { @basis().has_workers(key, result) }
 
   @closed_people(key).map(name => @worker(key, name))
 }

@@ -1,8 +1,10 @@
 // The admin's commands that set the terms. Work is priced under all of them but a project's
 // reference, which its invoices only quote.
+part proofs/terms
+
 import time
 import ./access
-import ./basis { still_comes_to }
+import ./proofs/basis { still_comes_to }
 import ./books { Cause, WeekKey }
 import ./calendar { firm_dates_around_day, Period }
 import ./closing
@@ -177,29 +179,6 @@ fn change_prices(edit state: State, user: Str, now: Moment, change: PriceChange)
   closing.reprice(edit state, weeks, Cause { user, at: now, reason })
   adjusted = state.books.postings.size() - postings_before
   if adjusted == 0 { "OK" } else { "OK adjusted {adjusted}" }
-}
-
-// A closed week whose terms the change might alter. `apply` is proved to alter no other's, and
-// `reach` to find all of these.
-spec fn may_affect(state: State, change: PriceChange, key: WeekKey) -> Bool {
-  (project, monday) = key
-  state.books.corrected.row(key) is not none
-    and state.projects.row(project) is some(row)
-    and match change {
-      :rules(from, _) => from <= monday and every later: Week {
-        if from < later <= monday { state.overtime_rules.row(later) is none }
-      }
-      :firm_holiday(date, _) => 0 <= date.day_number() - monday.day_number() < 7
-      :client_holiday(client, date, _) =>
-        row.client == client and -2 <= date.day_number() - monday.day_number() <= 7
-      :contract(name, from, _) => name == project
-        and from.first_day().day_number() <= monday.day_number() + 7
-        and every later: Period {
-          if from < later and state.contracts.row((project, later)) is not none {
-            monday.day_number() - 2 <= later.last_day().day_number()
-          }
-        }
-    }
 }
 
 fn apply(edit state: State, change: PriceChange) {

@@ -1,5 +1,7 @@
 // One person's closed work in one week, across all projects. Statements are priced from here and
 // nowhere else, and a Timeline can't hold a minute twice.
+part proofs/timeline
+
 import server/store
 import ./minutes { canonical_form_is_unique, covers, MinuteSet, Span }
 import ./names { Name }
@@ -34,23 +36,6 @@ pub fn Timeline.all_work(self) -> MinuteSet {
   claim every minute: Int { result.has(minute) == @has(minute) }
 
   MinuteSet.of(@bookings.map(booking => booking.span))
-}
-
-pub proof fn same_bookings_same_work(one: Timeline, other: Timeline, project: Name) {
-  require every minute: Int, each: Name { one.gives(minute, each) == other.gives(minute, each) }
-  claim one.work_on(project) == other.work_on(project) by {
-    canonical_form_is_unique(one.work_on(project).spans, other.work_on(project).spans)
-  }
-
-  claim one.all_work() == other.all_work() by {
-    prove every minute: Int {
-      every booking in one.bookings {
-        if booking.span.has(minute) { one.gives(minute, booking.project) and other.has(minute) }
-      }
-    }
-
-    canonical_form_is_unique(one.all_work().spans, other.all_work().spans)
-  }
 }
 
 pub fn Timeline.apart_from(self, project: Name) -> List<Booking> {

@@ -1,4 +1,4 @@
-// The terms and lemmas that only the proofs inside pricing.stet use.
+// The definitions and lemmas that only the proofs inside pricing.stet use.
 part of pricing
 
 spec fn Terms.start_of(self, at: Int) -> Int {

@@ -1,9 +1,9 @@
-// What's true of the saved data between any two commands. `State.rules` has every command prove
+// What's true of the saved data between any two commands. save_rules.stet has every command prove
 // that it keeps it so.
 part of state
 
 pub spec fn State.is_consistent(self) -> Bool {
-  @has_entries_in_their_weeks() and @books_closed_entries() and @is_up_to_date()
+  @has_entries_in_their_weeks() and @timelines_match_entries() and @is_up_to_date()
 }
 
 pub spec fn State.has_valid_invoices(self) -> Bool {
@@ -29,7 +29,7 @@ spec fn are_in_their_weeks(sheets: store.Table<WeekKey, Sheet>) -> Bool {
 }
 
 // The timelines have just the minutes of the entries that were last closed or posted.
-pub spec fn State.books_closed_entries(self) -> Bool {
+pub spec fn State.timelines_match_entries(self) -> Bool {
   every key: WeekKey, person: Name, minute: Int {
     @basis().is_booked(key, person, minute)
       == (@closed_sheets.row(key) is some(sheet) and sheet.has(person, minute))

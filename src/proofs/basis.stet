@@ -1,15 +1,15 @@
 // Defines what a week comes to, from the saved terms and closed work. Only proofs use this.
 import time
-import ./books { WeekKey }
-import ./calendar { Calendar, Period }
-import ./contract { Contract }
-import ./lines { Label, Lines }
-import ./names { Name }
-import ./overtime { Rules }
-import ./pricing { BillingDay, is_priced, Terms, Worker }
-import ./state { Client, Holiday, Project }
-import ./timeline { Timeline }
-import ./week { Week }
+import ../books { WeekKey }
+import ../calendar { Calendar, Period }
+import ../contract { Contract }
+import ../lines { Label, Lines }
+import ../names { Name }
+import ../overtime { Rules }
+import ../pricing { BillingDay, is_priced, Terms, Worker }
+import ../state { Client, Holiday, Project }
+import ../timeline { Timeline }
+import ../week { Week }
 
 // The rows that a week is priced from. Entries and drafts aren't among them.
 pub spec data Basis {

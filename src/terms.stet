@@ -4,7 +4,7 @@ part proofs/terms
 
 import time
 import ./access
-import ./proofs/basis { still_comes_to }
+import ./proofs/basis { others_terms_are_ignored, still_comes_to }
 import ./books { Cause, WeekKey }
 import ./calendar { firm_dates_around_day, Period }
 import ./closing
@@ -92,7 +92,7 @@ fn set_client(edit state: State, name: Name, client: Client) -> Text {
     if (old state).is_current(key) { state.is_current(key) }
   } by {
     if state.books.corrected.row(key) is not none {
-      still_comes_to((old state).basis(), state.basis(), key)
+      others_terms_are_ignored((old state).basis(), state.basis(), key)
     }
   }
 
@@ -112,7 +112,7 @@ fn set_project(edit state: State, name: Name, project: Project) -> Text {
     if (old state).is_current(key) { state.is_current(key) }
   } by {
     if state.books.corrected.row(key) is not none {
-      still_comes_to((old state).basis(), state.basis(), key)
+      others_terms_are_ignored((old state).basis(), state.basis(), key)
     }
   }
 

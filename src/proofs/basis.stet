@@ -182,3 +182,35 @@ pub proof fn others_work_is_ignored(before: Basis, after: Basis, key: WeekKey) {
 
   still_comes_to(before, after, key)
 }
+
+// A week doesn't depend on its project's lead, on another project, or on another client.
+pub proof fn others_terms_are_ignored(before: Basis, after: Basis, key: WeekKey) {
+  require identical(after, Basis {
+    ..before,
+    clients: after.clients,
+    projects: after.projects,
+    contracts: after.contracts,
+  })
+
+  require after.projects.get(key.0)?.client == before.projects.get(key.0)?.client
+  require if before.projects.get(key.0) is some(project) {
+    after.clients.get(project.client) == before.clients.get(project.client)
+  }
+
+  require every period: Period {
+    identical(after.contracts.get((key.0, period)), before.contracts.get((key.0, period)))
+  }
+
+  claim every lines: Lines {
+    if before.comes_to(key, lines) { after.comes_to(key, lines) }
+  }
+
+  // Without this step, the proof takes a long search.
+  prove every period: Period, contract: Contract? {
+    if is_contract_in_force(before.contracts, key.0, period, contract) {
+      is_contract_in_force(after.contracts, key.0, period, contract)
+    }
+  }
+
+  still_comes_to(before, after, key)
+}

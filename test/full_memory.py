@@ -2,14 +2,14 @@
 """Fills the server's memory with drafts, and frees it with DISCARD."""
 import itertools
 
-from harness import RULES, Connection, at, long_entries, monday, new_server, open_week
+from harness import LONGEST_NAMES, RULES, Connection, monday, new_server, one_minute_entries, open_week
 
 
 def submit_until_refused(project, weeks, count):
     """Returns the last reply, which is empty if the request itself didn't fit in memory."""
     for week in weeks:
         try:
-            reply = open_week("hoa", project, week).ask("SUBMIT", long_entries(count, week))[-1]
+            reply = open_week("hoa", project, week).ask("SUBMIT", one_minute_entries(count, week))[-1]
         except ConnectionError:
             return ""
         if not reply.startswith("OK"):
@@ -36,14 +36,7 @@ def discarding_large_drafts_lets_others_work():
             connection = open_week(user, "web", week)
             connection.expect("DISCARD", "OK open")
             connection.expect("ENTRIES", "OK 0")
-        open_week("minh", "app", 0).expect("SUBMIT", "OK entries 1 to 10", long_entries(10))
-
-
-def draft(week, people, count, line_size):
-    """The notes make each line that long."""
-    return [
-        f"{people[i % len(people)]} {at(i, week)} {at(i + 1, week)} ".ljust(line_size, "x") for i in range(count)
-    ]
+        open_week("minh", "app", 0).expect("SUBMIT", "OK entries 1 to 10", one_minute_entries(10))
 
 
 def any_draft_can_be_found_and_discarded(memory, people, count, line_size):
@@ -55,7 +48,7 @@ def any_draft_can_be_found_and_discarded(memory, people, count, line_size):
         for week, (_, stage) in cases:
             Connection().add_project(f"web{week}", ["rate lan 3000"], "hoa")  # Each has room for 100 drafts.
             minh = open_week("minh", "app", week)
-            minh.expect("SUBMIT", "OK", draft(week, people, count, line_size))
+            minh.expect("SUBMIT", "OK", one_minute_entries(count, week, people, line_size))
             if stage == "adjusting":
                 minh.expect("CLOSE", "OK closed")
                 minh.expect("ADJUST", "OK adjusting")
@@ -76,6 +69,6 @@ def any_draft_can_be_found_and_discarded(memory, people, count, line_size):
 if __name__ == "__main__":
     discarding_large_drafts_lets_others_work()
     any_draft_can_be_found_and_discarded("150M", ["a"], 10_000, 512)
-    any_draft_can_be_found_and_discarded("150M", [f"{i:064}" for i in range(1_000)], 10_000, 512)
+    any_draft_can_be_found_and_discarded("150M", LONGEST_NAMES, 10_000, 512)
     any_draft_can_be_found_and_discarded("100M", [f"p{i}" for i in range(1_000)], 10_000, 0)
     any_draft_can_be_found_and_discarded("100M", ["lan"], 1, 0)

@@ -3,7 +3,7 @@
 import socket
 import time
 
-from harness import Connection, at, long_entries, monday, new_server, open_week
+from harness import Connection, at, monday, new_server, one_minute_entries, open_week
 
 
 def drop_and_close(count):
@@ -45,7 +45,7 @@ def a_caller_who_only_stops_sending_gets_everything_done():
 def a_command_that_is_waiting_to_save_is_given_up():
     Connection().add_project("web", ["rate lan 3000"], "hoa")
     gone = open_week("hoa", "web", 0)
-    gone.expect("SUBMIT", "OK", long_entries(10_000))
+    gone.expect("SUBMIT", "OK", one_minute_entries(10_000))
     for number in range(2, 17):  # This uses up what she may save at once.
         gone.expect(f"DROP {number}", "OK")
 

@@ -22,6 +22,7 @@ regular 100 130
 overtime 150 200
 rest-day 200 270
 holiday 300 390""".splitlines()
+LONGEST_NAMES = [f"{i:064}" for i in range(1_000)]
 
 
 class Server:
@@ -98,9 +99,26 @@ def monday(week):
     return at(0, week)[:10]
 
 
-def long_entries(count, week=0):
-    """One minute each of Lan's, with a note of 460 letters. 10,000 of them take 4.8 MB."""
-    return [f"lan {at(i, week)} {at(i + 1, week)} {'x' * 460}" for i in range(count)]
+def one_minute_entries(count, week=0, people=("lan",), line_size=498):
+    """The notes make each line that long. By default, 10,000 entries take 4.8 MB."""
+    return [
+        f"{people[i % len(people)]} {at(i, week)} {at(i + 1, week)} ".ljust(line_size, "x") for i in range(count)
+    ]
+
+
+def long_days(people, week=0):
+    """Each person works from 08:00 to 23:00, Monday to Saturday."""
+    days = [day * 1440 for day in range(6)]
+    return [f"{person} {at(day + 480, week)} {at(day + 1380, week)}" for person in people for day in days]
+
+
+def largest_week(week):
+    """Each of LONGEST_NAMES works every minute, in ten entries on the longest lines."""
+    return [
+        f"{person} {at(i * 1008, week)} {at((i + 1) * 1008, week)} ".ljust(512, "x")
+        for person in LONGEST_NAMES
+        for i in range(10)
+    ]
 
 
 def open_week(user, project, week, stage="open"):

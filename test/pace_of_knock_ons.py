@@ -1,13 +1,12 @@
 #!/usr/bin/env python3
 """Hoa corrects a small week as fast as she can, and each POST saves 1.5 MB in Minh's."""
-from harness import Connection, at, new_server, open_week, repeat_for
+from harness import Connection, at, long_days, new_server, open_week, repeat_for
 
 with new_server():
     Connection().add_project("big", [f"rate p{i} 3000" for i in range(1_000)], "minh")
     Connection().add_project("web", ["rate p0 3000"], "hoa")
     minh, hoa = open_week("minh", "big", 0), open_week("hoa", "web", 0)
-    days = [day * 1440 for day in range(6)]
-    minh.expect("SUBMIT", "OK", [f"p{i} {at(day + 480)} {at(day + 1380)}" for i in range(1_000) for day in days])
+    minh.expect("SUBMIT", "OK", long_days(f"p{i}" for i in range(1_000)))
     minh.expect("CLOSE", "OK closed")
     hoa.expect("CLOSE", "OK closed 0 USD")
 

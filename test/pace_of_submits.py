@@ -3,11 +3,11 @@
 import time
 from concurrent.futures import ThreadPoolExecutor
 
-from harness import Connection, long_entries, new_server, open_week, repeat_for
+from harness import Connection, new_server, one_minute_entries, open_week, repeat_for
 
 
 def large_submits(week):
-    hoa, entries = open_week("hoa", "web", week), long_entries(10_000, week)
+    hoa, entries = open_week("hoa", "web", week), one_minute_entries(10_000, week)
 
     def submit_and_discard(_):
         hoa.expect("SUBMIT", "OK entries 1 to 10000", entries)
@@ -18,7 +18,7 @@ def large_submits(week):
 
 def small_submit(_):
     began = time.monotonic()
-    open_week("minh", "app", 0).expect("SUBMIT", "OK", long_entries(10))
+    open_week("minh", "app", 0).expect("SUBMIT", "OK", one_minute_entries(10))
     assert time.monotonic() - began < 2, "Minh waited for Hoa"
     time.sleep(0.2)
 

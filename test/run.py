@@ -4,7 +4,7 @@ import os
 import time
 from concurrent.futures import ThreadPoolExecutor
 
-from harness import RULES, Connection, at, monday, new_server
+from harness import RULES, Connection, at, largest_week, long_days, monday, new_server
 
 
 def many_leads_close_the_same_hour(admin):
@@ -39,11 +39,7 @@ def most_people_for_a_whole_period(admin):
     admin.add_project("big", rates + ["day-cap 23:00", "period-cap 400000:00"])
     for week in reversed(range(5)):
         admin.expect(f"OPEN big {monday(week)}", "OK open")
-        entries = [
-            f"{i // 10:064} {at(i % 10 * 1008, week)} {at((i % 10 + 1) * 1008, week)} ".ljust(512, "x")
-            for i in range(10_000)
-        ]
-        admin.expect("SUBMIT", "OK entries 1 to 10000", entries)
+        admin.expect("SUBMIT", "OK entries 1 to 10000", largest_week(week))
         admin.expect("ISSUES", "OK 0")
         total = admin.expect("PREVIEW", "OK")[-1].split()[1]
         admin.expect("CLOSE", f"OK closed {total} USD")
@@ -67,8 +63,7 @@ def smallest_changes_in_a_large_firm(admin):
 
     def close(team, week):
         admin.expect(f"OPEN team{team} {monday(week)}", "OK open")
-        days = [(i // 6, i % 6 * 1440) for i in range(6_000)]
-        admin.expect("SUBMIT", "OK", [f"t{team}p{p} {at(day + 480, week)} {at(day + 1380, week)}" for p, day in days])
+        admin.expect("SUBMIT", "OK", long_days([f"t{team}p{i}" for i in range(1_000)], week))
         admin.expect("CLOSE", "OK closed")
 
     for team in range(9):

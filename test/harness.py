@@ -4,12 +4,12 @@ The test runner sets PROGRAM and PORT, and starts each script in an empty folder
 """
 import contextlib
 import datetime
-import itertools
 import os
 import shutil
 import socket
 import subprocess
 import time
+from concurrent.futures import ProcessPoolExecutor
 
 PORT = int(os.environ["PORT"])
 TOKENS = {user: f"the-test-token-of-{user}" for user in ["admin", "hoa", "minh"]}
@@ -56,6 +56,22 @@ def new_server(**settings):
     finally:
         server.kill()
         shutil.rmtree("data")
+
+
+def side_by_side(*jobs):
+    """Runs each job in a process of its own, with its own port and folder."""
+    with ProcessPoolExecutor(len(jobs)) as pool:
+        runs = [pool.submit(run_apart, job, PORT + i, os.path.abspath(job.__name__)) for i, job in enumerate(jobs)]
+        for run in runs:
+            run.result()
+
+
+def run_apart(job, port, folder):
+    global PORT
+    PORT = port
+    os.mkdir(folder)
+    os.chdir(folder)
+    job()
 
 
 class Connection:
@@ -125,12 +141,3 @@ def open_week(user, project, week, stage="open"):
     connection = Connection(user)
     connection.expect(f"OPEN {project} {monday(week)}", f"OK {stage}")
     return connection
-
-
-def repeat_for(seconds, action):
-    """Returns how many calls ended in that time. Each is told how many came before it."""
-    end = time.monotonic() + seconds
-    for done in itertools.count():
-        action(done)
-        if time.monotonic() > end:
-            return done

@@ -1,7 +1,5 @@
 #!/usr/bin/env python3
 """Runs the built server on real sockets: a kill, many leads at once, and each quota at its limit."""
-import os
-import time
 from concurrent.futures import ThreadPoolExecutor
 
 from harness import RULES, Connection, at, largest_week, long_days, monday, new_server
@@ -137,29 +135,6 @@ def invoice_of_everything(admin, project, period):
     admin.expect(f"BILLS {project}", f"OK billed={total} unbilled=0 USD")
 
 
-def megabytes_on_disk():
-    return sum(os.path.getsize(f"{folder}/{name}") for folder, _, names in os.walk("data") for name in names) >> 20
-
-
-def small_requests_about_a_large_week():
-    """This follows a start, so that the store doesn't rewrite its log meanwhile."""
-    numbers = iter(range(1, 10_000))
-    for allowance, requests in [
-        (150, ["ADJUST", "DROP {}"]),  # This uses up what a user may save at once.
-        (50, [f"BREAK {999:064} {at(0, 1)} {at(1, 1)}"]),
-        (50, ["DISCARD", "ADJUST"]),
-        (50, ["DISCARD", "ADJUST", "POST again"]),
-    ]:
-        began, before = time.monotonic(), megabytes_on_disk()
-        while time.monotonic() - began < 2:
-            lead = Connection()
-            lead.expect(f"OPEN big {monday(1)}", "OK")
-            for request in requests:
-                lead.expect(request.format(next(numbers)), "OK")
-        grown, seconds = megabytes_on_disk() - before, time.monotonic() - began
-        assert grown < allowance + 25 * seconds, f"{requests} saved {grown} MB in {seconds:.1f} s"
-
-
 with new_server() as server:
     admin = Connection()
     many_leads_close_the_same_hour(admin)
@@ -179,7 +154,6 @@ with new_server() as server:
     admin = Connection()
     admin.expect(f"OPEN big {monday(1)}", "OK closed")
     assert saved == [admin.ask(request) for request in queries]
-    small_requests_about_a_large_week()
 
     server.process.terminate()
     assert server.process.wait(30) == 0

@@ -1,106 +1,163 @@
 # Client Timesheet Closing
 
-A TCP server where project leads submit and close weeks of work. It divides the same hours by the firm's overtime rules, each contract's caps and each client's billing calendar. Closing a week freezes its statement, and later corrections become separate difference lines. Each line goes on one numbered invoice, so a late correction is carried forward to the next.
+This is a TCP server that turns a firm's timesheets into invoices. It's made for a Vietnamese outsourcing firm whose clients' days, holidays and months begin at different times from its own.
 
-## Running it
-    stet build
-    export TOKENS=admin:$(openssl rand -hex 16),hoa:$(openssl rand -hex 16)
-    echo "$TOKENS"
-    tmp/main --listen 127.0.0.1:7000 --data data
+A project's lead submits a week of work, and resolves its overlaps and gaps. The server prices the hours by the firm's overtime rules, the contract's caps and the client's billing calendar. Closing the week freezes its *statement*, and each later correction becomes a separate *adjustment*. Together they make the week's *corrected total*. The admin then *bills* a period, which puts those lines on a numbered invoice, and a late correction is carried forward to the next one.
 
-`TOKENS` gives each user a token. The user `admin` sets the terms, and the others are leads. The books are saved in the `--data` folder. The protocol is plain text, so reach it from other machines through a VPN or a TLS tunnel.
+## From an empty folder to an invoice
+Run these commands in one bash shell, at the top of this project. Each is followed by what it prints.
 
-## A session
-Lines that begin with `>` are sent. First the admin sets the terms:
+First build the server, which takes a few minutes.
 
-    > LOGIN admin's-token
-    OK admin
-    > RULES 2027-01-04
-    > normal-day 8:00
-    > normal-week 48:00
-    > longest-break 1:30
-    > rest-days sun
-    > night 22:00 06:00
-    > regular 100 130
-    > overtime 150 200
-    > rest-day 200 270
-    > holiday 300 390
-    > .
-    OK
-    > CLIENT acme America/New_York 00:00 1 USD
-    OK
-    > PROJECT web acme hoa
-    OK
-    > CONTRACT web 2027-01
-    > rate lan 3000
-    > period-cap 160:00
-    > .
-    OK
+```sh
+stet build
+```
 
-Then Hoa closes a week and corrects it. Lan's Monday morning is still January in New York.
+Give each user a secret token, and start the server with an empty folder for its books. The user `admin` sets the terms and issues invoices, and all the others are leads.
 
-    > LOGIN hoa's-token
-    OK hoa
-    > OPEN web 2027-02-01
-    OK open
-    > SUBMIT
-    > lan 2027-02-01T08:00 2027-02-01T12:00 login page
-    > lan 2027-02-01T11:30 2027-02-01T12:00 stand-up
-    > lan 2027-02-01T14:00 2027-02-01T20:00 release
-    > .
-    OK entries 1 to 3
-    > ISSUES
-    * overlap lan 2027-02-01T11:30 2027-02-01T12:00 entry 2 entry 1
-    * gap lan 2027-02-01T12:00 2027-02-01T14:00
-    OK 2
-    > CUT 1 2027-02-01T11:30 2027-02-01T12:00
-    OK
-    > BREAK lan 2027-02-01T12:00 2027-02-01T14:00
-    OK
-    > PREVIEW
-    * line lan 2027-02-01 regular client-day=2027-01-31 period=2027-01 minutes=240 rate=3000 percent=100 amount=12000
-    * line lan 2027-02-01 regular client-day=2027-02-01 period=2027-02 minutes=240 rate=3000 percent=100 amount=12000
-    * line lan 2027-02-01 overtime client-day=2027-02-01 period=2027-02 minutes=120 rate=3000 percent=150 amount=9000
-    OK 33000 USD
-    > CLOSE
-    OK closed 33000 USD
-    > ADJUST
-    OK adjusting
-    > CUT 3 2027-02-01T19:00 2027-02-01T20:00
-    OK
-    > PREVIEW
-    * line lan 2027-02-01 overtime client-day=2027-02-01 period=2027-02 minutes=-60 rate=3000 percent=150 amount=-4500
-    OK -4500 USD
-    > POST Lan left at seven
-    OK adjustment 1 -4500 USD
-    > INVOICE web 2027-02
-    * statement 2027-02-01 amount=21000
-    * adjustment 1 2027-02-01 amount=-4500
-    OK 16500 USD
+```bash
+ADMIN_TOKEN=$(openssl rand -hex 16)
+HOA_TOKEN=$(openssl rand -hex 16)
+export TOKENS=admin:$ADMIN_TOKEN,hoa:$HOA_TOKEN
+tmp/main --listen 127.0.0.1:7000 --data "$(mktemp -d)" &
+sleep 1
+```
+```
+listening on 127.0.0.1:7000
+```
 
-## Invoices
-INVOICE is a live sum, which corrections change. What goes to the client is BILL's reply, which never changes. After the session above, the admin can bill January:
+The protocol is plain text, so any TCP client will do, such as `nc 127.0.0.1 7000`. This function needs only bash. It connects, signs in with the token that it's given, sends its input and prints the replies.
 
-    > BILL web 2027-01
-    * statement 2027-02-01 amount=12000
-    * charge lan regular period=2027-01 minutes=240 rate=3000 percent=100 amount=12000
-    OK invoice 1 12000 USD
-    > BILLS web
-    * invoice 1 period=2027-01 amount=12000 by=admin at=2027-02-08T09:30
-    OK billed=12000 unbilled=16500 USD
+```bash
+send_as() {
+  { echo "LOGIN $1" >&3; cat >&3; echo QUIT >&3; cat <&3; } 3<>/dev/tcp/127.0.0.1/7000
+}
+```
 
-A line of a statement or an adjustment is *unbilled* unless it's on an invoice that isn't void. BILL takes all the unbilled lines of its period or earlier, including free ones. Periods may be billed in any order, and more than once, and a total may be zero or negative. Each project's invoices are numbered from 1.
+The admin sets the overtime rules, and adds a client in New York with a project that Hoa leads. An hour of Lan's work costs 3000 cents.
 
-After any reference, the reply has a row for each statement or adjustment that gave lines, by week and then number. Then the `charge` rows add up the lines that agree in period, person, kind, rate and percent, sorted in that order. They aren't rounded again, and one with no minutes and no amount is left out. It has no reasons, notes or other projects' names.
+```bash
+send_as "$ADMIN_TOKEN" <<'END'
+RULES 2027-01-04
+normal-day 8:00
+normal-week 48:00
+longest-break 1:30
+rest-days sun
+night 22:00 06:00
+regular 100 130
+overtime 150 200
+rest-day 200 270
+holiday 300 390
+.
+CLIENT acme America/New_York 00:00 1 USD
+PROJECT web acme hoa
+CONTRACT web 2027-01
+rate lan 3000
+period-cap 160:00
+.
+END
+```
+```
+OK admin
+OK
+OK
+OK
+OK
+OK bye
+```
 
-BILL is `ERR unresolved` while a week that has a minute in the period, by the client's calendar, is open or being adjusted. That includes untouched weeks, from the earliest that WEEKS lists, so close those empty. Otherwise, it's `ERR empty` if there's no line to take.
+Hoa opens a week and submits Lan's hours, which have an overlap and a gap.
 
-When an invoiced hour moves to another project, the first client's credit goes out only at their project's next BILL. Until then, both clients may hold an invoice for that hour, so send that BILL even if the project has ended.
+```bash
+send_as "$HOA_TOKEN" <<'END'
+OPEN web 2027-02-01
+SUBMIT
+lan 2027-02-01T08:00 2027-02-01T12:00 login page
+lan 2027-02-01T11:30 2027-02-01T12:00 stand-up
+lan 2027-02-01T14:00 2027-02-01T20:00 release
+.
+ISSUES
+END
+```
+```
+OK hoa
+OK open
+OK entries 1 to 3
+* overlap lan 2027-02-01T11:30 2027-02-01T12:00 entry 2 entry 1
+* gap lan 2027-02-01T12:00 2027-02-01T14:00
+OK 2
+OK bye
+```
 
-### References
-A project may have a reference, such as the client's purchase order number. After `REFERENCE web PO-4471`, BILL's reply begins with `* reference PO-4471`. UNBILLED has that row after any `waiting` rows, even if there's nothing to bill, so check it there first.
+She resolves both, looks at the lines and closes the week. Lan's Monday morning is still January in New York.
 
-An invoice keeps the reference that it was issued with, or its lack of one, so REPRINT is always a true copy. If one went out with the wrong reference or with none, set the right one, VOID the invoice and BILL again.
+```bash
+send_as "$HOA_TOKEN" <<'END'
+OPEN web 2027-02-01
+CUT 1 2027-02-01T11:30 2027-02-01T12:00
+BREAK lan 2027-02-01T12:00 2027-02-01T14:00
+PREVIEW
+CLOSE
+END
+```
+```
+OK hoa
+OK open
+OK
+OK
+* line lan 2027-02-01 regular client-day=2027-01-31 period=2027-01 minutes=240 rate=3000 percent=100 amount=12000
+* line lan 2027-02-01 regular client-day=2027-02-01 period=2027-02 minutes=240 rate=3000 percent=100 amount=12000
+* line lan 2027-02-01 overtime client-day=2027-02-01 period=2027-02 minutes=120 rate=3000 percent=150 amount=9000
+OK 33000 USD
+OK closed 33000 USD
+OK bye
+```
+
+Later she learns that Lan left an hour earlier, and posts an adjustment.
+
+```bash
+send_as "$HOA_TOKEN" <<'END'
+OPEN web 2027-02-01
+ADJUST
+CUT 3 2027-02-01T19:00 2027-02-01T20:00
+POST Lan left at seven
+END
+```
+```
+OK hoa
+OK closed
+OK adjusting
+OK
+OK adjustment 1 -4500 USD
+OK bye
+```
+
+The admin issues January's invoice, and looks at what February comes to so far.
+
+```bash
+send_as "$ADMIN_TOKEN" <<'END'
+BILL web 2027-01
+INVOICE web 2027-02
+END
+```
+```
+OK admin
+* statement 2027-02-01 amount=12000
+* charge lan regular period=2027-01 minutes=240 rate=3000 percent=100 amount=12000
+OK invoice 1 12000 USD
+* statement 2027-02-01 amount=21000
+* adjustment 1 2027-02-01 amount=-4500
+OK 16500 USD
+OK bye
+```
+
+Stop the server when you're done.
+
+```bash
+kill $!
+```
+
+For real use, keep the tokens, and give `--data` a folder that lasts. It's `data` by default. The server writes its log to standard error. Nothing is encrypted, so reach it from other machines through a VPN or a TLS tunnel.
 
 ## The protocol
 A request is one line of UTF-8. RULES, CONTRACT and SUBMIT are followed by a body, which ends with a line that has just a dot. A reply is any number of lines that begin with `* `, and then `OK …` or `ERR code explanation`. src/refusal.stet explains the codes.
@@ -111,7 +168,7 @@ Times are whole minutes on the firm's clock (UTC+7), and a week is named by its 
 |-|-|
 | `LOGIN token`, `QUIT` | Begins and ends a connection. |
 | **For the admin** | |
-| `RULES monday` | Sets the overtime rules from that week until the next set. All nine lines above are required. The last four give the percentage by day and at night. |
+| `RULES monday` | Sets the overtime rules from that week until the next set. All nine lines of the example are required. The last four give the percentage by day and at night. |
 | `CLIENT name zone day-starts period-starts currency` | Sets a client's time zone, the time at which its days begin, and the day of the month on which its billing periods begin. Its projects keep their rates and references, so a mistyped currency can be mended until a week is closed. |
 | `HOLIDAY [client] date yes\|no` | Adds or removes a holiday of the firm's, or of a client's. |
 | `PROJECT name client lead` | Creates a project, or gives it another lead or client. Another client removes its reference and all its contracts for good, and the reply is `OK cleared` if it had any. Its drafts stay. |
@@ -124,7 +181,7 @@ Times are whole minutes on the firm's clock (UTC+7), and a week is named by its 
 | `SUBMIT` | Adds entries, all or none. Each line is `person start end [note]`. |
 | `ENTRIES`, `ISSUES` | Lists the entries and breaks, or the overlaps and gaps. |
 | `DROP entry`, `CUT entry start end`, `SPLIT entry time` | Removes an entry, takes some time out of it, or makes two of it. |
-| `BREAK person start end` | Confirms that a gap wasn't worked. To bill it instead, submit an entry. |
+| `BREAK person start end` | Confirms that a gap wasn't worked. To charge for it instead, submit an entry. |
 | `PREVIEW` | Shows the lines that CLOSE or POST would now make for this week. |
 | `CLOSE` | Freezes the statement, if there are no issues. |
 | `ADJUST`, `POST reason` | Enters adjustment mode, in which the entries can be edited again, and ends it with an adjustment, if there are no issues. |
@@ -136,7 +193,7 @@ Times are whole minutes on the firm's clock (UTC+7), and a week is named by its 
 | `REPRINT project number` | Repeats BILL's reply, with ` void` at the end if the invoice is void. |
 | `BILLS project` | Lists the invoices, with who issued or voided each, and the project's billed and unbilled totals. |
 
-A refused request changes nothing. After `ERR unsure` or no reply, a change may have been saved or may be about to be, so wait and look before you send it again. A few seconds is enough, except as the next section says. The server closes the connection after `ERR` with `login`, `unknown`, `too-long`, `not-saved` or `unsure`.
+A refused request changes nothing. After `ERR unsure` or no reply, a change may have been saved or may be about to be, so wait and look before you send it again. A few seconds is enough, except as "Sending requests together" says. The server closes the connection after `ERR` with `login`, `unknown`, `too-long`, `not-saved` or `unsure`.
 
 ### Changing the terms
 CONTRACT replaces the whole contract, so a cap that's left out is removed. No command reads the terms back, so keep a copy of what you send.
@@ -163,6 +220,22 @@ So after hanging up, allow for that wait, and see that the week has stopped chan
 4. A person's minutes that agree in all this on one day make a line. Its amount is minutes ÷ 60 × rate × percent ÷ 100, rounded once, with a half going up.
 
 If a change to another week or to the terms alters what a closed week comes to, that week gets an adjustment in the same save. NOTES.md has the finer rules.
+
+## Invoices
+INVOICE is a live sum, which corrections change. What goes to the client is BILL's reply, which never changes.
+
+A line of a statement or an adjustment is *unbilled* unless it's on an invoice that isn't void. BILL takes all the unbilled lines of its period or earlier, including free ones. Periods may be billed in any order, and more than once, and a total may be zero or negative. Each project's invoices are numbered from 1.
+
+After any reference, BILL's reply has a row for each statement or adjustment that gave lines, by week and then number. Then the `charge` rows add up the lines that agree in period, person, kind, rate and percent, sorted in that order. They aren't rounded again, and one with no minutes and no amount is left out. It has no reasons, notes or other projects' names.
+
+BILL is `ERR unresolved` while a week that has a minute in the period, by the client's calendar, is open or being adjusted. That includes untouched weeks, from the earliest that WEEKS lists, so close those empty. Otherwise, it's `ERR empty` if there's no line to take.
+
+When an invoiced hour moves to another project, the first client's credit goes out only at their project's next BILL. Until then, both clients may hold an invoice for that hour, so send that BILL even if the project has ended.
+
+### References
+A project may have a reference, such as the client's purchase order number. After `REFERENCE web PO-4471`, BILL's reply begins with `* reference PO-4471`. UNBILLED has that row after any `waiting` rows, even if there's nothing to bill, so check it there first.
+
+An invoice keeps the reference that it was issued with, or its lack of one, so REPRINT is always a true copy. If one went out with the wrong reference or with none, set the right one, VOID the invoice and BILL again.
 
 ## Limits
 ### Sizes and quotas

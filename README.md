@@ -266,49 +266,88 @@ A crash loses nothing that was confirmed. But after a crash, a journal whose end
 - A project that was given another client before PROJECT cleared the terms still has those that it inherited.
 
 ## What's proved, checked and tested
-**Proved.** These rules hold on a new server, and every command keeps them.
-- **No minute is billed twice.** A closed week's lines count just the minutes of its closed entries, each on one line. No other week or project counts the same minute of that person's. The proof relies on a check for a clash, which runs at every CLOSE and POST.
-- **Splitting changes no charge.** Two drafts of a week that give each person the same minutes come to the same lines and amounts, and SPLIT leaves everyone's minutes as they were. It's only tested that splitting doesn't get a draft refused, or change the adjustments that other weeks get.
+A rule that's *proved* holds for every input, and the compiler has confirmed it. One that's *checked* is tested by the server as it runs. The rest are *only tested*, on chosen and random examples.
+
+In short, the proofs are about what the books and the invoices hold, and who may change them. Reading requests, writing replies, time zones and surviving a crash are only tested.
+
+### Proved
+These rules hold on a new server, and every command keeps them.
+
+**Charges**
+- **No minute is charged twice.** A closed week's lines count just the minutes of its closed entries, each on one line. No other week or project counts the same minute of that person's. The proof relies on a check for a clash, which runs at every CLOSE and POST.
+- **Splitting changes no charge.** Two drafts of a week that give each person the same minutes come to the same lines and amounts, unless one is refused. SPLIT leaves everyone's minutes as they were.
+- **The corrected total is up to date, apart from caps.** Each closed minute has the kind, night, holiday, period, rate and percentage that steps 1 and 2 of "How a minute is charged" give it, under all the closed work and the terms now in force. Each line is rounded as in step 4.
+- **When a week is priced, it stays within its caps,** counting what the project's earlier weeks have used.
+
+**Statements and adjustments**
 - **No command changes or removes a statement or an adjustment.**
-- **No change of terms gives a closed week another client, calendar or currency.**
 - **A statement and its adjustments add up to the corrected total,** and to the minutes and the amount of each corrected line.
-- **The corrected total is up to date, apart from caps.** After every command, each closed minute has the kind, night, holiday, period, rate and percentage that steps 1 and 2 above give it, under all the closed work and the terms now in force. Each line is rounded as in step 4. This doesn't say which minutes are free as `over-cap`.
-- **When a week is priced, it stays within its caps,** counting what the project's earlier weeks have used. Two things are checked at every save, and not proved: that the caps still hold after an earlier week or the contract changes, and that no more minutes are free than the caps call for. Which of a week's minutes are the free ones is only tested.
-- **No line is on two invoices,** apart from void ones. BILL takes all the project's unbilled lines of its period or earlier, and no others, at the amounts that were posted. Which weeks hold BILL up is only tested.
+
+**Invoices**
+- **No line is on two invoices,** apart from void ones. BILL takes all the project's unbilled lines of its period or earlier, and no others, at the amounts that were posted.
 - **Billed plus unbilled is the sum of the project's corrected totals.**
-- **No command changes or removes an invoice, or undoes a VOID,** and a project's invoice numbers run from 1 with no holes or repeats.
+- **No command changes or removes an invoice, or undoes a VOID.** A project's invoice numbers run from 1 with no holes or repeats.
+
+**Terms**
+- **No change of terms gives a closed week another client, calendar or currency.**
+- **No client gets another's terms.** A change that gives a project another client leaves it with no reference and no contract. Apart from `REFERENCE project none`, no other change of terms removes either. None changes a draft.
 - **REFERENCE changes no amount, and makes no adjustment.** It sets or removes just that project's reference, which nothing else changes but giving the project another client. BILL saves the project's reference in the invoice.
-- **No client gets another's terms.** A change that gives a project another client leaves it with no reference and no contract. No change of terms removes those of any other project, or changes a draft.
-- **Only the admin** sets the terms, sets or removes a reference, or issues or voids an invoice.
-- **Only a project's lead or the admin** can edit, close or correct its weeks, or ask about its weeks and invoices. Working on a week changes no terms, and no other week's entries. CLOSE and POST can still add adjustments to other weeks, even another project's. What a reply gives away about other projects is only tested, and so are signing in and OPEN's own check.
-- **No reply is held back for a later request,** and no request is begun after sending a reply has failed. Noticing sooner that a caller has gone is only tested.
 
-**Where all those proofs stop**
-- All but the last are about what is saved. Reading a request and printing a reply are only tested, and that includes an invoice's rows and its reference.
-- They don't promise that a valid request is accepted, or that SUBMIT, DROP and CUT make just the edit that was asked for. Both are only tested.
-- Turning dates into minutes is only tested, including the minute at which a client's day begins in its time zone. That minute decides which day and period some work is billed in.
-- They assume that Stet's store works, and that the built-in time zone database doesn't change. If a new build moves a zone's clocks, a closed week follows only when it's next repriced.
+**Users and connections**
+- **Only the admin** sets the terms, including references, or issues or voids an invoice.
+- **Only a project's lead or the admin** can edit, close or correct its weeks, or ask about its weeks and invoices.
+- **Working on a week changes no terms, and no other week's entries.** CLOSE and POST can still add adjustments to other weeks, even another project's.
+- **No reply is held back for a later request,** and no request is begun after sending a reply has failed.
 
-**Checked at every save,** which is refused if it fails:
-- In each billing period whose lines or contract changed, the weeks together are charged for exactly as many minutes as the caps allow, earliest week first. Nobody is over a day's cap, even on a client's day that falls in two weeks.
+The proofs assume that Stet's store works, and that the built-in time zone database doesn't change. They don't cover reading a request or writing a reply, and they don't promise that a valid request is accepted.
+
+### Checked as the server runs
+A change isn't saved unless it passes these checks:
+- In each billing period whose lines or contract changed, the weeks together are charged for exactly as many minutes as the caps allow, earliest week first. Nobody is over a day's cap, even on a client's day that falls in two weeks. So it's this check, and not a proof, that keeps the caps right after an earlier week or the contract changes.
 - A week's lines have as many of each person's minutes as are booked to it.
 - No statement or adjustment has changed, and they add up to the corrected total.
 - No invoice has changed, except for being marked void.
 
-**Checked whenever a week is priced:** the client's days fill the week, with no hole or overlap.
+Whenever a week is priced, the server also checks that the client's days fill it, with no hole or overlap.
 
-**Only tested**
-- Random histories of edits, gaps, closes, corrections and changes of terms are compared with a plain minute-by-minute model, down to each INVOICE's total. They're drawn around both clock changes, a skipped day, short months and a year's end, and one client has two projects.
-- Such histories are also mixed with BILL, VOID and REFERENCE, and the replies about invoices are compared with a model that marks each line by itself.
-- Another project's rates, caps, amounts, notes, drafts, invoices and reference change no reply to a lead. The test runs a history twice with different secrets, and compares the replies to every kind of request, including refusals. It doesn't compare how long they take, or the postings' times. NOTES.md says what a lead does learn.
-- What each command counts against the limit on saving is compared with what the store writes for it, in random histories. The pace is also timed on the built server.
-- DISCARD in full memory, on the built server. slow/ has the test of that during a rewrite of the store's log, which has to be run by hand.
-- Reading requests and writing replies, users who act at once, callers who hang up, crashes and the quotas.
+### Only tested
+- **Edits and prices.** Random histories of edits, gaps, closes, corrections and changes of terms are compared with a plain minute-by-minute model, down to each INVOICE's total. Only tests show that SUBMIT, DROP and CUT make just the edit that was asked for, and which of a week's minutes are free as `over-cap`. Only they show that splitting doesn't get a draft refused, or change other weeks' adjustments.
+- **Dates and time zones.** No proof covers turning dates into minutes, including the minute at which a client's day begins, which decides the day and the period of some work. The histories are drawn around both clock changes, a skipped day, short months and a year's end.
+- **Replies about invoices.** Their rows and references, and the weeks that hold BILL up, are compared with a model that marks each line by itself.
+- **Secrecy.** Another project's rates, caps, amounts, notes, drafts, invoices and reference change no reply to a lead. The test runs a history twice with different secrets, and compares the replies to every kind of request. It doesn't compare how long they take, or the postings' times. NOTES.md says what a lead does learn.
+- **The limit on saving.** What each command counts for is compared with what the store writes, and the pace is timed on the built server.
+- **Everything else.** That includes signing in, OPEN's own check of who is asking, users who act at once, noticing that a caller has hung up, crashes, the quotas, and DISCARD in full memory.
 
 ## The code
-- **main, talk, session and access** start the server, read requests and say who may make them. **pace** limits how fast a user writes to the disk. **protocol, bodies and words** parse them.
-- **terms, drafts, closing, billing and queries** carry them out, on the tables in **state, books and invoices**.
-- **portions** divides the books into the parts that an invoice takes, and **bills** writes the replies about invoices.
-- **pricing** divides a week by **overtime, calendar and contract** into **lines**.
-- **sheet and issues** hold and check the entries, **timeline** holds a person's closed work, and **minutes and week** count time.
-- **cap_audit** checks the caps at a save. **consistency, basis, splitting and proofs/** are only for the proofs.
+These commands prove the claims and run the tests:
+
+```sh
+stet prove --thorough
+stet test --thorough --scripts
+```
+
+The modules are in src/.
+
+| Modules | What they do |
+|-|-|
+| main, talk, session, access | They start the server, read requests and say who may make them. |
+| protocol, bodies, words, names, refusal | They parse requests, and word the refusals. |
+| terms, drafts, closing, invoice_commands | They carry out the requests that change something. |
+| queries, invoice_replies | They answer the requests that only read. |
+| pace | It saves the commands on a week, and limits how fast each user saves. |
+| state, books, invoices | They hold the saved tables. |
+| save_rules, cap_audit | They have the rules that are proved of every change, or checked before it's saved. |
+| pricing, overtime, calendar, contract, lines | They divide a week's work into priced lines. |
+| portions | It divides the books into the parts that an invoice takes. |
+| sheet, issues, timeline | They hold and check a week's entries, and hold each person's closed work. |
+| minutes, week | They count time. |
+
+To follow the proofs, begin at src/save_rules.stet. Other claims are on the functions that they're about, and the main ones have a comment with a bold heading. src/proofs/ has the lemmas, and the modules that only proofs use. Of those, consistency says what's true between any two commands, basis defines what a week comes to, and splitting proves that how entries are cut doesn't matter.
+
+| Tests | What they cover |
+|-|-|
+| src/NAME.tests | Each tests the module of that name. samples.tests has the values that they share. |
+| src/scenes/ | These run the whole server on a simulated network, disk and clock, with a file for each subject. Their helpers are in requests.tests and setups.tests. |
+| src/model_comparison.tests | It runs random histories on the server's code and on the three models beside it. |
+| test/ | These Python scripts run the built server, for the largest inputs, full memory, the pace of saving, hang-ups and this page's example. |
+| slow/ | It tests DISCARD while the store rewrites its log. That takes over a minute, so run it by hand, as its first lines say. |

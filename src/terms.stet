@@ -62,6 +62,7 @@ pub fn set_reference(edit state: State, user: Str, project: Name, reference: Not
   claim if succeeds { state.references.row(project) == reference }
   claim state.references.differs_only_at((old state).references, project)
   claim if (old state).is_consistent() { state.is_consistent() }
+  claim identical(state.drafts, (old state).drafts)
 
   // It changes no amount, now or later, and makes no adjustment.
   claim identical(state.books, (old state).books)
@@ -88,14 +89,7 @@ fn set_client(edit state: State, name: Name, client: Client) -> Text {
   }
 
   state.clients.put(name, client)
-  prove every key: WeekKey {
-    if (old state).is_current(key) { state.is_current(key) }
-  } by {
-    if state.books.corrected.row(key) is not none {
-      others_terms_are_ignored((old state).basis(), state.basis(), key)
-    }
-  }
-
+  proof closed_weeks_stay_current(old state, state)
   "OK"
 }
 
@@ -108,14 +102,7 @@ fn set_project(edit state: State, name: Name, project: Project) -> Text {
   if is_new_client { check_no_closed_weeks(state, [name]) }
   state.projects.put(name, project)
   has_cleared = is_new_client and clear_terms(edit state, name)
-  prove every key: WeekKey {
-    if (old state).is_current(key) { state.is_current(key) }
-  } by {
-    if state.books.corrected.row(key) is not none {
-      others_terms_are_ignored((old state).basis(), state.basis(), key)
-    }
-  }
-
+  proof closed_weeks_stay_current(old state, state)
   if has_cleared { "OK cleared" } else { "OK" }
 }
 

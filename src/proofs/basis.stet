@@ -183,24 +183,19 @@ pub proof fn others_work_is_ignored(before: Basis, after: Basis, key: WeekKey) {
   still_comes_to(before, after, key)
 }
 
-// A week doesn't depend on its project's lead, on another project, or on another client.
+// Just the project's lead, other projects and other clients may have changed.
+pub spec fn Basis.differs_only_in_others_terms(self, before: Basis, project: Name) -> Bool {
+  client = before.projects.get(project)?.client
+  identical(self, Basis { ..before, clients: @clients, projects: @projects, contracts: @contracts })
+    and @projects.get(project)?.client == client
+    and (if client is some(name) { @clients.get(name) == before.clients.get(name) } else { true })
+    and every period: Period {
+      identical(@contracts.get((project, period)), before.contracts.get((project, period)))
+    }
+}
+
 pub proof fn others_terms_are_ignored(before: Basis, after: Basis, key: WeekKey) {
-  require identical(after, Basis {
-    ..before,
-    clients: after.clients,
-    projects: after.projects,
-    contracts: after.contracts,
-  })
-
-  require after.projects.get(key.0)?.client == before.projects.get(key.0)?.client
-  require if before.projects.get(key.0) is some(project) {
-    after.clients.get(project.client) == before.clients.get(project.client)
-  }
-
-  require every period: Period {
-    identical(after.contracts.get((key.0, period)), before.contracts.get((key.0, period)))
-  }
-
+  require after.differs_only_in_others_terms(before, key.0)
   claim every lines: Lines {
     if before.comes_to(key, lines) { after.comes_to(key, lines) }
   }

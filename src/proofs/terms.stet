@@ -23,3 +23,21 @@ spec fn may_affect(state: State, change: PriceChange, key: WeekKey) -> Bool {
         }
     }
 }
+
+// CLIENT and PROJECT only change the terms of projects that have no closed week.
+proof fn closed_weeks_stay_current(before: State, after: State) {
+  require identical(after.books, before.books), identical(after.closed_sheets, before.closed_sheets)
+  require every key: WeekKey {
+    if after.books.corrected.row(key) is not none {
+      after.basis().differs_only_in_others_terms(before.basis(), key.0)
+    }
+  }
+
+  claim every key: WeekKey {
+    if before.is_current(key) { after.is_current(key) }
+  } by {
+    if after.books.corrected.row(key) is not none {
+      others_terms_are_ignored(before.basis(), after.basis(), key)
+    }
+  }
+}

@@ -46,5 +46,5 @@ None.
 - BILL, VOID and REFERENCE from a lead are `ERR forbidden`, even if there's no such project or invoice. A project's new lead sees all of its invoices, with the reasons for voiding them.
 - Drafts and adjustment mode are saved, and shared by the lead's and the admin's connections. A refused OPEN leaves the connection with no week open.
 - ISSUES gives each entry at most one overlap in its own sheet and one with another project, so resolving those may show more.
-- A person's breaks are dropped with their last entry. Work that's submitted during a break is billed.
+- A person's breaks are dropped with their last entry. Work that's submitted during a break is charged.
 - Commands may be in either case, and blank lines after LOGIN are skipped. A caller has a minute to sign in, and may then be silent for 30. A request and its body have 10 minutes to arrive.

@@ -2,13 +2,13 @@
 part proofs/closing, proofs/splitting
 
 import time
-import ./proofs/basis { order_of_lines_is_ignored, others_work_is_ignored }
 import ./books { Books, Cause, WeekKey }
 import ./calendar { Calendar, Period }
 import ./drafts
 import ./lines { Lines }
 import ./names { Name }
 import ./pricing { keep_caps, Terms, Usage }
+import ./proofs/basis { order_of_lines_is_ignored, others_work_is_ignored }
 import ./refusal { Refusal }
 import ./sheet { Sheet, Timecard }
 import ./state { State }

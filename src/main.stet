@@ -16,9 +16,9 @@ data Options is cli.Cli {
   data: cli.File?,      // the folder that holds the books (data by default)
 }
 
-// This leaves room for the most lines that a request may reprice: terms.stet's quota, or a period
-// of the largest project. Each is written up to three times: as it now stands, and twice in the
-// adjustment if its rate has changed.
+// This leaves room to reprice the lines of terms.stet's quota, or of a period of the largest
+// project. Each is written up to three times: as it now stands, and twice in the adjustment if its
+// rate has changed.
 const store_options: saved_state.Options = saved_state.Options { max_change_bytes: 256 << 20 }
 
 fn run_listener(address: net.Address, tokens: config.Tokens) {

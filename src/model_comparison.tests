@@ -2,13 +2,13 @@
 // edits, closes, corrections, changes of terms and invoices.
 import random { Rng }
 import time
-import ./invoice_commands
 import ./bodies { Submission }
 import ./books { Cause, WeekKey }
 import ./calendar { Calendar, Period }
 import ./closing
 import ./contract { Contract }
 import ./drafts
+import ./invoice_commands
 import ./minutes { Span }
 import ./model { LineKey, Model }
 import ./model_invoices { has_minute_in, ModelInvoices, PostedLine }

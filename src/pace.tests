@@ -6,7 +6,7 @@ import ./bodies { Body }
 import ./samples { date, one_of, vietnam_text }
 import ./session { Session }
 import ./state { database }
-import ./week { days_after, midnight, show_minute, Week }
+import ./week { midnight, show_minute, Week }
 
 with Fs, Disk, FileInfo, FileControl = FakeDisk.new(), Env = FakeEnv.new()
 

@@ -3,11 +3,11 @@ import cores
 import tasks
 import server/rules
 import ./access { may_use }
-import ./invoice_commands
 import ./bodies { Body }
 import ./books { Cause, WeekKey }
 import ./closing
 import ./drafts
+import ./invoice_commands
 import ./invoices { Invoices }
 import ./pace
 import ./protocol { Command }

@@ -4,7 +4,6 @@ part proofs/consistency, save_rules
 import time
 import server/saved_state
 import server/store
-import ./proofs/basis { are_rules_in_force, Basis, is_contract_in_force }
 import ./books { Books, WeekKey }
 import ./calendar { Calendar, Period }
 import ./cap_audit { CapAudit }
@@ -14,6 +13,7 @@ import ./lines { Label, Lines }
 import ./names { Currency, Name, Note }
 import ./overtime { Rules }
 import ./pricing { are_valid_workers, BillingDay, Terms, Worker }
+import ./proofs/basis { are_rules_in_force, Basis, is_contract_in_force }
 import ./refusal { Refusal }
 import ./sheet { Sheet }
 import ./timeline { Timeline }

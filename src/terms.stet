@@ -4,12 +4,12 @@ part proofs/terms
 
 import time
 import ./access
-import ./proofs/basis { others_terms_are_ignored, still_comes_to }
 import ./books { Cause, WeekKey }
 import ./calendar { firm_dates_around_day, Period }
 import ./closing
 import ./names { Name, Note }
 import ./pricing { Terms }
+import ./proofs/basis { others_terms_are_ignored, still_comes_to }
 import ./protocol { PriceChange, Setting }
 import ./refusal { Refusal }
 import ./state { Client, Holiday, Project, State }
